@@ -1,0 +1,49 @@
+const black = Rgb { red: 0, green: 0, blue: 0 }
+const white = Rgb { red: 255, green: 255, blue: 255 }
+
+fn at(x: F64, y: F64) -> Point { vec2(x, y) }
+
+// Draws a shape on 7 by 5 pixels, with # for a full pixel and + for a partly tinted one.
+fn sketch(shape: Shape) -> Text {
+  picture = paint(Grid { width: 7, height: 5 }, white, [Layer { shape, color: black }])
+  marks = picture.pixels.map(p => if p == black { "#" } else if p == white { "." } else { "+" })
+  marks.chunks(7).map(row => row.join("")).join(" ")
+}
+
+test "a rectangle on whole numbers has sharp edges" {
+  expect sketch(Shape.rectangle(at(1, 1), at(3, 2))) == "....... .###... .###... ....... ......."
+}
+
+test "a circle has smooth edges" {
+  expect sketch(Shape(:ellipse(at(3.5, 2.5), at(2, 2))))
+    == "..+++.. .+###+. .+###+. .+###+. ..+++.."
+}
+
+test "a polygon is the same whichever way around its corners go" {
+  corners: List<Point> = [at(0, 0), at(5, 0), at(0, 5)]
+  expected = "####+.. ###+... ##+.... #+..... +......"
+  expect sketch(Shape(:polygon(corners))) == expected
+  expect sketch(Shape(:polygon(corners.reversed()))) == expected
+}
+
+test "a line follows its points, even if one is repeated" {
+  points: List<Point> = [at(0.5, 0.5), at(4.5, 0.5), at(4.5, 0.5), at(4.5, 3.5)]
+  expect sketch(Shape(:line(points, 1.0))) == "#####.. ....#.. ....#.. ....#.. ......."
+}
+
+test "a star drawn in one line has no hole" {
+  star = Shape(:polygon([at(50, 0), at(80, 90), at(2, 35), at(98, 35), at(20, 90)]))
+  expect star.coverage(50, 50) == image.full_opacity
+  expect star.coverage(50, 85) == 0
+}
+
+test "shapes are cut off at the frame" {
+  expect sketch(Shape.rectangle(at(5, -9), at(90, 10))) == ".....## ....... ....... ....... ......."
+  expect not sketch(Shape.rectangle(at(-20, -20), at(5, 5))).contains("#")
+}
+
+test "a later layer covers an earlier one" {
+  shape = Shape.rectangle(at(0, 0), at(1, 1))
+  layers = [Layer { shape, color: black }, Layer { shape, color: white }]
+  expect paint(Grid { width: 1, height: 1 }, black, layers).pixels == [white]
+}
