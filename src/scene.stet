@@ -1,0 +1,115 @@
+// The file in which a quiz host describes the picture. README.md gives its format.
+import colors
+import vectors { vec2 }
+import ./image { Grid, Image, Rgb, Side }
+import ./shapes { Layer, Point, Shape }
+
+// These keep the geometry far from where floating point overflows or loses a pixel.
+const max_coordinate = 1_000_000.0
+const min_length = 0.001
+
+pub data Scene { grid: Grid, background: Rgb, layers: List<Layer> }
+
+pub fn Scene.picture(self) -> Image { shapes.paint(@grid, @background, @layers) }
+
+// Lines are counted from 1.
+pub data Mistake { line: Int, message: Text }
+
+// What's wrong with the line that's being read.
+type Problem { message: Text }
+
+pub fn parse(text: Str) -> Scene {
+  var scene: Scene? = none
+  for index, line in text.trim_prefix("\u{feff}").lines() {
+    words = line.words().list()
+    if words.is_empty() or words[0].starts_with("#") { continue }
+    {
+      if edit scene is some(started) { started.add(words) } else { scene = begin(words) }
+    } catch problem {
+      fail Mistake { line: index + 1, message: problem.message }
+    }
+  }
+
+  scene else fail Mistake { line: 1, message: must_begin }
+}
+
+const must_begin = "a scene begins with `picture WIDTH HEIGHT COLOR`"
+
+fn begin(words: [Str]) -> Scene {
+  ["picture", width, height, background] = words else fail Problem { message: must_begin }
+  grid = Grid { width: side(width), height: side(height) }
+  Scene { grid, background: color(background), layers: [] }
+}
+
+fn Scene.add(edit self, words: [Str]) {
+  require words.size > 0
+
+  if words[0] == "picture" { fail Problem { message: "there's already a `picture` line" } }
+  kind = shape_kind(words[0])
+  last = words.size - 1
+  if last == 0 or words[last].to_float() is not none {
+    fail Problem { message: "expected `{kind.name} {kind.numbers} COLOR`" }
+  }
+
+  @layers.push(Layer { shape: shape(kind, words[1..last]), color: color(words[last]) })
+}
+
+table Kind | numbers: Str {
+  rect     | "X Y WIDTH HEIGHT"
+  circle   | "X Y RADIUS"
+  ellipse  | "X Y X_RADIUS Y_RADIUS"
+  polygon  | "X Y X Y X Y ..."
+  line     | "WIDTH X Y X Y ..."
+}
+
+fn shape_kind(word: Str) -> Kind {
+  Kind.from_name(word) else {
+    known = Kind.all.map(kind => kind.name).join(", ")
+    fail Problem { message: "`{word}` isn't a shape. The shapes are {known}" }
+  }
+}
+
+fn shape(kind: Kind, words: [Str]) -> Shape {
+  match (kind, words) {
+    (:rect, [x, y, width, height]) => {
+      Shape.rectangle(point(x, y), vec2(length(width), length(height)))
+    }
+    (:circle, [x, y, radius]) => Shape(:ellipse(point(x, y), vec2(length(radius), length(radius))))
+    (:ellipse, [x, y, across, down]) => {
+      Shape(:ellipse(point(x, y), vec2(length(across), length(down))))
+    }
+    (:polygon, _) if words.size >= 6 and words.size % 2 == 0 => Shape(:polygon(points(words)))
+    (:line, _) if words.size >= 5 and words.size % 2 == 1 => {
+      Shape(:line(points(words[1..]), length(words[0])))
+    }
+    else => fail Problem { message: "`{kind.name}` takes {kind.numbers}" }
+  }
+}
+
+fn points(words: [Str]) -> List<Point> {
+  var found = List<Point>()
+  for at in 0..words.size / 2 { found.push(point(words[2 * at], words[2 * at + 1])) }
+  found
+}
+
+fn point(x: Str, y: Str) -> Point { vec2(number(x, -max_coordinate), number(y, -max_coordinate)) }
+
+fn length(word: Str) -> F64 { number(word, min_length) }
+
+fn number(word: Str, least: F64) -> F64 {
+  if word.to_float() is some(value) and least <= value <= max_coordinate { return value }
+  fail Problem { message: "`{word}` isn't a number from {least} to {max_coordinate}" }
+}
+
+fn side(word: Str) -> Side {
+  if word.to_int() is some(pixels) and Side.of(pixels) is some(valid) { return valid }
+  fail Problem { message: "`{word}` isn't a whole number of pixels from 1 to 65535" }
+}
+
+fn color(word: Str) -> Rgb {
+  if colors.parse(word) is some(found) and found.alpha() == 255 {
+    return Rgb { red: found.red(), green: found.green(), blue: found.blue() }
+  }
+
+  fail Problem { message: "`{word}` isn't a solid color, such as tomato or #ff6347" }
+}

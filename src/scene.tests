@@ -1,0 +1,73 @@
+const header = "picture 40 30 white\n"
+
+fn mistake_in(text: Str) -> Text {
+  _ = parse(text) catch e { return "{e.line}: {e.message}" }
+  "no mistake"
+}
+
+test "each kind of shape is painted where its numbers say" {
+  scene = parse("""
+    # A comment, and then a blank line.
+
+    picture 40 30 #010203
+    rect 0 0 4 2 red
+    circle 20 5 3 #0f0
+      ellipse 32 5 6 2   blue
+    polygon 0 20 10 20 0 30 yellow
+    line 2 20 20 30 20 30 28 cyan
+    """)
+  pixels = scene.picture().pixels
+  expect scene.grid == Grid { width: 40, height: 30 }
+  expect pixels[1 * 40 + 3] == color("red")
+  expect pixels[2 * 40 + 3] == Rgb { red: 1, green: 2, blue: 3 }
+  expect pixels[5 * 40 + 21] == color("lime")
+  expect pixels[5 * 40 + 36] == color("blue")
+  expect pixels[21 * 40 + 1] == color("yellow")
+  expect pixels[25 * 40 + 30] == color("cyan")
+}
+
+test "a file from Windows is read too" {
+  expect parse("\u{feff}picture 4 3 white\r\nrect 0 0 1 1 red\r\n").layers.size == 1
+}
+
+test "a scene has to begin with its size, once" {
+  expect mistake_in("") == "1: a scene begins with `picture WIDTH HEIGHT COLOR`"
+  expect mistake_in("\nrect 0 0 1 1 red") == "2: a scene begins with `picture WIDTH HEIGHT COLOR`"
+  expect mistake_in(header + header) == "2: there's already a `picture` line"
+  size = each("0", "65536", "2.5", "wide")
+  expect mistake_in("picture {size} 9 red")
+    == "1: `{size}` isn't a whole number of pixels from 1 to 65535"
+}
+
+test "a mistake in a shape says what was expected" {
+  expect mistake_in(header + "blob 1 2 red")
+    == "2: `blob` isn't a shape. The shapes are rect, circle, ellipse, polygon, line"
+  expect mistake_in(header + "circle") == "2: expected `circle X Y RADIUS COLOR`"
+  expect mistake_in(header + "circle 1 2 3") == "2: expected `circle X Y RADIUS COLOR`"
+  expect mistake_in(header + "circle 1 2 red") == "2: `circle` takes X Y RADIUS"
+  expect mistake_in(header + "polygon 1 2 3 4 red") == "2: `polygon` takes X Y X Y X Y ..."
+  expect mistake_in(header + "line 1 2 3 4 5 6 red") == "2: `line` takes WIDTH X Y X Y ..."
+  expect mistake_in(header + "circle 1 2 0 red") == "2: `0` isn't a number from 0.001 to 1000000"
+}
+
+test "numbers are finite, and colors are solid" {
+  far = each("NaN", "inf", "1e7", "-1e7")
+  expect mistake_in(header + "circle {far} 2 3 red")
+    == "2: `{far}` isn't a number from -1000000 to 1000000"
+  paint = each("#ff000080", "transparent", "reddish")
+  expect mistake_in(header + "circle 1 2 3 {paint}")
+    == "2: `{paint}` isn't a solid color, such as tomato or #ff6347"
+}
+
+const vocabulary: List<Text> =
+  "rect circle ellipse polygon line red 0 0.001 7 -1e6 1e6".split(' ').map(word => "{word}")
+
+test "any line is painted or refused" (choices: List<u8>) {
+  line = choices.map(choice => vocabulary[Int(choice) % vocabulary.size]).join(" ")
+  scene = parse(header + line) catch e {
+    expect e.line == 2
+    return
+  }
+
+  expect scene.picture().pixels.size == 1200
+}
