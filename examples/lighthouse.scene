@@ -45,3 +45,9 @@ rect 284 91 56 8 #2c3e50
 line 2 286 91 286 82 338 82 338 91 #2c3e50
 polygon 289 59 312 36 335 59 #d9352c
 circle 312 34 4 #2c3e50
+
+# What would give it away. Rank 1 is uncovered last.
+protect 3 island polygon 194 320 220 274 261 250 373 246 420 270 458 321 340 336
+protect 2 stripes polygon 276 264 290 98 334 98 348 264
+protect 2 beam polygon 310 72 480 28 480 106
+protect 1 lantern circle 312 68 44

@@ -2,13 +2,14 @@
 import colors
 import vectors { vec2 }
 import ./image { Grid, Image, Rgb, Side }
+import ./regions { Rank, Ranking, Region }
 import ./shapes { Layer, Point, Shape }
 
 // These keep the geometry far from where floating point overflows or loses a pixel.
 const max_coordinate = 1_000_000.0
 const min_length = 0.001
 
-pub data Scene { grid: Grid, background: Rgb, layers: List<Layer> }
+pub data Scene { grid: Grid, background: Rgb, layers: List<Layer>, ranking: Ranking }
 
 pub fn Scene.picture(self) -> Image { shapes.paint(@grid, @background, @layers) }
 
@@ -38,20 +39,41 @@ const must_begin = "a scene begins with `picture WIDTH HEIGHT COLOR`"
 fn begin(words: [Str]) -> Scene {
   ["picture", width, height, background] = words else fail Problem { message: must_begin }
   grid = Grid { width: side(width), height: side(height) }
-  Scene { grid, background: color(background), layers: [] }
+  Scene { grid, background: color(background), layers: [], ranking: Ranking() }
 }
 
 fn Scene.add(edit self, words: [Str]) {
   require words.size > 0
 
-  if words[0] == "picture" { fail Problem { message: "there's already a `picture` line" } }
+  match words[0] {
+    "picture" => fail Problem { message: "there's already a `picture` line" }
+    "protect" => @ranking.add(region(words, @grid))
+    else => @layers.push(layer(words))
+  }
+}
+
+fn region(words: [Str], grid: Grid) -> Region {
+  [_, rank_word, name, kind, ..] = words
+    else fail Problem { message: "expected `protect RANK NAME SHAPE`" }
+
+  area = shape(shape_kind(kind), words[4..])
+  if not area.shows_in(grid) {
+    fail Problem { message: "`{name}` covers no pixel of the picture" }
+  }
+
+  Region { rank: rank(rank_word), name, shape: area }
+}
+
+fn layer(words: [Str]) -> Layer {
+  require words.size > 0
+
   kind = shape_kind(words[0])
   last = words.size - 1
   if last == 0 or words[last].to_float() is not none {
     fail Problem { message: "expected `{kind.name} {kind.numbers} COLOR`" }
   }
 
-  @layers.push(Layer { shape: shape(kind, words[1..last]), color: color(words[last]) })
+  Layer { shape: shape(kind, words[1..last]), color: color(words[last]) }
 }
 
 table Kind | numbers: Str {
@@ -104,6 +126,11 @@ fn number(word: Str, least: F64) -> F64 {
 fn side(word: Str) -> Side {
   if word.to_int() is some(pixels) and Side.of(pixels) is some(valid) { return valid }
   fail Problem { message: "`{word}` isn't a whole number of pixels from 1 to 65535" }
+}
+
+fn rank(word: Str) -> Rank {
+  if word.to_int() is some(place) and Rank.of(place) is some(valid) { return valid }
+  fail Problem { message: "`{word}` isn't a rank, which is a whole number from 1 up" }
 }
 
 fn color(word: Str) -> Rgb {

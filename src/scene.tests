@@ -59,8 +59,23 @@ test "numbers are finite, and colors are solid" {
     == "2: `{paint}` isn't a solid color, such as tomato or #ff6347"
 }
 
+test "a protected region has a rank, a name and a shape, and isn't painted" {
+  scene = parse(header + "protect 2 door rect 1 0 1 1")
+  expect scene.layers.is_empty()
+  expect scene.ranking.regions.map(each => (each.rank, each.name)) == [(2, "door")]
+  expect scene.ranking.release_stages(scene.grid)[..3] == [0, 1, 0]
+}
+
+test "a region that would protect nothing is a mistake" {
+  expect mistake_in(header + "protect 1 door") == "2: expected `protect RANK NAME SHAPE`"
+  expect mistake_in(header + "protect 0 door circle 5 5 5")
+    == "2: `0` isn't a rank, which is a whole number from 1 up"
+  expect mistake_in(header + "protect 1 door circle 500 5 5")
+    == "2: `door` covers no pixel of the picture"
+}
+
 const vocabulary: List<Text> =
-  "rect circle ellipse polygon line red 0 0.001 7 -1e6 1e6".split(' ').map(word => "{word}")
+  "protect rect circle ellipse polygon line red 0 0.001 7 -1e6 1e6".split(' ').map(word => "{word}")
 
 test "any line is painted or refused" (choices: List<u8>) {
   line = choices.map(choice => vocabulary[Int(choice) % vocabulary.size]).join(" ")

@@ -55,6 +55,18 @@ pub fn Shape.coverage(self, x: Int, y: Int) -> Opacity {
   image.opacity(0.5 - @outline.distance(point))
 }
 
+pub fn Shape.shows_in(self, grid: Grid) -> Bool {
+  (left, top) = nearest_pixel(grid, @low)
+  (right, bottom) = nearest_pixel(grid, @high)
+  for y in top..=bottom {
+    for x in left..=right {
+      if @coverage(x, y) > 0 { return true }
+    }
+  }
+
+  false
+}
+
 // Returns the distance from the point to the outline, which is negative inside it.
 fn Outline.distance(self, point: Point) -> F64 {
   match self {

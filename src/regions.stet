@@ -1,0 +1,64 @@
+// The regions that would give the answer away, and the stage of the round that releases each.
+//
+// Stage 0 uncovers what isn't protected. Each later stage releases one rank, and rank 1 goes last.
+import ./image { Grid }
+import ./shapes { Shape }
+
+pub type Rank = Int where it >= 1
+pub type Stage = Size
+
+pub data Region { rank: Rank, name: Text, shape: Shape }
+
+// A region holds every pixel that its shape would tint, so that it hides a smoothed edge too.
+pub fn Region.holds(self, grid: Grid, pixel: Size) -> Bool {
+  @shape.coverage(pixel % grid.width, pixel / grid.width) > 0
+}
+
+pub type Ranking {
+  pub readonly regions: List<Region>,
+  pub readonly ranks: List<Rank>,  // the ranks in use
+}
+  claim every region in @regions { @ranks.has(region.rank) }
+
+pub fn Ranking.new() -> Ranking { Ranking { regions: [], ranks: [] } }
+
+pub fn Ranking.add(edit self, take region: Region) {
+  claim @regions.size == old @regions.size + 1
+
+  @ranks.push_unique(region.rank)
+  @regions.push(region)
+}
+
+pub fn Ranking.last_stage(self) -> Stage { @ranks.size }
+
+pub fn Ranking.stage_of(self, rank: Rank) -> Stage {
+  claim result <= @last_stage()
+  claim if @ranks.has(rank) { result >= 1 }
+
+  @ranks.count(other => other >= rank)
+}
+
+pub proof fn more_telling_is_a_later_stage(ranking: Ranking, telling: Region, other: Region) {
+  require ranking.regions.has(telling), telling.rank < other.rank
+  claim ranking.stage_of(telling.rank) > ranking.stage_of(other.rank)
+}
+
+// Returns the stage that releases each pixel. Where regions overlap, the most telling one decides.
+pub fn Ranking.release_stages(self, grid: Grid) -> List<Stage> {
+  claim result.size == grid.area()
+  claim every pixel in 0..result.size {
+    every region in @regions {
+      if region.holds(grid, pixel) { result[pixel] >= @stage_of(region.rank) }
+    }
+  }
+
+  var stages: List<Stage> = List.filled(grid.area(), 0)
+  for region in @regions {
+    stage = @stage_of(region.rank)
+    for pixel in 0..stages.size {
+      if stages[pixel] < stage and region.holds(grid, pixel) { stages[pixel] = stage }
+    }
+  }
+
+  stages
+}
