@@ -1,0 +1,55 @@
+// The exact distance from every pixel to the nearest marked one, in time that's linear in the area.
+// This is the algorithm of Meijster, Roerdink and Hesselink.
+import ./image { Grid }
+
+// Returns squared distances. If nothing is marked, all are longer than the picture's diagonal.
+pub fn squared_to_nearest(grid: Grid, is_marked: fn(Size) -> Bool) -> List<Int> {
+  width = grid.width
+
+  // First find the distances within each column.
+  var distances = List.filled(grid.area(), width + grid.height)
+  for pixel in 0..distances.size {
+    if is_marked(pixel) {
+      distances[pixel] = 0
+    } else if pixel >= width {
+      distances[pixel] = distances[pixel - width] + 1
+    }
+  }
+
+  for pixel in reverse 0..distances.size - width {
+    distances[pixel] = min(distances[pixel], distances[pixel + width] + 1)
+  }
+
+  for y in 0..grid.height { combine_columns(edit distances[y * width..(y + 1) * width]) }
+  distances
+}
+
+// From pixel `first` of a row on, the nearest mark is in `column`, and `rise` rows away.
+type Run { first: Int, column: Int, rise: Int }
+
+fn Run.squared_distance(self, x: Int) -> Int { (x - @column) * (x - @column) + @rise * @rise }
+
+// Replaces a row's distances within columns by squared distances in any direction.
+fn combine_columns(edit row: [Int]) {
+  var runs = List<Run>()
+  for column, rise in row {
+    var next = Run { first: 0, column, rise }
+    while runs.last() is some(last)
+        and last.squared_distance(last.first) > next.squared_distance(last.first) {
+      _ = runs.pop()
+    }
+
+    if runs.last() is some(last) {
+      lead = next.squared_distance(0) - last.squared_distance(0)
+      next.first = 1 + lead.floor_div(2 * (column - last.column))
+    }
+
+    if next.first < row.size { runs.push(next) }
+  }
+
+  var end = row.size
+  for _, run in reverse runs {
+    for x in run.first..end { row[x] = run.squared_distance(x) }
+    end = run.first
+  }
+}
