@@ -1,0 +1,104 @@
+// The hand's movement, as a list of moves that each take one tick. A film sets a tick's length.
+import math { pi }
+import vectors { vec2 }
+import ./arcs { Arc }
+import ./image { Grid }
+import ./shapes { Point }
+import ./sponge { Contact, Sponge }
+import ./wall { Wall }
+
+// Average speeds, in sponge radii per tick.
+const wiping_speed = 0.1
+const carrying_speed = 0.25
+
+const starting_ticks = 8  // for getting any movement going, and stopping it
+const rinsing_ticks = 20
+
+// This far outside the frame, in sponge radii, neither the sponge nor its shadow can be seen.
+pub const out_of_sight = 2.0
+
+// `turn` is in radians, and `height` runs from 0, on the picture, to 1.
+pub data Pose { at: Point, turn: F64, height: F64 }
+pub type Action = carry | press(Contact) | rinse
+pub data Move { pose: Pose, action: Action }
+
+pub fn Move.apply(self, sponge: Sponge, edit wall: Wall) {
+  claim wall.stage == old wall.stage and wall.releases == old wall.releases
+  claim wall.grid == old wall.grid and wall.spread == old wall.spread
+
+  match @action {
+    :carry => {}
+    :press(contact) => sponge.press(edit wall, contact)
+    :rinse => wall.rinse()
+  }
+}
+
+// Where the sponge waits before the round.
+pub fn resting_pose(sponge: Sponge, grid: Grid) -> Pose {
+  below = F64(grid.height) + out_of_sight * sponge.radius
+  Pose { at: vec2(F64(grid.width) / 2.0, below), turn: 0.0, height: 1.0 }
+}
+
+// How long it takes to reach the arc and wipe along it.
+pub fn stroke_ticks(sponge: Sponge, from: Pose, arc: Arc) -> Int {
+  ticks(sponge, (arc.at(0.0) - from.at).length(), carrying_speed)
+    + ticks(sponge, arc.length(), wiping_speed)
+}
+
+// Carries the sponge to the arc and wipes along it, turning it as the wrist turns.
+pub fn stroke(sponge: Sponge, from: Pose, arc: Arc) -> List<Move> {
+  var moves = carry(sponge, from, Pose { at: arc.at(0.0), turn: -arc.sweep / 2.0, height: 0.0 })
+  var previous: Point? = none
+  count = ticks(sponge, arc.length(), wiping_speed)
+  for tick in 0..=count {
+    along = eased(tick, count)
+    pose = Pose { at: arc.at(along), turn: arc.sweep * (along - 0.5), height: 0.0 }
+    moves.push(Move { pose, action: :press(Contact { arc, from: previous, to: pose.at }) })
+    previous = pose.at
+  }
+
+  moves
+}
+
+// Carries the sponge out over the nearest edge, and rinses it there.
+pub fn rinse_trip(sponge: Sponge, grid: Grid, from: Pose) -> List<Move> {
+  margin = out_of_sight * sponge.radius
+  exits = [
+    vec2(from.at.x, F64(grid.height) + margin),
+    vec2(-margin, from.at.y),
+    vec2(F64(grid.width) + margin, from.at.y),
+    vec2(from.at.x, -margin),
+  ]
+  exit = exits.min_by(point => (point - from.at).length()) else panic("a frame has four edges")
+  pose = Pose { at: exit, turn: 0.0, height: 1.0 }
+  carry(sponge, from, pose) + List.filled(rinsing_ticks, Move { pose, action: :rinse })
+}
+
+// Lifts the sponge and swings it across. A long trip bows upward and lifts it higher.
+fn carry(sponge: Sponge, from: Pose, to: Pose) -> List<Move> {
+  distance = (to.at - from.at).length()
+  count = ticks(sponge, distance, carrying_speed)
+  lift = min(1.0, distance / (3.0 * sponge.radius))
+  List.filled_by(count, tick => {
+    along = eased(tick + 1, count)
+    hump = (along * pi).sin()
+    pose = Pose {
+      at: from.at.mix(to.at, along) - vec2(0.0, 0.1 * distance * hump),
+      turn: from.turn + (to.turn - from.turn) * along,
+      height: max(from.height + (to.height - from.height) * along, lift * hump),
+    }
+
+    Move { pose, action: :carry }
+  })
+}
+
+fn ticks(sponge: Sponge, distance: F64, speed: F64) -> Int {
+  cruising = (distance / (sponge.radius * speed)).to_int() else panic("distances are finite")
+  starting_ticks + cruising
+}
+
+// A hand speeds up and slows down smoothly. Returns the fraction of the way that it has gone.
+fn eased(tick: Int, count: Int) -> F64 {
+  time = F64(tick) / F64(count)
+  time * time * (3.0 - 2.0 * time)
+}
