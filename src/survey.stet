@@ -1,0 +1,128 @@
+// What the planner sees: where the sponge may go, and what's worth wiping. It never sees the
+// picture.
+import ./arcs { Arc }
+import ./distances
+import ./image { Grid }
+import ./regions { Stage }
+import ./shapes { Point }
+import ./sponge { Sponge }
+import ./wall { Wall, opaque }
+
+// How far the sponge's center may go outside the frame, in sponge radii.
+const overhang = 0.6
+
+// Grout right beside a protected region is worth this much of what the furthest grout is.
+const nearest_worth = 0.08
+
+// What stays the same all through a stage.
+pub type Terrain {
+  grid: Grid,
+  sponge: Sponge,
+  // Squared distances to what's protected. In the last stage, they're to the most telling regions,
+  // so that those are still approached from outside.
+  to_telling: List<Int>,
+  furthest: F64,
+  clearance: Int,  // the least of those at which the sponge touches nothing that's protected
+}
+
+pub fn Terrain.new(wall: Wall, sponge: Sponge, last_stage: Stage) -> Terrain {
+  telling = min(wall.stage + 1, last_stage)
+  to_telling = distances.squared_to_nearest(wall.grid, pixel => wall.releases[pixel] >= telling)
+  furthest = F64(to_telling.max() else panic("a picture has pixels")).sqrt()
+
+  // The extra allows for a center that's between pixels, or between two of an arc's probes.
+  gap = if wall.stage < last_stage { sponge.radius * 1.01 + 0.75 } else { 0.0 }
+  clearance = (gap * gap).ceil().to_int() else panic("a sponge is no larger than its picture")
+  Terrain { grid: wall.grid, sponge, to_telling, furthest, clearance }
+}
+
+// Returns whether the sponge may be pressed with its center here.
+pub fn Terrain.fits(self, center: Point) -> Bool {
+  margin = overhang * @sponge.radius
+  (x, y) = shapes.nearest_pixel(@grid, center)
+  (center - shapes.center_of(x, y)).max_abs_component() <= margin
+    and @to_telling[y * @grid.width + x] >= @clearance
+}
+
+// Grout that's further from the telling regions reveals less, so it's worth clearing sooner.
+fn Terrain.worth(self, pixel: Size) -> F64 {
+  remoteness = F64(@to_telling[pixel]).sqrt() / max(@furthest, 1.0)
+  nearest_worth + (1.0 - nearest_worth) * remoteness * remoteness
+}
+
+// A square of the picture. Strokes are judged by cells, so that a large picture costs no more.
+type Cell {
+  cover: F64 = 0.0,  // how much of it is hidden by grout that may be wiped, from 0 to 1
+  worth: F64 = 0.0,  // what wiping it would gain
+}
+
+// The grout that's left at one moment.
+pub type Survey {
+  radius: F64,
+  cell_side: Int,
+  columns: Int,
+  cells: List<Cell>,
+  // Dirty pixels where the sponge fits, at most one for each cell. The stage ends when there are
+  // none.
+  pub readonly targets: List<Point>,
+}
+
+pub fn Terrain.survey(self, wall: Wall) -> Survey {
+  cell_side = (@sponge.radius / 3.0).to_int_clamped(1, @grid.area())
+  columns = @grid.width.ceil_div(cell_side)
+  var cells = List<Cell>(), targets = List<Point>()
+  for top in 0..@grid.height by cell_side {
+    for left in 0..@grid.width by cell_side {
+      (cell, target) = @survey_cell(wall, left, top, cell_side)
+      cells.push(cell)
+      if target is some(point) { targets.push(point) }
+    }
+  }
+
+  Survey { radius: @sponge.radius, cell_side, columns, cells, targets }
+}
+
+fn Terrain.survey_cell(self, wall: Wall, left: Int, top: Int, side: Int) -> (Cell, Point?) {
+  var hiding = 0, target: Point? = none
+  for y in top..min(top + side, @grid.height) {
+    for x in left..min(left + side, @grid.width) {
+      pixel = y * @grid.width + x
+      if wall.grout[pixel] == 0 or wall.is_protected(pixel) { continue }
+      hiding += min(wall.grout[pixel], opaque)
+      if target is none and @to_telling[pixel] >= @clearance { target = shapes.center_of(x, y) }
+    }
+  }
+
+  // Even a speck has to be wiped in the end, so a target is worth something however thin it is.
+  cover = F64(hiding) / F64(opaque * side * side)
+  dirt = if target is none { cover } else { cover + 0.15 }
+  (Cell { cover, worth: dirt * @worth(top * @grid.width + left) }, target)
+}
+
+// What a stroke would pass over: its total worth, and its average cover.
+pub data Haul { worth: F64, cover: F64 }
+
+pub fn Survey.haul(self, arc: Arc) -> Haul {
+  stations = 1 + (2.0 * arc.length() / @radius).round().to_int_clamped(0, 1000)
+  var worth = 0.0, cover = 0.0
+  for station in 0..stations {
+    center = arc.at((F64(station) + 0.5) / F64(stations))
+    outward = (center - arc.pivot) / arc.reach
+    for lane in lanes {
+      cell = @cell_at(center + outward * (lane * @radius)) else continue
+      worth += cell.worth
+      cover += cell.cover
+    }
+  }
+
+  Haul { worth, cover: cover / F64(stations * lanes.size) }
+}
+
+// Where a stroke is sampled, across the sponge, in radii from its center.
+const lanes = [-0.64, -0.32, 0.0, 0.32, 0.64]
+
+fn Survey.cell_at(self, point: Point) -> Cell? {
+  column = try (point.x / F64(@cell_side)).floor().to_int(0, @columns - 1)
+  row = try (point.y / F64(@cell_side)).floor().to_int(0, @cells.size / @columns - 1)
+  @cells[row * @columns + column]
+}
