@@ -7,9 +7,12 @@ import ./shapes { Point }
 pub const min_reach = 2.5
 pub const max_reach = 12.0
 
-// The most that one stroke turns, in radians, and its greatest length, in sponge radii.
+// The length of a stroke that nothing cuts short, in sponge radii.
+pub const min_length = 3.0
+pub const max_length = 11.0
+
+// The most that one stroke turns, in radians.
 const max_sweep = 2.0 * pi / 3.0
-const max_length = 11.0
 
 // How far apart `grow` tries the sponge, in sponge radii.
 const probe_spacing = 0.125
@@ -29,24 +32,33 @@ pub fn Arc.length(self) -> F64 { @reach * @sweep.abs() }
 pub fn Arc.reversed(self) -> Arc { Arc { ..self, start: @start + @sweep, sweep: -@sweep } }
 
 // Extends an arc both ways for as long as `fits` accepts the sponge's center, and the wrist allows.
-// `angle` points from the pivot to `through`, which the caller has to know fits.
-pub fn grow(through: Point, angle: F64, reach: F64, radius: F64, fits: fn(Point) -> Bool) -> Arc {
-  pivot = through - direction(angle) * reach
-  step = probe_spacing * radius / reach
-  widest = min(max_sweep, max_length * radius / reach)
+// `angle` points from the pivot to `through`, which the caller has to know fits. `reach` and
+// `length` are in sponge radii.
+pub fn grow(
+  through: Point,
+  angle: F64,
+  reach: F64,
+  length: F64,
+  radius: F64,
+  fits: fn(Point) -> Bool,
+) -> Arc {
+  arm = reach * radius
+  pivot = through - direction(angle) * arm
+  step = probe_spacing / reach
+  widest = min(max_sweep, length / reach)
   var before = 0.0, sweep = 0.0, can_go_back = true, can_go_on = true
   while (can_go_back or can_go_on) and sweep + step <= widest {
     if can_go_back and (not can_go_on or before < sweep - before) {
-      can_go_back = fits(pivot + direction(angle - before - step) * reach)
+      can_go_back = fits(pivot + direction(angle - before - step) * arm)
       if can_go_back {
         before += step
         sweep += step
       }
     } else {
-      can_go_on = fits(pivot + direction(angle - before + sweep + step) * reach)
+      can_go_on = fits(pivot + direction(angle - before + sweep + step) * arm)
       if can_go_on { sweep += step }
     }
   }
 
-  Arc { pivot, reach, start: angle - before, sweep }
+  Arc { pivot, reach: arm, start: angle - before, sweep }
 }

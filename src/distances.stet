@@ -2,12 +2,15 @@
 // This is the algorithm of Meijster, Roerdink and Hesselink.
 import ./image { Grid }
 
-// Returns squared distances. If nothing is marked, all are longer than the picture's diagonal.
+// This is further than any picture's diagonal, or any sponge's radius.
+const far = 1_000_000
+
+// Returns squared distances. If nothing is marked, all are at least `far` squared.
 pub fn squared_to_nearest(grid: Grid, is_marked: fn(Size) -> Bool) -> List<Int> {
   width = grid.width
 
   // First find the distances within each column.
-  var distances = List.filled(grid.area(), width + grid.height)
+  var distances = List.filled(grid.area(), far)
   for pixel in 0..distances.size {
     if is_marked(pixel) {
       distances[pixel] = 0

@@ -10,7 +10,7 @@ test "matches a search of every mark" (width: SmallSide, height: SmallSide, spot
     if squares.min() is some(nearest) {
       expect distance == nearest
     } else {
-      expect distance > width * width + height * height
+      expect distance >= far * far
     }
   }
 }

@@ -7,7 +7,7 @@ import ./shapes { Point }
 import ./wall { Wall }
 
 // The sponge holds this much of its capacity without leaving a trace.
-const smear_free_fill = 0.3
+pub const smear_free_fill = 0.3
 
 // The units that a full sponge leaves on an average pixel.
 const full_smear = 210.0

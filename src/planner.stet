@@ -1,0 +1,94 @@
+// Chooses the strokes of a whole round, by rehearsing them on a copy of the wall.
+import math { pi }
+import random { Rng }
+import ./arcs { Arc }
+import ./motion { Move, Pose }
+import ./regions { Stage }
+import ./sponge { Sponge, smear_free_fill }
+import ./survey { Survey, Terrain }
+import ./wall { Wall }
+
+// How many arcs are tried for each stroke.
+const candidates = 160
+
+// The sponge is rinsed once it's this full.
+const rinse_fill = 0.62
+
+// A stroke over less cover than this is polishing, which a smearing sponge would spoil.
+const polishing_cover = 0.3
+
+// Returns the moves of each stage. Each begins and ends with the sponge rinsed and out of frame.
+pub fn plan(take wall: Wall, sponge: Sponge, last_stage: Stage, seed: Int) -> List<List<Move>> {
+  claim result.size == last_stage + 1
+
+  pose = motion.resting_pose(sponge, wall.grid)
+  var rehearsal = Rehearsal { wall, sponge, pose, rng: random.new(seed), moves: [] }
+  var stages = List<List<Move>>()
+  for stage in 0..last_stage + 1 {
+    rehearsal.wall.begin_stage(stage)
+    rehearsal.clear(Terrain(rehearsal.wall, sponge, last_stage))
+    stages.push(replace(edit rehearsal.moves, []))
+  }
+
+  stages
+}
+
+type Rehearsal { wall: Wall, sponge: Sponge, pose: Pose, rng: Rng, moves: List<Move> }
+
+// Wipes until no grout is left anywhere that the sponge fits.
+//
+// This ends, because each stroke either adds to the sponge's load or is followed by a rinse, and a
+// rinsed sponge always keeps something of the target that it passes over.
+fn Rehearsal.clear(edit self, terrain: Terrain) {
+  loop {
+    left = terrain.survey(@wall)
+    if left.targets.is_empty() { break }
+    arc = @best_arc(terrain, left)
+    if @wall.sponge_fill() > smear_free_fill and left.haul(arc).cover < polishing_cover {
+      @rinse()
+      continue
+    }
+
+    carried = @wall.carried
+    @perform(motion.stroke(@sponge, @pose, arc))
+    if @wall.sponge_fill() > rinse_fill or @wall.carried <= carried { @rinse() }
+  }
+
+  if @wall.carried > 0 { @rinse() }
+}
+
+// Tries arcs through random targets, and returns the one that gains the most for its time.
+fn Rehearsal.best_arc(edit self, terrain: Terrain, left: Survey) -> Arc {
+  var rated = List<(Arc, F64)>()
+  for _ in 0..candidates {
+    arc = @nearer_end_first(random_arc(edit @rng, terrain, left, @sponge))
+    rated.push((arc, left.haul(arc).worth / F64(motion.stroke_ticks(@sponge, @pose, arc))))
+  }
+
+  (rated.max_by(((_, rate)) => rate) else panic("there are candidates")).0
+}
+
+fn Rehearsal.nearer_end_first(self, arc: Arc) -> Arc {
+  is_backward = (arc.at(1.0) - @pose.at).length() < (arc.at(0.0) - @pose.at).length()
+  if is_backward { arc.reversed() } else { arc }
+}
+
+// The arm comes from below, so a pivot is under its stroke or to one side of it.
+fn random_arc(edit rng: Rng, terrain: Terrain, left: Survey, sponge: Sponge) -> Arc {
+  target = rng.choice(left.targets) else panic("a stroke is only planned for a target")
+  angle = -pi * rng.float()
+  reach = arcs.min_reach + (arcs.max_reach - arcs.min_reach) * rng.float()
+  length = arcs.min_length + (arcs.max_length - arcs.min_length) * rng.float()
+  arcs.grow(target, angle, reach, length, sponge.radius, center => terrain.fits(center))
+}
+
+fn Rehearsal.rinse(edit self) { @perform(motion.rinse_trip(@sponge, @wall.grid, @pose)) }
+
+fn Rehearsal.perform(edit self, take moves: List<Move>) {
+  for move in moves {
+    move.apply(@sponge, edit @wall)
+    @pose = move.pose
+  }
+
+  @moves.append(moves)
+}
