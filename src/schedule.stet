@@ -1,0 +1,99 @@
+// When each stage of a round begins, and what a right guess is worth as time passes.
+//
+// Frame 0 shows the untouched grout, and the stages share the frames after it.
+import ./regions { Stage }
+
+pub type Frame = Size
+pub type FrameRate = Int where 1 <= it <= 1000  // Times are written to the millisecond.
+pub type Prize = Int where 1 <= it <= 1_000_000_000
+
+pub type Schedule {
+  pub readonly starts: List<Frame>,  // the first frame of each stage, which is its release time
+  pub readonly last_frame: Frame,
+}
+  claim @starts.size >= 1 and @starts[0] == 1
+  claim every start in @starts { 1 <= start <= @last_frame }
+  claim every early in 0..@starts.size {
+    every late in early + 1..@starts.size { @starts[early] < @starts[late] }
+  }
+
+// Shares the frames among stages that take these numbers of ticks. Half of the time goes by the
+// work, so that the hand keeps a similar pace, and half evenly, so that a small region still leaves
+// time to guess. A stage with nothing to wipe gets one frame.
+pub fn Schedule.new(ticks: [Size], last_frame: Frame) -> Schedule {
+  require 1 <= ticks.size <= last_frame
+  claim result.starts.size == ticks.size and result.last_frame == last_frame
+
+  average = ticks.sum() / ticks.size
+  weights: List<Size> = ticks.map(work => if work == 0 { 0 } else { work + average })
+  var starts = List<Frame>()
+  var start = 1
+  var spare = last_frame - ticks.size
+  var weight_left = weights.sum()
+  for stage, weight in weights {
+    invariant weight_left == weights[stage..].sum() and starts.size == stage
+    invariant spare >= 0 and start + spare + (ticks.size - stage) == last_frame + 1
+
+    invariant if stage == 0 { start == 1 } else { starts[0] == 1 }
+
+    starts.push(start)
+    share = if weight == 0 { 0 } else { spare * weight / weight_left }
+    start += 1 + share
+    spare -= share
+    weight_left -= weight
+  }
+
+  Schedule { starts, last_frame }
+}
+
+pub fn Schedule.stage_at(self, frame: Frame) -> Stage {
+  claim result < @starts.size
+  claim every stage in 1..@starts.size { (result >= stage) == (frame >= @starts[stage]) }
+
+  var stage = 0
+  while stage + 1 < @starts.size and @starts[stage + 1] <= frame { stage += 1 }
+  stage
+}
+
+// Returns how many of its stage's ticks have passed by this frame. By its last, they all have.
+pub fn Schedule.ticks_by(self, frame: Frame, stage_ticks: Size) -> Size {
+  require frame <= @last_frame
+
+  stage = @stage_at(frame)
+  end = @starts.get(stage + 1) else (@last_frame + 1)
+  stage_ticks * (frame + 1 - @starts[stage]) / (end - @starts[stage])
+}
+
+// From this frame until the next step's, a right guess earns these points.
+pub data Step { frame: Frame, points: Int }
+
+// The points are looked at again each second and at each release, and listed if they've fallen.
+pub fn Schedule.steps(self, rate: FrameRate, prize: Prize) -> List<Step> {
+  claim result.size >= 2
+  claim result[0] == Step { frame: 0, points: prize }
+  claim result[result.size - 1] == Step { frame: @last_frame, points: 0 }
+  claim every at in 1..result.size {
+    result[at].frame > result[at - 1].frame and result[at].points < result[at - 1].points
+  }
+
+  var steps: List<Step> = [Step { frame: 0, points: prize }]
+  for frame in 1..@last_frame {
+    if frame % rate != 0 and not @starts[1..].has(frame) { continue }
+    points = @points_at(frame, prize)
+    if points < steps[steps.size - 1].points { steps.push(Step { frame, points }) }
+  }
+
+  steps.push(Step { frame: @last_frame, points: 0 })
+  steps
+}
+
+// Half of the prize drains away with time, and half is lost in equal parts at the releases.
+fn Schedule.points_at(self, frame: Frame, prize: Prize) -> Int {
+  require frame < @last_frame
+  claim result >= 1
+
+  ranks = @starts.size - 1
+  for_ranks = if ranks == 0 { 0 } else { prize / 2 }
+  for_hidden = if ranks == 0 { 0 } else { for_ranks * (ranks - @stage_at(frame)) / ranks }
+  for_hidden + ((prize - for_ranks) * (@last_frame - frame)).ceil_div(@last_frame)
+}
