@@ -1,0 +1,108 @@
+// A whole round: it's planned, timed, and then played a frame at a time.
+import ./image { Image }
+import ./motion { Move, Pose }
+import ./planner
+import ./regions { Ranking, Region }
+import ./render
+import ./scene { Scene }
+import ./schedule { Frame, Schedule }
+import ./sponge { Sponge }
+import ./wall { Wall }
+
+pub type Film {
+  pub readonly picture: Image,
+  pub readonly ranking: Ranking,
+  pub readonly schedule: Schedule,
+  pub readonly frame: Frame,
+  pub readonly wall: Wall,
+  sponge: Sponge,
+  stages: List<List<Move>>,
+  played: Size,  // the moves of this stage that have been made
+  pose: Pose,
+}
+  claim @wall.grid == @picture.grid and @frame <= @schedule.last_frame
+  claim @schedule.starts.size == @ranking.last_stage() + 1
+  claim @wall.stage == @schedule.stage_at(@frame)
+  claim every pixel in 0..@wall.releases.size {
+    every region in @ranking.regions {
+      if region.holds(@wall.grid, pixel) { @wall.releases[pixel] >= @ranking.stage_of(region.rank) }
+    }
+  }
+
+// Each stage needs a frame of its own.
+pub data TooShort { least_frames: Int }
+
+// Returns the film at frame 0.
+pub fn Film.new(scene: Scene, last_frame: Frame, seed: Int) -> Film {
+  claim fails == (last_frame <= scene.ranking.last_stage())
+  claim if succeeds {
+    result.picture == scene.picture() and identical(result.ranking, scene.ranking)
+  }
+
+  claim if succeeds {
+    result.frame == 0 and result.schedule.last_frame == last_frame
+  }
+
+  Scene { grid, ranking, .. } = scene
+  if last_frame <= ranking.last_stage() { fail TooShort { least_frames: ranking.last_stage() + 1 } }
+  sponge = Sponge.for_picture(grid)
+  coat = render.troweled_coat(grid, sponge)
+  wall = Wall(grid, coat, ranking.release_stages(grid), sponge.capacity())
+  stages = planner.plan(wall, sponge, ranking.last_stage(), seed)
+  schedule = Schedule(stages.map(moves => moves.size), last_frame)
+  pose = motion.resting_pose(sponge, grid)
+  picture = scene.picture()
+  Film { picture, ranking, schedule, frame: 0, wall, sponge, stages, played: 0, pose }
+}
+
+// Returns the first frame that may show any of the region.
+pub fn Film.release_of(self, region: Region) -> Frame {
+  @schedule.starts[@ranking.stage_of(region.rank)]
+}
+
+pub proof fn more_telling_is_released_later(film: Film, telling: Region, other: Region) {
+  require film.ranking.regions.has(telling), telling.rank < other.rank
+  claim film.release_of(telling) > film.release_of(other)
+
+  regions.more_telling_is_a_later_stage(film.ranking, telling, other)
+}
+
+pub fn Film.is_over(self) -> Bool { @frame == @schedule.last_frame }
+
+pub fn Film.advance(edit self) {
+  require not @is_over()
+  claim @frame == old @frame + 1 and @wall.spread == old @wall.spread
+  claim @picture == old @picture and @schedule == old @schedule
+  claim identical(@ranking, old @ranking)
+
+  frame = @frame + 1
+  stage = @schedule.stage_at(frame)
+  if stage != @wall.stage { @played = 0 }
+  due = @schedule.ticks_by(frame, @stages[stage].size)
+  @frame = frame
+  @wall.begin_stage(stage)
+  for move in @stages[stage][@played..due] {
+    move.apply(@sponge, edit @wall)
+    @pose = move.pose
+  }
+
+  @played = due
+}
+
+pub fn Film.image(self) -> Image {
+  // Nothing of a region shows before its release.
+  claim every region in @ranking.regions {
+    every pixel in 0..result.pixels.size {
+      if region.holds(@picture.grid, pixel) and @frame < @release_of(region) {
+        result.pixels[pixel] == render.hidden_color(@wall, @sponge, @pose, pixel)
+      }
+    }
+  }
+
+  // The last frame is the clean picture. This rests on the check below.
+  claim if @is_over() { result == @picture }
+
+  if not @is_over() { return render.draw(@picture, @wall, @sponge, @pose) }
+  if not @wall.is_clean() { panic("the plan left grout on the picture") }
+  render.draw(@picture, @wall, @sponge, none)
+}

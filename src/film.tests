@@ -1,0 +1,82 @@
+import ./scene
+
+type SmallSide = Int where 1 <= it <= 40
+type FewRanks = Int where 1 <= it <= 3
+
+// A circle whose center is taken modulo the picture's size.
+data Secret { rank: FewRanks, x: u8, y: u8, radius: SmallSide }
+
+// Paints each secret in a color that depends on its rank, with the most telling on top.
+fn scene_with(width: Int, height: Int, secrets: [Secret], colors: [Str]) -> Scene {
+  var text = "picture {width} {height} {colors[0]}\n"
+  for secret in secrets.sorted_by(each => -each.rank) {
+    shape = "circle {Int(secret.x) % width} {Int(secret.y) % height} {secret.radius}"
+    text.add("{shape} {colors[secret.rank]}\nprotect {secret.rank} secret {shape}\n")
+  }
+
+  scene.parse(text)
+}
+
+test "repainting a region changes no frame before its release" (
+  width: SmallSide,
+  height: SmallSide,
+  first: Secret,
+  others: List<Secret>,
+  spare_frames: SmallSide,
+  seed: Int,
+) {
+  set_time_limit(120s)
+  secrets = [first] + others.first_items(3)
+  var colors: List<Str> = ["green", "navy", "navy", "navy"]
+  original = scene_with(width, height, secrets, colors)
+  colors[first.rank] = "yellow"
+  repainted = scene_with(width, height, secrets, colors)
+
+  var film = Film(original, 3 + spare_frames, seed), twin = Film(repainted, 3 + spare_frames, seed)
+  region =
+    film.ranking.regions.first_where(each => each.rank == first.rank) else panic("it's there")
+  while not film.is_over() {
+    if film.frame < film.release_of(region) { expect film.image() == twin.image() }
+    film.advance()
+    twin.advance()
+    on_picture = film.wall.grout.sum(units => Int(units))
+    expect on_picture + film.wall.carried + film.wall.rinsed == film.wall.spread
+  }
+
+  expect film.image() == original.picture() and twin.image() == repainted.picture()
+  expect film.wall.rinsed == film.wall.spread
+}
+
+const palette: List<Str> = ["green", "red", "blue", "yellow"]
+
+const apart: List<Secret> = [
+  Secret { rank: 1, x: 15, y: 15, radius: 8 },
+  Secret { rank: 2, x: 60, y: 40, radius: 8 },
+]
+
+test "the first frame shows nothing of the picture" {
+  other = scene_with(80, 60, [], ["white"])
+  expect Film(scene_with(80, 60, apart, palette), 9, 1).image() == Film(other, 9, 1).image()
+}
+
+test "a region is in plain view before the next one is released" {
+  var film = Film(scene_with(80, 60, apart, palette), 60, 1)
+  while film.frame + 1 < film.schedule.starts[2] { film.advance() }
+  shown = film.image().pixels
+  expect shown[40 * 80 + 60] == film.picture.pixels[40 * 80 + 60]
+  expect shown[15 * 80 + 15] != film.picture.pixels[15 * 80 + 15]
+}
+
+test "the picture comes out gradually" {
+  var film = Film(scene_with(80, 60, apart, palette), 200, 1)
+  while not film.is_over() {
+    before = film.wall.on_picture()
+    film.advance()
+    expect (before - film.wall.on_picture()).abs() < film.wall.spread / 20
+  }
+}
+
+test "a film needs a frame for each stage" {
+  expect Film(scene_with(80, 60, apart, palette), 2, 1) fails TooShort { least_frames: 3 }
+  expect Film(scene_with(80, 60, apart, palette), 3, 1).schedule.starts == [1, 2, 3]
+}
