@@ -15,7 +15,7 @@ type Command =
 
 data Round {
   seconds: Seconds = 40,  // how long the round lasts
-  fps: FrameRate = 15,    // frames a second
+  fps: FrameRate = 20,    // frames a second
   points: Prize = 1000,   // what a right guess earns at the start
   seed: Int = 1,          // another seed gives other strokes
 }

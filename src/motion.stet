@@ -8,7 +8,8 @@ import ./sponge { Contact, Sponge }
 import ./wall { Wall }
 
 // Average speeds, in sponge radii per tick.
-const wiping_speed = 0.1
+const dragging_speed = 0.04   // through grout that hides everything
+const polishing_speed = 0.16  // over a clean surface
 const carrying_speed = 0.25
 
 const starting_ticks = 8  // for getting any movement going, and stopping it
@@ -39,17 +40,20 @@ pub fn resting_pose(sponge: Sponge, grid: Grid) -> Pose {
   Pose { at: vec2(F64(grid.width) / 2.0, below), turn: 0.0, height: 1.0 }
 }
 
-// How long it takes to reach the arc and wipe along it.
-pub fn stroke_ticks(sponge: Sponge, from: Pose, arc: Arc) -> Int {
+// How many ticks it would take to reach the arc and wipe along it, if no grout held the sponge
+// back.
+pub fn effort(sponge: Sponge, from: Pose, arc: Arc) -> Int {
   ticks(sponge, (arc.at(0.0) - from.at).length(), carrying_speed)
-    + ticks(sponge, arc.length(), wiping_speed)
+    + ticks(sponge, arc.length(), polishing_speed)
 }
 
-// Carries the sponge to the arc and wipes along it, turning it as the wrist turns.
-pub fn stroke(sponge: Sponge, from: Pose, arc: Arc) -> List<Move> {
+// Carries the sponge to the arc and wipes along it, turning it as the wrist turns. The more `cover`
+// there is on its way, from 0 to 1, the slower it goes, which gives the audience time to look.
+pub fn stroke(sponge: Sponge, from: Pose, arc: Arc, cover: F64) -> List<Move> {
   var moves = carry(sponge, from, Pose { at: arc.at(0.0), turn: -arc.sweep / 2.0, height: 0.0 })
   var previous: Point? = none
-  count = ticks(sponge, arc.length(), wiping_speed)
+  speed = 1.0 / (cover / dragging_speed + (1.0 - cover) / polishing_speed)
+  count = ticks(sponge, arc.length(), speed)
   for tick in 0..=count {
     along = eased(tick, count)
     pose = Pose { at: arc.at(along), turn: arc.sweep * (along - 0.5), height: 0.0 }

@@ -35,7 +35,7 @@ pub fn plan(take wall: Wall, sponge: Sponge, last_stage: Stage, seed: Int) -> Li
 
 type Rehearsal { wall: Wall, sponge: Sponge, pose: Pose, rng: Rng, moves: List<Move> }
 
-// Wipes until no grout is left anywhere that the sponge fits.
+// Wipes until no grout is left but what's protected, and a fringe around that.
 //
 // This ends, because each stroke either adds to the sponge's load or is followed by a rinse, and a
 // rinsed sponge always keeps something of the target that it passes over.
@@ -44,13 +44,14 @@ fn Rehearsal.clear(edit self, terrain: Terrain) {
     left = terrain.survey(@wall)
     if left.targets.is_empty() { break }
     arc = @best_arc(terrain, left)
-    if @wall.sponge_fill() > smear_free_fill and left.haul(arc).cover < polishing_cover {
+    cover = left.haul(arc).cover
+    if @wall.sponge_fill() > smear_free_fill and cover < polishing_cover {
       @rinse()
       continue
     }
 
     carried = @wall.carried
-    @perform(motion.stroke(@sponge, @pose, arc))
+    @perform(motion.stroke(@sponge, @pose, arc, cover))
     if @wall.sponge_fill() > rinse_fill or @wall.carried <= carried { @rinse() }
   }
 
@@ -62,7 +63,7 @@ fn Rehearsal.best_arc(edit self, terrain: Terrain, left: Survey) -> Arc {
   var rated = List<(Arc, F64)>()
   for _ in 0..candidates {
     arc = @nearer_end_first(random_arc(edit @rng, terrain, left, @sponge))
-    rated.push((arc, left.haul(arc).worth / F64(motion.stroke_ticks(@sponge, @pose, arc))))
+    rated.push((arc, left.haul(arc).worth / F64(motion.effort(@sponge, @pose, arc))))
   }
 
   (rated.max_by(((_, rate)) => rate) else panic("there are candidates")).0

@@ -66,7 +66,7 @@ fn check_round(grid: Grid, blocks: [Block], seed: Int) {
 
     expect wall.carried == 0 and is_out_of_frame(grid, pose.at, 1.9 * tool.radius)
     for pixel, units in wall.grout {
-      expect units == 0 or is_near_protected(wall, center(wall, pixel), 1.02 * tool.radius + 1.0)
+      expect units == 0 or is_near_protected(wall, center(wall, pixel), 1.5 * tool.radius)
     }
   }
 

@@ -12,6 +12,9 @@ pub const smear_free_fill = 0.3
 // The units that a full sponge leaves on an average pixel.
 const full_smear = 210.0
 
+// A wet sponge takes up any film that's thinner, so no stroke is spent on grout nobody can see.
+const thinnest_film = 8
+
 // The outer part of the radius, where the sponge presses less and less.
 const soft_rim = 0.22
 
@@ -58,7 +61,8 @@ pub fn Sponge.press(self, edit wall: Wall, contact: Contact) {
         0.0
       }
 
-      wall.exchange(pixel, u8((had + (target - had) * share).round().to_int_clamped(0, 255)))
+      units = u8((had + (target - had) * share).round().to_int_clamped(0, 255))
+      wall.exchange(pixel, if units < thinnest_film { 0 } else { units })
     }
   }
 }

@@ -11,6 +11,10 @@ import ./wall { Wall, opaque }
 // How far the sponge's center may go outside the frame, in sponge radii.
 const overhang = 0.6
 
+// Grout within this many sponge radii of a protected region can wait for a later stage. Dabbing it
+// all away would be dull to watch, and would trace the region's outline.
+const fringe = 1.5
+
 // Grout right beside a protected region is worth this much of what the furthest grout is.
 const nearest_worth = 0.08
 
@@ -22,7 +26,8 @@ pub type Terrain {
   // so that those are still approached from outside.
   to_telling: List<Int>,
   furthest: F64,
-  clearance: Int,  // the least of those at which the sponge touches nothing that's protected
+  clearance: Int,   // the least of those at which the sponge touches nothing that's protected
+  fringe_end: Int,  // the least of those that's beyond the fringe
 }
 
 pub fn Terrain.new(wall: Wall, sponge: Sponge, last_stage: Stage) -> Terrain {
@@ -30,10 +35,26 @@ pub fn Terrain.new(wall: Wall, sponge: Sponge, last_stage: Stage) -> Terrain {
   to_telling = distances.squared_to_nearest(wall.grid, pixel => wall.releases[pixel] >= telling)
   furthest = F64(to_telling.max() else panic("a picture has pixels")).sqrt()
 
-  // The extra allows for a center that's between pixels, or between two of an arc's probes.
-  gap = if wall.stage < last_stage { sponge.radius * 1.01 + 0.75 } else { 0.0 }
-  clearance = (gap * gap).ceil().to_int() else panic("a sponge is no larger than its picture")
-  Terrain { grid: wall.grid, sponge, to_telling, furthest, clearance }
+  var terrain = Terrain {
+    grid: wall.grid,
+    sponge,
+    to_telling,
+    furthest,
+    clearance: 0,
+    fringe_end: 0,
+  }
+
+  if wall.stage < last_stage {
+    // The extra allows for a center that's between pixels, or between two of an arc's probes.
+    terrain.clearance = squared(sponge.radius * 1.01 + 0.75)
+    terrain.fringe_end = max(terrain.clearance, squared(sponge.radius * fringe))
+  }
+
+  terrain
+}
+
+fn squared(distance: F64) -> Int {
+  (distance * distance).ceil().to_int() else panic("a sponge is no larger than its picture")
 }
 
 // Returns whether the sponge may be pressed with its center here.
@@ -62,7 +83,7 @@ pub type Survey {
   cell_side: Int,
   columns: Int,
   cells: List<Cell>,
-  // Dirty pixels where the sponge fits, at most one for each cell. The stage ends when there are
+  // Dirty pixels beyond the fringe, at most one for each cell. The stage ends when there are
   // none.
   pub readonly targets: List<Point>,
 }
@@ -89,7 +110,7 @@ fn Terrain.survey_cell(self, wall: Wall, left: Int, top: Int, side: Int) -> (Cel
       pixel = y * @grid.width + x
       if wall.grout[pixel] == 0 or wall.is_protected(pixel) { continue }
       hiding += min(wall.grout[pixel], opaque)
-      if target is none and @to_telling[pixel] >= @clearance { target = shapes.center_of(x, y) }
+      if target is none and @to_telling[pixel] >= @fringe_end { target = shapes.center_of(x, y) }
     }
   }
 

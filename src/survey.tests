@@ -35,10 +35,10 @@ test "grout is worth more the further it is from what's protected" {
   expect survey.haul(upright_arc(20.0)).cover == 1.0
 }
 
-test "the last speck that the sponge can reach is a target" {
+test "the last speck is a target, but the fringe of a protected region isn't" {
   var wall = walled()
   for pixel in 0..grid.area() {
-    if pixel % 100 < 74 {
+    if pixel % 100 < 72 {
       wall.exchange(pixel, if pixel == 705 { 1 } else { 0 })
     }
   }
