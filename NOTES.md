@@ -14,3 +14,23 @@
 4. The last frame is exactly the clean picture.
 5. Waiting never earns a guesser more points, and the clean picture earns none.
 6. Every stroke is a curve that a wrist could make, and the sponge is only rinsed out of frame.
+
+## Other rules
+- Frame 0 is all grout. The round then has a stage for what isn't protected, and one for each rank.
+- Regions of one rank are released together. A pixel in several regions waits for the most telling.
+- A region holds every pixel that its shape would tint. One that holds none is a mistake in the scene.
+- Within a stage, grout counts as less revealing the further it is from what's still protected. The
+  colors underneath never affect the strokes.
+- Grout within 1.5 sponge radii of a protected region may stay until that region's release, so a
+  small region beside a more telling one can show later than its own release time.
+- The sponge's radius is 1/14 of the square root of the picture's area, and at least 3 pixels.
+- A wrist's stroke is an arc around a pivot 2.5 to 12 sponge radii away. It turns by at most 120
+  degrees, and is at most 11 radii long.
+- Half of the round's time is shared among the stages by their work, and half evenly. The hand goes
+  as fast as that takes, so a very short round looks hurried. A round needs a frame for each stage.
+- Half of the points drain away with time, and half are lost in equal parts at the releases. With
+  nothing protected, they all go with time. They change each second and at each release.
+- points.csv names no region. It's written last, so a folder without it holds an unfinished film.
+- The same scene and options give the same files.
+- A picture's sides are 1 to 65,535 pixels. Coordinates are within a million of 0, lengths are at
+  least 0.001, and colors are solid. A comment takes a whole line.
