@@ -64,6 +64,7 @@ pub proof fn more_telling_is_released_later(film: Film, telling: Region, other: 
   require film.ranking.regions.has(telling), telling.rank < other.rank
   claim film.release_of(telling) > film.release_of(other)
 
+  // Its stage is later, and a schedule starts its stages in order.
   regions.more_telling_is_a_later_stage(film.ranking, telling, other)
 }
 
