@@ -80,3 +80,59 @@ test "a film needs a frame for each stage" {
   expect Film(scene_with(80, 60, apart, palette), 2, 1) fails TooShort { least_frames: 3 }
   expect Film(scene_with(80, 60, apart, palette), 3, 1).schedule.starts == [1, 2, 3]
 }
+
+// The region's pixels that aren't in any more telling region.
+fn own_pixels(drawn: Scene, region: Region) -> List<Size> {
+  more_telling = drawn.ranking.regions.filter(other => other.rank < region.rank)
+  pixels: List<Size> = List.filled_by(drawn.grid.area(), pixel => pixel)
+  pixels.filter(pixel => {
+    region.holds(drawn.grid, pixel) and not more_telling.any(each => each.holds(drawn.grid, pixel))
+  })
+}
+
+// Plays a round, and looks at each less telling region in the frame before each release.
+fn check_turns(drawn: Scene, last_frame: Frame, seed: Int) {
+  var film = Film(drawn, last_frame, seed)
+  while not film.is_over() {
+    next = drawn.ranking.regions.first_where(each => film.release_of(each) == film.frame + 1)
+    if next is some(telling) {
+      shown = film.image().pixels
+      for region in drawn.ranking.regions.filter(each => each.rank > telling.rank) {
+        own = own_pixels(drawn, region)
+        bare = own.filter(pixel => film.wall.grout[pixel] == 0)
+        expect bare.size > 0 and 2 * bare.size >= own.size
+        expect bare.all(pixel => shown[pixel] == film.picture.pixels[pixel])
+      }
+    }
+
+    film.advance()
+  }
+}
+
+test "a nose that's close below the eyes has its turn before them" {
+  set_time_limit(120s)
+  face = scene.parse("""
+    picture 320 240 skyblue
+    circle 160 120 70 wheat
+    circle 135 105 8 black
+    circle 185 105 8 black
+    circle 160 125 6 red
+    line 4 135 150 160 158 185 150 brown
+    protect 1 eyes rect 120 95 80 20
+    protect 2 nose circle 160 125 8
+    protect 3 mouth rect 130 145 60 16
+    """)
+  check_turns(face, each(4, 800), 1)
+}
+
+test "so does a gap that's too narrow for the sponge" {
+  set_time_limit(120s)
+  gap = scene.parse("""
+    picture 320 240 white
+    rect 156 100 8 40 red
+    protect 1 left rect 100 80 56 80
+    protect 1 right rect 164 80 56 80
+    protect 2 gap rect 156 100 8 40
+    """)
+  check_turns(gap, 3, 1)
+}

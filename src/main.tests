@@ -5,8 +5,33 @@ const flag = "picture 2 1 blue\nrect 1 0 1 1 red\n"
 const broken = flag + "circle 1 1 red\n"
 const door = "picture 30 20 blue\nrect 20 5 6 9 red\nprotect 1 door rect 20 5 6 9\n"
 
+const freckle =
+  "picture 30 30 red\nprotect 2 freckle rect 10 10 4 4\nprotect 1 face rect 5 5 20 20\n"
+
+const bridge = """
+  picture 30 30 red
+  protect 1 left rect 0 0 15 30
+  protect 2 right rect 15 0 15 30
+  protect 3 bridge rect 10 10 10 4
+  protect 4 speck rect 2 2 2 2
+  """
+
+const cheek = """
+  picture 30 30 red
+  protect 2 face rect 5 5 20 20
+  protect 2 cheek rect 6 16 4 4
+  protect 1 eye rect 10 10 4 4
+  """
+
 fn with_tool(steps: fn()) {
-  files: [(Str, [u8])] = [("flag", flag), ("broken", broken), ("door", door)]
+  files: [(Str, [u8])] = [
+    ("flag", flag),
+    ("broken", broken),
+    ("door", door),
+    ("freckle", freckle),
+    ("bridge", bridge),
+    ("cheek", cheek),
+  ]
   scenarios.run(main, autostart: false, files: files, steps)
 }
 
@@ -81,5 +106,30 @@ test "each kind of failure has its exit code" with scenarios {
     expect run_command("preview broken out") == failure(1, "line 3: `circle` takes X Y RADIUS")
     expect run_command("preview absent out") == failure(2, "\"absent\": no such file or folder")
     expect run_command("preview flag no/out") == failure(3, "\"no/out\": no such file or folder")
+  })
+}
+
+test "a region that more telling ones cover is refused, and nothing is written" with scenarios {
+  with_tool(() => {
+    expect run_command("film freckle out --seconds 10 --fps 2")
+      == failure(1, "line 2: more telling regions cover all of `freckle`")
+    expect run_command("preview bridge out")
+      == failure(1, "line 4: more telling regions cover all of `bridge`")
+    expect run_command("preview out out.ppm") == failure(2, "\"out\": no such file or folder")
+  })
+}
+
+test "regions of one rank may cover each other" with scenarios {
+  with_tool(() => {
+    expect run_command("film cheek out --seconds 3 --fps 1") == CommandResult {
+      stdout: """
+        frame-0000.ppm to frame-0003.ppm, at 1 a second
+        face (rank 2) is hidden until 2.000 s, frame 2
+        cheek (rank 2) is hidden until 2.000 s, frame 2
+        eye (rank 1) is hidden until 3.000 s, frame 3
+        grout: 165949 units spread = 0 on the picture + 0 in the sponge + 165949 rinsed away
+
+        """,
+    }
   })
 }
