@@ -1,4 +1,6 @@
+import vectors { vec2 }
 import ./scene
+import ./shapes { Shape }
 
 type SmallSide = Int where 1 <= it <= 40
 type FewRanks = Int where 1 <= it <= 3
@@ -135,4 +137,45 @@ test "so does a gap that's too narrow for the sponge" {
     protect 2 gap rect 156 100 8 40
     """)
   check_turns(gap, 3, 1)
+}
+
+type Span = Int where 1 <= it <= 20
+
+// A rectangle whose corner is taken modulo the picture's size.
+data Patch { rank: FewRanks, x: u8, y: u8, width: Span, height: Span }
+
+test "in any scene that's accepted, each region has its turn before a more telling one" (
+  width: SmallSide,
+  height: SmallSide,
+  patches: List<Patch>,
+  spare_frames: Span,
+  seed: Int,
+) {
+  set_time_limit(120s)
+  var lines: List<Text> = ["picture {width} {height} red"]
+  var drawn = scene.parse(lines[0])
+  for patch in patches.first_items(6) {
+    (x, y) = (Int(patch.x) % width, Int(patch.y) % height)
+    lines.push("protect {patch.rank} patch rect {x} {y} {patch.width} {patch.height}")
+    shape = Shape.rectangle(vec2(F64(x), F64(y)), vec2(F64(patch.width), F64(patch.height)))
+    drawn.ranking.add(Region { rank: patch.rank, name: "patch", shape })
+  }
+
+  // Each region with no pixels of its own is refused in turn, and the host takes it out.
+  var line = 2
+  for region in drawn.ranking.regions {
+    if own_pixels(drawn, region).is_empty() {
+      expect scene.parse(lines.join("\n")) fails scene.Mistake {
+        line,
+        message: "more telling regions cover all of `patch`",
+      }
+
+      _ = lines.remove(line - 1)
+    } else {
+      line += 1
+    }
+  }
+
+  accepted = scene.parse(lines.join("\n"))
+  check_turns(accepted, accepted.ranking.last_stage() + spare_frames, seed)
 }
