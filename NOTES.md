@@ -1,11 +1,7 @@
 # Notes
 
 ## Open questions about the spec
-- **Who sets a release time?** The spec has the host rank the regions, and no more. So the program
-  works the times out from the ranks and the length of the round, and tells the host.
-- **Which way do ranks run?** Rank 1 is taken to be the most telling, so it's uncovered last.
-- **Is there any sound?** The spec's last line names WAV, but nothing in it makes a sound, so none is
-  written.
+None.
 
 ## What must always hold
 1. Nobody sees any pixel of a protected region before its release time.
@@ -16,9 +12,13 @@
 6. Every stroke is a curve that a wrist could make, and the sponge is only rinsed out of frame.
 
 ## Other rules
+- The program works out the release times, from the ranks and the length of the round. There's no
+  sound.
 - Frame 0 is all grout. The round then has a stage for what isn't protected, and one for each rank.
 - Regions of one rank are released together. A pixel in several regions waits for the most telling.
 - A region holds every pixel that its shape would tint. One that holds none is a mistake in the scene.
+- A region with no own pixels is reported only if the scene has no other mistake. Of several, it's
+  the first in the file.
 - Within a stage, grout counts as less revealing the further it is from what's still protected. The
   colors underneath never affect the strokes.
 - Grout within 1.5 sponge radii of a protected region may stay until that region's release, so a

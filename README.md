@@ -56,6 +56,9 @@ A shape and a color paint over what came before. A color is a CSS name or a hex 
 the most telling, and goes last. The name is one word. The grout that's left takes roughly the
 region's shape, so if an outline would be a clue, protect a plainer and larger one.
 
+A region's own pixels are those that aren't in any more telling region. A region with none is a
+mistake in the scene. Regions of one rank may cover each other.
+
 ## How sure it is
 
 **Proved**

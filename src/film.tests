@@ -8,15 +8,22 @@ type FewRanks = Int where 1 <= it <= 3
 // A circle whose center is taken modulo the picture's size.
 data Secret { rank: FewRanks, x: u8, y: u8, radius: SmallSide }
 
-// Paints each secret in a color that depends on its rank, with the most telling on top.
+// Paints each secret in a color that depends on its rank, with the most telling on top. One that
+// more telling ones cover can't have a region, so it's only painted.
 fn scene_with(width: Int, height: Int, secrets: [Secret], colors: [Str]) -> Scene {
-  var text = "picture {width} {height} {colors[0]}\n"
+  var lines: List<Text> = ["picture {width} {height} {colors[0]}"]
   for secret in secrets.sorted_by(each => -each.rank) {
     shape = "circle {Int(secret.x) % width} {Int(secret.y) % height} {secret.radius}"
-    text.add("{shape} {colors[secret.rank]}\nprotect {secret.rank} secret {shape}\n")
+    lines.append(["{shape} {colors[secret.rank]}", "protect {secret.rank} secret {shape}"])
   }
 
-  scene.parse(text)
+  loop {
+    return scene.parse(lines.join("\n")) catch e {
+      expect e.message == "more telling regions cover all of `secret`"
+      _ = lines.remove(e.line - 1)
+      continue
+    }
+  }
 }
 
 test "repainting a region changes no frame before its release" (
@@ -35,8 +42,8 @@ test "repainting a region changes no frame before its release" (
   repainted = scene_with(width, height, secrets, colors)
 
   var film = Film(original, 3 + spare_frames, seed), twin = Film(repainted, 3 + spare_frames, seed)
-  region =
-    film.ranking.regions.first_where(each => each.rank == first.rank) else panic("it's there")
+  region = film.ranking.regions.first_where(each => each.rank <= first.rank)
+    else panic("it's there, or else what covers it is")
   while not film.is_over() {
     if film.frame < film.release_of(region) { expect film.image() == twin.image() }
     film.advance()

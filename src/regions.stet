@@ -43,6 +43,13 @@ pub proof fn more_telling_is_a_later_stage(ranking: Ranking, telling: Region, ot
   claim ranking.stage_of(telling.rank) > ranking.stage_of(other.rank)
 }
 
+// A region's own pixels are those that aren't in any more telling region.
+pub fn Ranking.has_own_pixels(self, region: Region, grid: Grid) -> Bool {
+  region.shape.tints_any(grid, pixel => {
+    not @regions.any(other => other.rank < region.rank and other.holds(grid, pixel))
+  })
+}
+
 // Returns the stage that releases each pixel. Where regions overlap, the most telling one decides.
 pub fn Ranking.release_stages(self, grid: Grid) -> List<Stage> {
   claim result.size == grid.area()

@@ -21,6 +21,7 @@ type Problem { message: Text }
 
 pub fn parse(text: Str) -> Scene {
   var scene: Scene? = none
+  var region_lines = List<Int>()
   for index, line in text.trim_prefix("\u{feff}").lines() {
     words = line.words().list()
     if words.is_empty() or words[0].starts_with("#") { continue }
@@ -29,9 +30,19 @@ pub fn parse(text: Str) -> Scene {
     } catch problem {
       fail Mistake { line: index + 1, message: problem.message }
     }
+
+    if words[0] == "protect" { region_lines.push(index + 1) }
   }
 
-  scene else fail Mistake { line: 1, message: must_begin }
+  whole = scene else fail Mistake { line: 1, message: must_begin }
+  for at, each in whole.ranking.regions {
+    if not whole.ranking.has_own_pixels(each, whole.grid) {
+      message = "more telling regions cover all of `{each.name}`"
+      fail Mistake { line: region_lines[at], message }
+    }
+  }
+
+  whole
 }
 
 const must_begin = "a scene begins with `picture WIDTH HEIGHT COLOR`"

@@ -74,6 +74,21 @@ test "a region that would protect nothing is a mistake" {
     == "2: `door` covers no pixel of the picture"
 }
 
+test "a region needs a pixel of its own, inside the picture" {
+  covered = header + "# A comment\nprotect 2 door rect 30 0 50 2\nrect 0 0 1 1 red\n"
+  expect mistake_in(covered + "protect 1 wall rect 30 0 10 2")
+    == "3: more telling regions cover all of `door`"
+  expect mistake_in(covered + "protect 1 wall rect 30 0 9 2") == "no mistake"
+  expect mistake_in(covered + "protect {each(2, 3)} wall rect 20 0 20 2") == "no mistake"
+}
+
+test "any other mistake is reported ahead of a covered region" {
+  covered = header + "protect 2 door circle 5 5 2\nprotect 1 wall circle 5 5 4\n"
+  expect mistake_in(covered + "circle 1 2 red") == "4: `circle` takes X Y RADIUS"
+  expect mistake_in(covered + "protect 1 moon circle 500 5 5")
+    == "4: `moon` covers no pixel of the picture"
+}
+
 const vocabulary: List<Text> =
   "protect rect circle ellipse polygon line red 0 0.001 7 -1e6 1e6".split(' ').map(word => "{word}")
 

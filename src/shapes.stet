@@ -55,12 +55,15 @@ pub fn Shape.coverage(self, x: Int, y: Int) -> Opacity {
   image.opacity(0.5 - @outline.distance(point))
 }
 
-pub fn Shape.shows_in(self, grid: Grid) -> Bool {
+pub fn Shape.shows_in(self, grid: Grid) -> Bool { @tints_any(grid, _ => true) }
+
+// Returns whether the shape tints any pixel that's wanted.
+pub fn Shape.tints_any(self, grid: Grid, is_wanted: fn(Size) -> Bool) -> Bool {
   (left, top) = nearest_pixel(grid, @low)
   (right, bottom) = nearest_pixel(grid, @high)
   for y in top..=bottom {
     for x in left..=right {
-      if @coverage(x, y) > 0 { return true }
+      if @coverage(x, y) > 0 and is_wanted(y * grid.width + x) { return true }
     }
   }
 
