@@ -4,8 +4,9 @@
 None.
 
 ## What must always hold
-1. Nobody sees any pixel of a protected region before its release time.
-2. A more telling region is released later than a less telling one.
+1. Nobody sees any pixel of a protected region before its release time, even under the sponge.
+2. A more telling region is released later than a less telling one. In the frame before, at least
+   half of each less telling region's own pixels have no grout on them.
 3. No grout appears or vanishes: each unit is on the picture, in the sponge or rinsed away.
 4. The last frame is exactly the clean picture.
 5. Waiting never earns a guesser more points, and the clean picture earns none.
@@ -21,8 +22,11 @@ None.
   the first in the file.
 - Within a stage, grout counts as less revealing the further it is from what's still protected. The
   colors underneath never affect the strokes.
-- Grout within 1.5 sponge radii of a protected region may stay until that region's release, so a
-  small region beside a more telling one can show later than its own release time.
+- Grout within 1.5 sponge radii of a protected region may stay until that region's release, apart
+  from what rule 2 needs wiped.
+- The sponge is only pressed on a protected region to uncover a less telling one that it can't wipe
+  half of from outside, and then with its center on that one. From outside, it keeps about a pixel
+  clear, hangs over the frame by up to 0.6 radii, and wipes as far as 0.97 radii from its center.
 - The sponge's radius is 1/14 of the square root of the picture's area, and at least 3 pixels.
 - A wrist's stroke is an arc around a pivot 2.5 to 12 sponge radii away. It turns by at most 120
   degrees, and is at most 11 radii long.

@@ -56,8 +56,10 @@ A shape and a color paint over what came before. A color is a CSS name or a hex 
 the most telling, and goes last. The name is one word. The grout that's left takes roughly the
 region's shape, so if an outline would be a clue, protect a plainer and larger one.
 
-A region's own pixels are those that aren't in any more telling region. A region with none is a
-mistake in the scene. Regions of one rank may cover each other.
+A region's own pixels are those that aren't in any more telling region. At least half of them are
+uncovered before any more telling region is released. If that takes passing the sponge over one
+that's still protected, that one stays wholly hidden. A region with no own pixels is a mistake in the
+scene. Regions of one rank may cover each other.
 
 ## How sure it is
 
@@ -74,7 +76,7 @@ mistake in the scene. Regions of one rank may cover each other.
   frame is proved to equal the clean picture.
 
 **Only tested**
-- The planner finishes, and gets all the grout off.
-- Strokes stay within a wrist's limits, steer around what's protected, and clear what's far from it
-  first. The sponge smears when it's loaded, and is only rinsed out of frame.
+- The planner finishes, gives each region its turn, and gets all the grout off.
+- Strokes stay within a wrist's limits, steer around what's protected wherever they can, and clear
+  what's far from it first. The sponge smears when it's loaded, and is only rinsed out of frame.
 - Reading scenes, painting shapes, and writing the frames, points.csv and the release times.

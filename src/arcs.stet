@@ -31,6 +31,21 @@ pub fn Arc.length(self) -> F64 { @reach * @sweep.abs() }
 
 pub fn Arc.reversed(self) -> Arc { Arc { ..self, start: @start + @sweep, sweep: -@sweep } }
 
+// Returns the fraction of the way along at which the arc is nearest to the point.
+pub fn Arc.nearest_to(self, point: Point) -> F64 {
+  if @sweep == 0.0 { return 0.0 }
+  middle = direction(@start + @sweep / 2.0)
+  offset = point - @pivot
+  (0.5 + middle.cross(offset).atan2(middle.dot(offset)) / @sweep).clamp(0.0, 1.0)
+}
+
+// Cuts the arc at a point on it, and returns the longer part, leading away from that point.
+pub fn Arc.leaving(self, point: Point) -> Arc {
+  along = @nearest_to(point)
+  rest = if along < 0.5 { 1.0 - along } else { -along }
+  Arc { ..self, start: @start + @sweep * along, sweep: @sweep * rest }
+}
+
 // Extends an arc both ways for as long as `fits` accepts the sponge's center, and the wrist allows.
 // `angle` points from the pivot to `through`, which the caller has to know fits. `reach` and
 // `length` are in sponge radii.

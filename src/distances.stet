@@ -1,16 +1,13 @@
 // The exact distance from every pixel to the nearest marked one, in time that's linear in the area.
 // This is the algorithm of Meijster, Roerdink and Hesselink.
-import ./image { Grid }
 
 // This is further than any picture's diagonal, or any sponge's radius.
 const far = 1_000_000
 
 // Returns squared distances. If nothing is marked, all are at least `far` squared.
-pub fn squared_to_nearest(grid: Grid, is_marked: fn(Size) -> Bool) -> List<Int> {
-  width = grid.width
-
+pub fn squared_to_nearest(width: Int, height: Int, is_marked: fn(Size) -> Bool) -> List<Int> {
   // First find the distances within each column.
-  var distances = List.filled(grid.area(), far)
+  var distances = List.filled(width * height, far)
   for pixel in 0..distances.size {
     if is_marked(pixel) {
       distances[pixel] = 0
@@ -23,7 +20,7 @@ pub fn squared_to_nearest(grid: Grid, is_marked: fn(Size) -> Bool) -> List<Int> 
     distances[pixel] = min(distances[pixel], distances[pixel + width] + 1)
   }
 
-  for y in 0..grid.height { combine_columns(edit distances[y * width..(y + 1) * width]) }
+  for y in 0..height { combine_columns(edit distances[y * width..(y + 1) * width]) }
   distances
 }
 

@@ -2,8 +2,7 @@ type SmallSide = Int where 1 <= it <= 12
 
 test "matches a search of every mark" (width: SmallSide, height: SmallSide, spots: List<(u8, u8)>) {
   marks = spots.map(((x, y)) => (Int(x) % width, Int(y) % height))
-  found =
-    squared_to_nearest(Grid { width, height }, pixel => marks.has((pixel % width, pixel / width)))
+  found = squared_to_nearest(width, height, pixel => marks.has((pixel % width, pixel / width)))
 
   for pixel, distance in found {
     squares = marks.map(((x, y)) => (x - pixel % width).pow(2) + (y - pixel / width).pow(2))
@@ -15,4 +14,4 @@ test "matches a search of every mark" (width: SmallSide, height: SmallSide, spot
   }
 }
 
-expect squared_to_nearest(Grid { width: 3, height: 2 }, pixel => pixel == 0) == [0, 1, 4, 1, 2, 5]
+expect squared_to_nearest(3, 2, pixel => pixel == 0) == [0, 1, 4, 1, 2, 5]

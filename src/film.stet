@@ -1,4 +1,5 @@
 // A whole round: it's planned, timed, and then played a frame at a time.
+import ./clues
 import ./image { Image }
 import ./motion { Move, Pose }
 import ./planner
@@ -48,7 +49,7 @@ pub fn Film.new(scene: Scene, last_frame: Frame, seed: Int) -> Film {
   sponge = Sponge.for_picture(grid)
   coat = render.troweled_coat(grid, sponge)
   wall = Wall(grid, coat, ranking.release_stages(grid), sponge.capacity())
-  stages = planner.plan(wall, sponge, ranking.last_stage(), seed)
+  stages = planner.plan(wall, sponge, clues.of_regions(ranking, wall), ranking.last_stage(), seed)
   schedule = Schedule(stages.map(moves => moves.size), last_frame)
   pose = motion.resting_pose(sponge, grid)
   picture = scene.picture()

@@ -2,8 +2,11 @@
 import math { pi }
 import random { Rng }
 import ./arcs { Arc }
+import ./clues { Clue }
+import ./closeup { Closeup, Spot }
 import ./motion { Move, Pose }
 import ./regions { Stage }
+import ./shapes { Point }
 import ./sponge { Sponge, smear_free_fill }
 import ./survey { Survey, Terrain }
 import ./wall { Wall }
@@ -18,7 +21,13 @@ const rinse_fill = 0.62
 const polishing_cover = 0.3
 
 // Returns the moves of each stage. Each begins and ends with the sponge rinsed and out of frame.
-pub fn plan(take wall: Wall, sponge: Sponge, last_stage: Stage, seed: Int) -> List<List<Move>> {
+pub fn plan(
+  take wall: Wall,
+  sponge: Sponge,
+  clues: [Clue],
+  last_stage: Stage,
+  seed: Int,
+) -> List<List<Move>> {
   claim result.size == last_stage + 1
 
   pose = motion.resting_pose(sponge, wall.grid)
@@ -26,7 +35,7 @@ pub fn plan(take wall: Wall, sponge: Sponge, last_stage: Stage, seed: Int) -> Li
   var stages = List<List<Move>>()
   for stage in 0..last_stage + 1 {
     rehearsal.wall.begin_stage(stage)
-    rehearsal.clear(Terrain(rehearsal.wall, sponge, last_stage))
+    rehearsal.finish_stage(Terrain(rehearsal.wall, sponge, last_stage), clues)
     stages.push(replace(edit rehearsal.moves, []))
   }
 
@@ -35,10 +44,21 @@ pub fn plan(take wall: Wall, sponge: Sponge, last_stage: Stage, seed: Int) -> Li
 
 type Rehearsal { wall: Wall, sponge: Sponge, pose: Pose, rng: Rng, moves: List<Move> }
 
-// Wipes until no grout is left but what's protected, and a fringe around that.
+// Any stroke can smear what was bare, so this looks at everything again after each clue.
 //
-// This ends, because each stroke either adds to the sponge's load or is followed by a rinse, and a
+// It ends, because each stroke either adds to the sponge's load or is followed by a rinse, and a
 // rinsed sponge always keeps something of the target that it passes over.
+fn Rehearsal.finish_stage(edit self, terrain: Terrain, clues: [Clue]) {
+  loop {
+    @clear(terrain)
+    owed = clues.first_where(clue => clue.is_owed(@wall)) else break
+    @uncover(owed)
+  }
+
+  if @wall.carried > 0 { @rinse() }
+}
+
+// Wipes until no grout is left but what's protected, and a fringe around that.
 fn Rehearsal.clear(edit self, terrain: Terrain) {
   loop {
     left = terrain.survey(@wall)
@@ -50,20 +70,41 @@ fn Rehearsal.clear(edit self, terrain: Terrain) {
       continue
     }
 
-    carried = @wall.carried
-    @perform(motion.stroke(@sponge, @pose, arc, cover))
-    if @wall.sponge_fill() > rinse_fill or @wall.carried <= carried { @rinse() }
+    @wipe(arc, cover)
   }
+}
 
-  if @wall.carried > 0 { @rinse() }
+// Wipes in the fringe until half of the clue is bare.
+fn Rehearsal.uncover(edit self, clue: Clue) {
+  view = Closeup(clue, @wall, @sponge)
+  while clue.is_owed(@wall) {
+    spots = view.spots(@wall)
+    if spots.is_empty() { break }  // A smear has spoiled what the closeup counted on.
+    if @wall.sponge_fill() > smear_free_fill { @rinse() }
+    @wipe(@best_close_arc(view, spots), polishing_cover)
+  }
 }
 
 // Tries arcs through random targets, and returns the one that gains the most for its time.
 fn Rehearsal.best_arc(edit self, terrain: Terrain, left: Survey) -> Arc {
   var rated = List<(Arc, F64)>()
   for _ in 0..candidates {
-    arc = @nearer_end_first(random_arc(edit @rng, terrain, left, @sponge))
+    target = @rng.choice(left.targets) else panic("a stroke is only planned for a target")
+    arc = @nearer_end_first(random_arc(edit @rng, target, @sponge, center => terrain.fits(center)))
     rated.push((arc, left.haul(arc).worth / F64(motion.effort(@sponge, @pose, arc))))
+  }
+
+  (rated.max_by(((_, rate)) => rate) else panic("there are candidates")).0
+}
+
+// The same for a clue. These arcs begin at a spot's landing, because a rim that only slides past
+// may lift nothing.
+fn Rehearsal.best_close_arc(edit self, view: Closeup, spots: [Spot]) -> Arc {
+  var rated = List<(Arc, F64)>()
+  for _ in 0..candidates {
+    landing = (@rng.choice(spots) else panic("a stroke is only planned for a spot")).landing
+    arc = random_arc(edit @rng, landing, @sponge, center => view.fits(center)).leaving(landing)
+    rated.push((arc, closeup.haul(@sponge, spots, arc) / F64(motion.effort(@sponge, @pose, arc))))
   }
 
   (rated.max_by(((_, rate)) => rate) else panic("there are candidates")).0
@@ -75,12 +116,17 @@ fn Rehearsal.nearer_end_first(self, arc: Arc) -> Arc {
 }
 
 // The arm comes from below, so a pivot is under its stroke or to one side of it.
-fn random_arc(edit rng: Rng, terrain: Terrain, left: Survey, sponge: Sponge) -> Arc {
-  target = rng.choice(left.targets) else panic("a stroke is only planned for a target")
+fn random_arc(edit rng: Rng, through: Point, sponge: Sponge, fits: fn(Point) -> Bool) -> Arc {
   angle = -pi * rng.float()
   reach = arcs.min_reach + (arcs.max_reach - arcs.min_reach) * rng.float()
   length = arcs.min_length + (arcs.max_length - arcs.min_length) * rng.float()
-  arcs.grow(target, angle, reach, length, sponge.radius, center => terrain.fits(center))
+  arcs.grow(through, angle, reach, length, sponge.radius, fits)
+}
+
+fn Rehearsal.wipe(edit self, arc: Arc, cover: F64) {
+  carried = @wall.carried
+  @perform(motion.stroke(@sponge, @pose, arc, cover))
+  if @wall.sponge_fill() > rinse_fill or @wall.carried <= carried { @rinse() }
 }
 
 fn Rehearsal.rinse(edit self) { @perform(motion.rinse_trip(@sponge, @wall.grid, @pose)) }

@@ -10,15 +10,16 @@ data Block { stage: LateStage, left: u8, top: u8, width: u8, height: u8 }
 
 const last_stage = 3
 
+fn Block.holds(self, grid: Grid, pixel: Size) -> Bool {
+  0 <= pixel % grid.width - Int(@left) % grid.width <= @width
+    and 0 <= pixel / grid.width - Int(@top) % grid.height <= @height
+}
+
 fn wall_with(grid: Grid, blocks: [Block], tool: Sponge) -> Wall {
   var releases: List<Stage> = List.filled(grid.area(), 0)
   for block in blocks {
-    left = Int(block.left) % grid.width
-    top = Int(block.top) % grid.height
-    for y in top..=min(top + block.height, grid.height - 1) {
-      for x in left..=min(left + block.width, grid.width - 1) {
-        releases[y * grid.width + x] = block.stage
-      }
+    for pixel in 0..grid.area() {
+      if block.holds(grid, pixel) { releases[pixel] = block.stage }
     }
   }
 
@@ -49,21 +50,62 @@ fn is_out_of_frame(grid: Grid, point: Point, margin: F64) -> Bool {
     or point.y >= F64(grid.height) + margin
 }
 
-// Plans a round and replays it, checking each move and what each stage leaves.
-fn check_round(grid: Grid, blocks: [Block], seed: Int) {
+// Tries each place nearby for the sponge's center, keeping a pixel clear of what's protected.
+fn can_steer_to(wall: Wall, tool: Sponge, dirt: Point) -> Bool {
+  most = tool.radius.to_int_clamped(0, 100)
+  for down in -most..=most {
+    for across in -most..=most {
+      at = dirt + vec2(F64(across), F64(down))
+      if (at - dirt).length() <= 0.96 * tool.radius
+          and not is_out_of_frame(wall.grid, at, 0.6 * tool.radius - 0.5)
+          and not is_near_protected(wall, at, 1.01 * tool.radius + 1.0) {
+        return true
+      }
+    }
+  }
+
+  false
+}
+
+// Returns the own pixels of each released block that steering can't wipe half of.
+fn hemmed_in(wall: Wall, tool: Sponge, blocks: [Block]) -> List<Point> {
+  pixels: List<Size> = List.filled_by(wall.grid.area(), pixel => pixel)
+  var points = List<Point>()
+  for block in blocks.filter(each => each.stage <= wall.stage) {
+    own = pixels
+      .filter(pixel => block.holds(wall.grid, pixel) and wall.releases[pixel] == block.stage)
+      .map(pixel => center(wall, pixel))
+    if 2 * own.count(dirt => can_steer_to(wall, tool, dirt)) < own.size { points.append(own) }
+  }
+
+  points
+}
+
+// Plans a round and replays it, checking each move and what each stage leaves. Returns whether the
+// sponge was ever pressed on what's protected.
+fn check_round(grid: Grid, blocks: [Block], seed: Int) -> Bool {
   tool = Sponge.for_picture(grid)
   var wall = wall_with(grid, blocks, tool)
   var pose = motion.resting_pose(tool, grid)
-  stages = plan(wall, tool, last_stage, seed)
+  var has_passed_over = false
+  turns = blocks.map(block => Clue(wall, block.stage, pixel => block.holds(grid, pixel)))
+  stages = plan(wall, tool, turns, last_stage, seed)
   for stage, moves in stages {
     wall.begin_stage(stage)
+    excuses = hemmed_in(wall, tool, blocks)
     for move in moves {
       expect (move.pose.at - pose.at).length() < 0.5 * tool.radius
       check_move(move, tool, wall)
+      if move.action is :press(contact) and is_near_protected(wall, contact.to, tool.radius) {
+        expect excuses.any(point => (point - contact.to).length() < 0.5 * tool.radius)
+        has_passed_over = true
+      }
+
       move.apply(tool, edit wall)
       pose = move.pose
     }
 
+    expect not turns.any(clue => clue.is_owed(wall))
     expect wall.carried == 0 and is_out_of_frame(grid, pose.at, 1.9 * tool.radius)
     for pixel, units in wall.grout {
       expect units == 0 or is_near_protected(wall, center(wall, pixel), 1.5 * tool.radius)
@@ -71,6 +113,7 @@ fn check_round(grid: Grid, blocks: [Block], seed: Int) {
   }
 
   expect wall.is_clean() and wall.rinsed == 200 * grid.area()
+  has_passed_over
 }
 
 fn check_move(move: Move, tool: Sponge, wall: Wall) {
@@ -78,7 +121,6 @@ fn check_move(move: Move, tool: Sponge, wall: Wall) {
     :carry => {}
     :rinse => expect is_out_of_frame(wall.grid, move.pose.at, 1.9 * tool.radius)
     :press(contact) => {
-      expect not is_near_protected(wall, contact.to, tool.radius)
       expect 2.499 <= (contact.to - contact.arc.pivot).length() / tool.radius <= 12.001
       expect contact.arc.sweep.abs().to_degrees() <= 120.001
       expect contact.arc.length() / tool.radius <= 11.001
@@ -86,14 +128,14 @@ fn check_move(move: Move, tool: Sponge, wall: Wall) {
   }
 }
 
-test "any round steers around what's protected, and ends clean" (
+test "any round steers around what's protected wherever it can, and ends clean" (
   width: SmallSide,
   height: SmallSide,
   blocks: List<Block>,
   seed: Int,
 ) {
   set_time_limit(120s)
-  check_round(Grid { width, height }, blocks.first_items(4), seed)
+  _ = check_round(Grid { width, height }, blocks.first_items(4), seed)
 }
 
 test "so does a round on a larger picture, or a very thin one" {
@@ -102,18 +144,39 @@ test "so does a round on a larger picture, or a very thin one" {
     Block { stage: 3, left: 70, top: 50, width: 10, height: 10 },
     Block { stage: 1, left: 20, top: 90, width: 100, height: 0 },
   ]
-  check_round(Grid { width, height }, blocks, 1)
+  expect not check_round(Grid { width, height }, blocks, 1)
+}
+
+// The sponge's radius is almost 10 here. The rim reaches all but the one column beside the block.
+test "a strip beside a protected block is wiped without touching it, unless it's too thin" {
+  set_time_limit(120s)
+  columns = each(1, 2, 6)
+  left = each(columns, 70)  // The first puts the strip along the frame's edge.
+  blocks = [
+    Block { stage: 1, left: u8(left - columns), top: 50, width: u8(columns - 1), height: 19 },
+    Block { stage: 2, left: u8(left), top: 30, width: 40, height: 60 },
+  ]
+  is_too_thin = columns == 1 or left == 2
+  expect check_round(Grid { width: 160, height: 120 }, blocks, 1) == is_too_thin
+}
+
+test "the sponge passes over a protected block to wipe a hole in it" {
+  blocks = [
+    Block { stage: 3, left: 10, top: 10, width: 25, height: 25 },
+    Block { stage: each(1, 2), left: 20, top: 20, width: each(0, 3), height: each(0, 9) },
+  ]
+  expect check_round(Grid { width: 48, height: 48 }, blocks, 1)
 }
 
 test "a picture that's smaller than the sponge is cleared in its first stage" {
-  check_round(Grid { width: 1, height: 1 }, [], 0)
+  expect not check_round(Grid { width: 1, height: 1 }, [], 0)
 }
 
 test "what's far from a telling region is wiped before what's near it" {
   grid = Grid { width: 160, height: 120 }
   tool = Sponge.for_picture(grid)
   var wall = wall_with(grid, [Block { stage: 1, left: 150, top: 0, width: 9, height: 119 }], tool)
-  moves = plan(wall, tool, 1, each(1..=5))[0]
+  moves = plan(wall, tool, [], 1, each(1..=5))[0]
   for move in moves[..moves.size / 3] { move.apply(tool, edit wall) }
   far = wall.grout.chunks(160).map(row => row[..50].sum(units => Int(units))).sum()
   near = wall.grout.chunks(160).map(row => row[100..150].sum(units => Int(units))).sum()
@@ -124,6 +187,6 @@ test "a seed decides the plan" {
   grid = Grid { width: 40, height: 30 }
   tool = Sponge.for_picture(grid)
   wall = wall_with(grid, [], tool)
-  expect plan(wall, tool, 0, 7) == plan(wall, tool, 0, 7)
-  expect plan(wall, tool, 0, 7) != plan(wall, tool, 0, 8)
+  expect plan(wall, tool, [], 0, 7) == plan(wall, tool, [], 0, 7)
+  expect plan(wall, tool, [], 0, 7) != plan(wall, tool, [], 0, 8)
 }

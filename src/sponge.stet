@@ -68,7 +68,7 @@ pub fn Sponge.press(self, edit wall: Wall, contact: Contact) {
 }
 
 // Returns 1 under the body of the sponge, falling to 0 at its edge.
-fn Sponge.pressure(self, offset: Point) -> F64 {
+pub fn Sponge.pressure(self, offset: Point) -> F64 {
   ((1.0 - offset.length() / @radius) / soft_rim).clamp(0.0, 1.0)
 }
 

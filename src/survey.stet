@@ -31,8 +31,9 @@ pub type Terrain {
 }
 
 pub fn Terrain.new(wall: Wall, sponge: Sponge, last_stage: Stage) -> Terrain {
+  Grid { width, height } = wall.grid
   telling = min(wall.stage + 1, last_stage)
-  to_telling = distances.squared_to_nearest(wall.grid, pixel => wall.releases[pixel] >= telling)
+  to_telling = distances.squared_to_nearest(width, height, pixel => wall.releases[pixel] >= telling)
   furthest = F64(to_telling.max() else panic("a picture has pixels")).sqrt()
 
   var terrain = Terrain {
@@ -45,13 +46,16 @@ pub fn Terrain.new(wall: Wall, sponge: Sponge, last_stage: Stage) -> Terrain {
   }
 
   if wall.stage < last_stage {
-    // The extra allows for a center that's between pixels, or between two of an arc's probes.
-    terrain.clearance = squared(sponge.radius * 1.01 + 0.75)
+    terrain.clearance = clearance(sponge)
     terrain.fringe_end = max(terrain.clearance, squared(sponge.radius * fringe))
   }
 
   terrain
 }
+
+// The least squared distance from a pixel at which the sponge doesn't touch it. The extra allows
+// for a center that's between pixels, or between two of an arc's probes.
+pub fn clearance(sponge: Sponge) -> Int { squared(sponge.radius * 1.01 + 0.75) }
 
 fn squared(distance: F64) -> Int {
   (distance * distance).ceil().to_int() else panic("a sponge is no larger than its picture")
@@ -59,10 +63,14 @@ fn squared(distance: F64) -> Int {
 
 // Returns whether the sponge may be pressed with its center here.
 pub fn Terrain.fits(self, center: Point) -> Bool {
-  margin = overhang * @sponge.radius
   (x, y) = shapes.nearest_pixel(@grid, center)
-  (center - shapes.center_of(x, y)).max_abs_component() <= margin
-    and @to_telling[y * @grid.width + x] >= @clearance
+  is_on_frame(@grid, @sponge, center) and @to_telling[y * @grid.width + x] >= @clearance
+}
+
+// Returns whether a sponge with its center here is in the frame, or only hangs over its edge.
+pub fn is_on_frame(grid: Grid, sponge: Sponge, center: Point) -> Bool {
+  (x, y) = shapes.nearest_pixel(grid, center)
+  (center - shapes.center_of(x, y)).max_abs_component() <= overhang * sponge.radius
 }
 
 // Grout that's further from the telling regions reveals less, so it's worth clearing sooner.
@@ -83,8 +91,8 @@ pub type Survey {
   cell_side: Int,
   columns: Int,
   cells: List<Cell>,
-  // Dirty pixels beyond the fringe, at most one for each cell. The stage ends when there are
-  // none.
+  // Dirty pixels beyond the fringe, at most one for each cell. A stage doesn't end while there
+  // are any.
   pub readonly targets: List<Point>,
 }
 

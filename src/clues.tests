@@ -1,0 +1,34 @@
+import vectors { vec2 }
+import ./image { Grid }
+import ./regions { Rank, Region }
+import ./shapes { Shape }
+
+// Each span is a rank, a first column and a width, on a picture of two rows of six pixels.
+fn walled(spans: [(Rank, F64, F64)]) -> (Wall, List<Clue>) {
+  grid = Grid { width: 6, height: 2 }
+  var ranking = Ranking()
+  for (rank, left, width) in spans {
+    ranking.add(Region { rank, name: "", shape: Shape.rectangle(vec2(left, 0), vec2(width, 2)) })
+  }
+
+  wall = Wall(grid, List.filled(grid.area(), 200), ranking.release_stages(grid), 10_000)
+  (wall, of_regions(ranking, wall))
+}
+
+test "a clue leaves out what's more telling, but shares with its own rank" {
+  (_, found) = walled([(2, 0, 4), (1, 1, 1), (2, 3, 1), (3, 3, 2)])
+  expect found.map(clue => clue.pixels()) == [[0, 2, 3, 6, 8, 9], [1, 7], [3, 9], [4, 10]]
+}
+
+test "a clue is owed from its release, while less than half of it has no grout at all" {
+  (fresh, found) = walled([(1, 0, 2)])
+  var wall = copy fresh
+  expect not found[0].is_owed(wall)
+  wall.begin_stage(1)
+  wall.exchange(0, 0)
+  wall.exchange(2, 0)
+  wall.exchange(7, 1)
+  expect found[0].is_owed(wall)
+  wall.exchange(7, 0)
+  expect not found[0].is_owed(wall)
+}
