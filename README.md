@@ -72,6 +72,8 @@ scene. Regions of one rank may cover each other.
 - The points start at the prize, fall at every step of the schedule, and reach 0 at the last frame.
 
 **Checked on every run**
+- Before each release, at least half of every less telling region's own pixels have no grout, or else
+  the program stops. Finding a region's own pixels is only tested.
 - No grout is left for the last frame, or else the program stops without writing it. Given that, the
   frame is proved to equal the clean picture.
 

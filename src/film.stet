@@ -1,5 +1,5 @@
 // A whole round: it's planned, timed, and then played a frame at a time.
-import ./clues
+import ./clues { Clue }
 import ./image { Image }
 import ./motion { Move, Pose }
 import ./planner
@@ -16,6 +16,7 @@ pub type Film {
   pub readonly schedule: Schedule,
   pub readonly frame: Frame,
   pub readonly wall: Wall,
+  clues: List<Clue>,
   sponge: Sponge,
   stages: List<List<Move>>,
   played: Size,  // the moves of this stage that have been made
@@ -49,11 +50,12 @@ pub fn Film.new(scene: Scene, last_frame: Frame, seed: Int) -> Film {
   sponge = Sponge.for_picture(grid)
   coat = render.troweled_coat(grid, sponge)
   wall = Wall(grid, coat, ranking.release_stages(grid), sponge.capacity())
-  stages = planner.plan(wall, sponge, clues.of_regions(ranking, wall), ranking.last_stage(), seed)
+  turns = clues.of_regions(ranking, wall)
+  stages = planner.plan(wall, sponge, turns, ranking.last_stage(), seed)
   schedule = Schedule(stages.map(moves => moves.size), last_frame)
   pose = motion.resting_pose(sponge, grid)
   picture = scene.picture()
-  Film { picture, ranking, schedule, frame: 0, wall, sponge, stages, played: 0, pose }
+  Film { picture, ranking, schedule, frame: 0, wall, clues: turns, sponge, stages, played: 0, pose }
 }
 
 // Returns the first frame that may show any of the region.
@@ -77,9 +79,19 @@ pub fn Film.advance(edit self) {
   claim @picture == old @picture and @schedule == old @schedule
   claim identical(@ranking, old @ranking)
 
+  // Nothing is released while a less telling region is owed its turn. This rests on the check
+  // below.
+  claim if @wall.stage != old @wall.stage {
+    every clue in @clues { not clue.is_owed(old @wall) }
+  }
+
   frame = @frame + 1
   stage = @schedule.stage_at(frame)
-  if stage != @wall.stage { @played = 0 }
+  if stage != @wall.stage {
+    if @clues.any(clue => clue.is_owed(@wall)) { panic("the plan skipped a region's turn") }
+    @played = 0
+  }
+
   due = @schedule.ticks_by(frame, @stages[stage].size)
   @frame = frame
   @wall.begin_stage(stage)
