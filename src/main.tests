@@ -5,6 +5,8 @@ const flag = "picture 2 1 blue\nrect 1 0 1 1 red\n"
 const broken = flag + "circle 1 1 red\n"
 const door = "picture 30 20 blue\nrect 20 5 6 9 red\nprotect 1 door rect 20 5 6 9\n"
 
+const plain = "picture 30 30 red\n"
+
 const freckle =
   "picture 30 30 red\nprotect 2 freckle rect 10 10 4 4\nprotect 1 face rect 5 5 20 20\n"
 
@@ -28,6 +30,7 @@ fn with_tool(steps: fn()) {
     ("flag", flag),
     ("broken", broken),
     ("door", door),
+    ("plain", plain),
     ("freckle", freckle),
     ("bridge", bridge),
     ("cheek", cheek),
@@ -130,6 +133,26 @@ test "regions of one rank may cover each other" with scenarios {
         grout: 165949 units spread = 0 on the picture + 0 in the sponge + 165949 rinsed away
 
         """,
+    }
+  })
+}
+
+test "no frame that earns points is the clean picture" with scenarios {
+  set_time_limit(120s)
+  with_tool(() => {
+    expect run_command("film plain out --seconds 10 --fps 20") == CommandResult {
+      stdout: """
+        frame-0000.ppm to frame-0200.ppm, at 20 a second
+        grout: 165949 units spread = 0 on the picture + 0 in the sponge + 165949 rinsed away
+
+        """,
+    }
+
+    points = read_file("out/points.csv") else panic("the film is finished")
+    end = points.lines().last()?.split(',').get(1)?.to_int() else panic("a row has a frame")
+    clean = read_file_bytes("out/frame-0200.ppm")
+    for frame in 0..end {
+      expect read_file_bytes("out/{sheets.frame_name(frame, 200)}") != clean
     }
   })
 }
