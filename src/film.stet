@@ -6,7 +6,7 @@ import ./planner
 import ./regions { Ranking, Region }
 import ./render
 import ./scene { Scene }
-import ./schedule { Frame, Schedule }
+import ./schedule { Frame, FrameRate, Prize, Schedule, Step }
 import ./sponge { Sponge }
 import ./wall { Wall }
 
@@ -101,6 +101,15 @@ pub fn Film.advance(edit self) {
   }
 
   @played = due
+}
+
+// What a right guess earns, as far as the film has been played.
+pub fn Film.steps(self, rate: FrameRate, prize: Prize) -> List<Step> {
+  // A frame with no grout on the picture earns nothing.
+  claim result.size >= 2 and result[result.size - 1].points == 0
+  claim if @wall.is_clean() { result[result.size - 1].frame <= @frame }
+
+  @schedule.steps(rate, prize)
 }
 
 pub fn Film.image(self) -> Image {

@@ -55,7 +55,10 @@ fn save_film(scene_file: Path, folder: Path, round: Round) {
   }
 
   // This comes last, so a folder that has it has every frame.
-  io.save("{folder}/points.csv", sheets.points_csv(playing.schedule, round.fps, round.points))
+  io.save(
+    "{folder}/points.csv",
+    sheets.points_csv(playing.steps(round.fps, round.points), round.fps),
+  )
   io.write_stdout(sheets.host_summary(playing, round.fps))
 }
 

@@ -1,7 +1,7 @@
 // The text that goes with a film: the points for the guessers, and a summary for the host.
 import printf
 import ./film { Film }
-import ./schedule { Frame, FrameRate, Prize, Schedule }
+import ./schedule { Frame, FrameRate, Step }
 
 // Every name has as many digits as the last, so the frames sort in order.
 pub fn frame_name(frame: Frame, last_frame: Frame) -> Text {
@@ -9,9 +9,9 @@ pub fn frame_name(frame: Frame, last_frame: Frame) -> Text {
 }
 
 // Guessers may see this, so it isn't given the regions, whose names would be clues.
-pub fn points_csv(timing: Schedule, rate: FrameRate, prize: Prize) -> Text {
+pub fn points_csv(steps: [Step], rate: FrameRate) -> Text {
   var csv = "seconds,frame,points\n"
-  for step in timing.steps(rate, prize) {
+  for step in steps {
     csv.add("{seconds(step.frame, rate)},{step.frame},{step.points}\n")
   }
 
@@ -41,5 +41,5 @@ fn seconds(frame: Frame, rate: FrameRate) -> Text {
 expect seconds(17, 15) == "1.133" and seconds(2, 3) == "0.666" and seconds(50, 25) == "2.000"
 expect frame_name(7, 600) == "frame-0007.ppm" and frame_name(7, 10_000) == "frame-00007.ppm"
 
-expect points_csv(Schedule([1], 4), 2, 10)
+expect points_csv(schedule.Schedule([1], 4).steps(2, 10), 2)
   == "seconds,frame,points\n0.000,0,10\n1.000,2,5\n2.000,4,0\n"

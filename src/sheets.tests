@@ -1,4 +1,5 @@
 import ./scene
+import ./schedule { Prize }
 
 // Plays the film to its end, and returns the first frame that had no grout on the picture.
 fn play_out(edit round: Film) -> Frame {
@@ -14,5 +15,27 @@ test "a small logo earns nothing once the last grout is off" {
   var round = Film(scene.parse(logo), 800, 1)
   clean = play_out(edit round)
   expect clean < 800
-  expect points_csv(round.schedule, 20, 1000).lines().last() == "{seconds(clean, 20)},{clean},0"
+  csv = points_csv(round.steps(20, 1000), 20)
+  expect csv.lines().last() == "{seconds(clean, 20)},{clean},0"
+}
+
+type Small = Int where 1 <= it <= 30
+type FewRanks = Int where 0 <= it <= 3
+
+test "in any round, a frame earns points until the first with no grout, and then none" (
+  height: Small,
+  ranks: FewRanks,
+  spare_frames: u8,
+  rate: Small,
+  prize: Prize,
+  seed: Int,
+) {
+  set_time_limit(120s)
+  var text = "picture 30 {height} red\n"
+  for rank in 1..=ranks { text.add("protect {rank} spot circle {8 * rank} 0 3\n") }
+  var round = Film(scene.parse(text), ranks + 1 + spare_frames, seed)
+  clean = play_out(edit round)
+  steps = round.steps(rate, prize)
+  expect steps.last() == Step { frame: clean, points: 0 }
+  for step in steps[..steps.size - 1] { expect step.frame < clean and step.points >= 1 }
 }
