@@ -9,7 +9,7 @@ None.
    half of each less telling region's own pixels have no grout on them.
 3. No grout appears or vanishes: each unit is on the picture, in the sponge or rinsed away.
 4. The last frame is exactly the clean picture.
-5. Waiting never earns a guesser more points, and the clean picture earns none.
+5. Waiting never earns a guesser more points, and a frame with no grout on the picture earns none.
 6. Every stroke is a curve that a wrist could make, and the sponge is only rinsed out of frame.
 
 ## Other rules
@@ -34,6 +34,8 @@ None.
   as fast as that takes, so a very short round looks hurried. A round needs a frame for each stage.
 - Half of the points drain away with time, and half are lost in equal parts at the releases. With
   nothing protected, they all go with time. They change each second and at each release.
+- The points fall as if they had the whole round, but points.csv ends with 0 at the first frame that
+  has no grout, even if the sponge is still in view. Every earlier frame earns at least 1.
 - points.csv names no region. It's written last, so a folder without it holds an unfinished film.
 - The same scene and options give the same files.
 - A picture's sides are 1 to 65,535 pixels. Coordinates are within a million of 0, lengths are at

@@ -12,8 +12,8 @@ be rinsed.
     tmp/main film examples/lighthouse.scene tmp/round
 
 `preview` saves the clean picture. `film` fills a new or empty folder with PPM frames, and with
-points.csv, which tells the guessers what a right answer earns from each moment on. It prints the
-release times, which are for the host's eyes:
+points.csv, which tells the guessers what a right answer earns from each moment on. That's nothing
+once the last grout is off. It prints the release times, which are for the host's eyes:
 
     frame-0000.ppm to frame-0800.ppm, at 20 a second
     island (rank 3) is hidden until 17.000 s, frame 340
@@ -69,7 +69,8 @@ scene. Regions of one rank may cover each other.
 - A more telling region is released in a later frame than a less telling one.
 - The whole units of grout on the picture, in the sponge and rinsed away always add up to what was
   spread, and the sponge never holds more than its capacity.
-- The points start at the prize, fall at every step of the schedule, and reach 0 at the last frame.
+- The points start at the prize, fall at every step of the schedule, and are 0 by any frame that has
+  no grout on the picture. That they last until the first such frame is only tested.
 
 **Checked on every run**
 - Before each release, at least half of every less telling region's own pixels have no grout, or else

@@ -16,6 +16,7 @@ pub type Film {
   pub readonly schedule: Schedule,
   pub readonly frame: Frame,
   pub readonly wall: Wall,
+  clean_frame: Frame,  // the first frame with no grout, or the last until that has been played
   clues: List<Clue>,
   sponge: Sponge,
   stages: List<List<Move>>,
@@ -25,6 +26,8 @@ pub type Film {
   claim @wall.grid == @picture.grid and @frame <= @schedule.last_frame
   claim @schedule.starts.size == @ranking.last_stage() + 1
   claim @wall.stage == @schedule.stage_at(@frame)
+  claim 1 <= @clean_frame <= @schedule.last_frame
+  claim if @wall.is_clean() { @clean_frame <= @frame }
   claim every pixel in 0..@wall.releases.size {
     every region in @ranking.regions {
       if region.holds(@wall.grid, pixel) { @wall.releases[pixel] >= @ranking.stage_of(region.rank) }
@@ -55,7 +58,19 @@ pub fn Film.new(scene: Scene, last_frame: Frame, seed: Int) -> Film {
   schedule = Schedule(stages.map(moves => moves.size), last_frame)
   pose = motion.resting_pose(sponge, grid)
   picture = scene.picture()
-  Film { picture, ranking, schedule, frame: 0, wall, clues: turns, sponge, stages, played: 0, pose }
+  Film {
+    picture,
+    ranking,
+    schedule,
+    frame: 0,
+    wall,
+    clean_frame: last_frame,
+    clues: turns,
+    sponge,
+    stages,
+    played: 0,
+    pose,
+  }
 }
 
 // Returns the first frame that may show any of the region.
@@ -101,6 +116,7 @@ pub fn Film.advance(edit self) {
   }
 
   @played = due
+  if @wall.is_clean() { @clean_frame = min(@clean_frame, frame) }
 }
 
 // What a right guess earns, as far as the film has been played.
@@ -109,7 +125,7 @@ pub fn Film.steps(self, rate: FrameRate, prize: Prize) -> List<Step> {
   claim result.size >= 2 and result[result.size - 1].points == 0
   claim if @wall.is_clean() { result[result.size - 1].frame <= @frame }
 
-  @schedule.steps(rate, prize)
+  @schedule.steps(rate, prize, @clean_frame)
 }
 
 pub fn Film.image(self) -> Image {

@@ -68,22 +68,24 @@ pub fn Schedule.ticks_by(self, frame: Frame, stage_ticks: Size) -> Size {
 pub data Step { frame: Frame, points: Int }
 
 // The points are looked at again each second and at each release, and listed if they've fallen.
-pub fn Schedule.steps(self, rate: FrameRate, prize: Prize) -> List<Step> {
+// They drop to 0 at `clean_frame`.
+pub fn Schedule.steps(self, rate: FrameRate, prize: Prize, clean_frame: Frame) -> List<Step> {
+  require 1 <= clean_frame <= @last_frame
   claim result.size >= 2
   claim result[0] == Step { frame: 0, points: prize }
-  claim result[result.size - 1] == Step { frame: @last_frame, points: 0 }
+  claim result[result.size - 1] == Step { frame: clean_frame, points: 0 }
   claim every at in 1..result.size {
     result[at].frame > result[at - 1].frame and result[at].points < result[at - 1].points
   }
 
   var steps: List<Step> = [Step { frame: 0, points: prize }]
-  for frame in 1..@last_frame {
+  for frame in 1..clean_frame {
     if frame % rate != 0 and not @starts[1..].has(frame) { continue }
     points = @points_at(frame, prize)
     if points < steps[steps.size - 1].points { steps.push(Step { frame, points }) }
   }
 
-  steps.push(Step { frame: @last_frame, points: 0 })
+  steps.push(Step { frame: clean_frame, points: 0 })
   steps
 }
 

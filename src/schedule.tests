@@ -5,17 +5,24 @@ test "time is shared half by work and half evenly" {
 }
 
 test "points fall each second, and further at a release" {
-  steps = Schedule([10, 10], 12).steps(3, 120)
+  steps = Schedule([10, 10], 12).steps(3, 120, 12)
   expect steps.map(step => (step.frame, step.points))
     == [(0, 120), (3, 105), (6, 90), (7, 25), (9, 15), (12, 0)]
 }
 
+test "points end at the clean frame, in one row even at a release or a whole second" {
+  (clean, earlier) = each((7, 3), (8, 4), (9, 4), (10, 5))
+  all_round = [(0, 120), (3, 105), (6, 90), (7, 25), (9, 15)]
+  steps = Schedule([10, 10], 12).steps(3, 120, clean)
+  expect steps.map(step => (Int(step.frame), step.points)) == all_round[..earlier] + [(clean, 0)]
+}
+
 test "with nothing protected, points fall evenly" {
-  expect Schedule([10], 4).steps(1, 100).map(step => step.points) == [100, 75, 50, 25, 0]
+  expect Schedule([10], 4).steps(1, 100, 4).map(step => step.points) == [100, 75, 50, 25, 0]
 }
 
 test "a prize of one point lasts until the picture is clean" {
-  expect Schedule([10, 10], 12).steps(3, 1).map(step => step.frame) == [0, 12]
+  expect Schedule([10, 10], 12).steps(3, 1, 12).map(step => step.frame) == [0, 12]
 }
 
 test "each stage plays all of its ticks, in order" (first: u16, later: List<u16>, spare: u8) {

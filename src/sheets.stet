@@ -41,5 +41,5 @@ fn seconds(frame: Frame, rate: FrameRate) -> Text {
 expect seconds(17, 15) == "1.133" and seconds(2, 3) == "0.666" and seconds(50, 25) == "2.000"
 expect frame_name(7, 600) == "frame-0007.ppm" and frame_name(7, 10_000) == "frame-00007.ppm"
 
-expect points_csv(schedule.Schedule([1], 4).steps(2, 10), 2)
+expect points_csv(schedule.Schedule([1], 4).steps(2, 10, 4), 2)
   == "seconds,frame,points\n0.000,0,10\n1.000,2,5\n2.000,4,0\n"

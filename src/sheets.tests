@@ -9,10 +9,12 @@ fn play_out(edit round: Film) -> Frame {
   clean
 }
 
-test "a small logo earns nothing once the last grout is off" {
+const logo = "picture 320 240 skyblue\ncircle 160 120 6 red\nprotect 1 logo circle 160 120 7\n"
+const lighthouse: [u8] = embed "../examples/lighthouse.scene"
+
+test "a logo or the lighthouse earns nothing once the last grout is off" {
   set_time_limit(120s)
-  logo = "picture 320 240 skyblue\ncircle 160 120 6 red\nprotect 1 logo circle 160 120 7\n"
-  var round = Film(scene.parse(logo), 800, 1)
+  var round = Film(scene.parse(each(logo, "{lighthouse.utf8_lossy()}")), 800, 1)
   clean = play_out(edit round)
   expect clean < 800
   csv = points_csv(round.steps(20, 1000), 20)
