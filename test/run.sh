@@ -36,8 +36,46 @@ if cmp -s lighthouse/frame-0020.ppm repainted/frame-0020.ppm; then
   exit 1
 fi
 
+# Regions that are close beside more telling ones, in the shortest rounds that they allow.
+cat > face.scene <<END
+picture 320 240 skyblue
+circle 160 120 70 wheat
+circle 135 105 8 black
+circle 185 105 8 black
+circle 160 125 6 red
+line 4 135 150 160 158 185 150 brown
+protect 1 eyes rect 120 95 80 20
+protect 2 nose circle 160 125 8
+protect 3 mouth rect 130 145 60 16
+END
+"$PROGRAM" film face.scene face --seconds 4 --fps 1 > face.summary
+cmp face.summary - <<END
+frame-0000.ppm to frame-0004.ppm, at 1 a second
+mouth (rank 3) is hidden until 2.000 s, frame 2
+nose (rank 2) is hidden until 3.000 s, frame 3
+eyes (rank 1) is hidden until 4.000 s, frame 4
+grout: 14197331 units spread = 0 on the picture + 0 in the sponge + 14197331 rinsed away
+END
+
+cat > gap.scene <<END
+picture 320 240 white
+rect 156 100 8 40 red
+protect 1 left rect 100 80 56 80
+protect 1 right rect 164 80 56 80
+protect 2 gap rect 156 100 8 40
+END
+"$PROGRAM" film gap.scene gap --seconds 1 --fps 3 > gap.summary
+cmp gap.summary - <<END
+frame-0000.ppm to frame-0003.ppm, at 3 a second
+gap (rank 2) is hidden until 0.666 s, frame 2
+left (rank 1) is hidden until 1.000 s, frame 3
+right (rank 1) is hidden until 1.000 s, frame 3
+grout: 14197331 units spread = 0 on the picture + 0 in the sponge + 14197331 rinsed away
+END
+
 for size in '1920 1080' '65535 1' '1 65535'; do
   printf 'picture %s teal\ncircle 0 0 500 red\nprotect 1 sun circle 0 0 500\n' "$size" > large.scene
+  echo 'protect 2 halo circle 0 0 510' >> large.scene
   check_film large.scene large
   rm -r large
 done
