@@ -58,8 +58,8 @@ region's shape, so if an outline would be a clue, protect a plainer and larger o
 
 A region's own pixels are those that aren't in any more telling region. At least half of them are
 uncovered before any more telling region is released. If that takes passing the sponge over one
-that's still protected, that one stays wholly hidden. A region with no own pixels is a mistake in the
-scene. Regions of one rank may cover each other.
+that's still protected, that one stays wholly hidden. A region with no own pixels is a mistake in
+the scene. Regions of one rank may cover each other.
 
 ## How sure it is
 
@@ -73,8 +73,8 @@ scene. Regions of one rank may cover each other.
   no grout on the picture. That they last until the first such frame is only tested.
 
 **Checked on every run**
-- Before each release, at least half of every less telling region's own pixels have no grout, or else
-  the program stops. Finding a region's own pixels is only tested.
+- Before each release, at least half of every less telling region's own pixels have no grout, or
+  else the program stops. Finding a region's own pixels is only tested.
 - No grout is left for the last frame, or else the program stops without writing it. Given that, the
   frame is proved to equal the clean picture.
 

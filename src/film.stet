@@ -93,6 +93,7 @@ pub fn Film.advance(edit self) {
   claim @frame == old @frame + 1 and @wall.spread == old @wall.spread
   claim @picture == old @picture and @schedule == old @schedule
   claim identical(@ranking, old @ranking)
+  claim @clean_frame <= old @clean_frame  // Points that have ended never come back.
 
   // Nothing is released while a less telling region is owed its turn. This rests on the check
   // below.
@@ -121,8 +122,13 @@ pub fn Film.advance(edit self) {
 
 // What a right guess earns, as far as the film has been played.
 pub fn Film.steps(self, rate: FrameRate, prize: Prize) -> List<Step> {
+  claim result.size >= 2 and result[0] == Step { frame: 0, points: prize }
+  claim result[result.size - 1] == Step { frame: @clean_frame, points: 0 }
+  claim every at in 1..result.size {
+    result[at].frame > result[at - 1].frame and result[at].points < result[at - 1].points
+  }
+
   // A frame with no grout on the picture earns nothing.
-  claim result.size >= 2 and result[result.size - 1].points == 0
   claim if @wall.is_clean() { result[result.size - 1].frame <= @frame }
 
   @schedule.steps(rate, prize, @clean_frame)
