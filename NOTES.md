@@ -36,6 +36,7 @@ None.
   nothing protected, they all go with time. They change each second and at each release.
 - The points fall as if they had the whole round, but points.csv ends with 0 at the first frame that
   has no grout, even if the sponge is still in view. Every earlier frame earns at least 1.
+- Once the whole picture is clean it stays so: even a loaded sponge leaves no smear on it.
 - points.csv names no region. It's written last, so a folder without it holds an unfinished film.
 - The same scene and options give the same files.
 - A picture's sides are 1 to 65,535 pixels. Coordinates are within a million of 0, lengths are at

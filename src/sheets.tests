@@ -5,7 +5,11 @@ import ./schedule { Prize }
 fn play_out(edit round: Film) -> Frame {
   while round.wall.grout.any(units => units > 0) { round.advance() }
   clean = round.frame
-  while not round.is_over() { round.advance() }
+  while not round.is_over() {
+    round.advance()
+    expect round.wall.is_clean()  // Grout that came back would earn nothing.
+  }
+
   clean
 }
 
@@ -19,6 +23,17 @@ test "a logo or the lighthouse earns nothing once the last grout is off" {
   expect clean < 800
   csv = points_csv(round.steps(20, 1000), 20)
   expect csv.lines().last() == "{seconds(clean, 20)},{clean},0"
+}
+
+// In these, a loaded sponge lifts the last grout partway through a stroke.
+test "grout never comes back once the points have ended" {
+  text = each(
+    "picture 11 13 red\nprotect 3 a rect 4 0 3 13",
+    "picture 15 14 red\nprotect 2 a rect 11 4 13 1\nprotect 2 b rect 8 0 5 14",
+  )
+  var round = Film(scene.parse(text), 800, 1)
+  clean = play_out(edit round)
+  expect round.steps(20, 1000).last() == Step { frame: clean, points: 0 }
 }
 
 type Small = Int where 1 <= it <= 30
