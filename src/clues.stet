@@ -1,23 +1,79 @@
 // What a region's release gives the guessers: its own pixels, which no more telling region holds.
-import ./regions { Ranking, Stage }
+import ./image { Grid }
+import ./regions { Ranking, Region, Stage }
 import ./wall { Wall }
 
 // Pixels that are numbered in a row, up to but not including `end`.
 type Run { first: Size, end: Size }
 
-pub type Clue { stage: Stage, runs: List<Run> }
+pub type Clue { pub readonly stage: Stage, runs: List<Run> }
+  claim every run in @runs { run.first <= run.end }
 
-// Returns a clue for each region.
+spec fn pixels_in(runs: [Run]) -> List<Int> { runs.flat_map(run => range_list(run.first, run.end)) }
+
+pub spec fn Clue.members(self) -> List<Int> { pixels_in(@runs) }
+
+// At least half of these pixels have no grout.
+pub spec fn is_half_bare(pixels: [Int], grout: [u8]) -> Bool {
+  2 * pixels.count(pixel => grout.get(pixel) == 0) >= pixels.size
+}
+
+// The clue has the region's stage, and just its own pixels.
+pub spec fn Clue.is_of(self, region: Region, ranking: Ranking, grid: Grid) -> Bool {
+  @stage == ranking.stage_of(region.rank) and @members() == ranking.own_pixels(region, grid)
+}
+
+pub spec fn are_of_regions(clues: [Clue], ranking: Ranking, grid: Grid) -> Bool {
+  clues.size == ranking.regions.size
+    and every at, region in ranking.regions { clues[at].is_of(region, ranking, grid) }
+}
+
 pub fn of_regions(ranking: Ranking, wall: Wall) -> List<Clue> {
-  ranking.regions.map(region => {
-    Clue(wall, ranking.stage_of(region.rank), pixel => region.holds(wall.grid, pixel))
-  })
+  proved require ranking.are_releases(wall.grid, wall.releases)
+  claim are_of_regions(result, ranking, wall.grid)
+
+  var clues = List<Clue>()
+  for at in 0..ranking.regions.size {
+    invariant clues.size == at
+    invariant every done in 0..at { clues[done].is_of(ranking.regions[done], ranking, wall.grid) }
+
+    clues.push(of_region(ranking, wall, at))
+  }
+
+  clues
+}
+
+fn of_region(ranking: Ranking, wall: Wall, at: Size) -> Clue {
+  require at < ranking.regions.size
+  proved require ranking.are_releases(wall.grid, wall.releases)
+  claim result.is_of(ranking.regions[at], ranking, wall.grid)
+
+  region = ranking.regions[at]
+  stage = ranking.stage_of(region.rank)
+  prove every pixel in 0..wall.grid.area() {
+    ranking.is_own(region, wall.grid, pixel)
+      == (wall.releases[pixel] == stage and region.holds(wall.grid, pixel))
+  } by {
+    regions.own_pixels_are_released_with_their_region(
+      ranking, wall.grid, wall.releases, region, pixel,
+    )
+  }
+
+  Clue(wall, stage, pixel => region.holds(wall.grid, pixel))
 }
 
 // A pixel that's released later than its region belongs to a more telling one.
 pub fn Clue.new(wall: Wall, stage: Stage, holds: fn(Size) -> Bool) -> Clue {
+  claim result.stage == stage
+  claim result.members() == range_list(0, wall.releases.size)
+    .filter(pixel => wall.releases[pixel] == stage and holds(pixel))
+
   var runs = List<Run>()
   for pixel, release in wall.releases {
+    invariant every run in runs { run.first <= run.end }
+    invariant pixels_in(runs)
+      == range_list(0, pixel).filter(each => wall.releases[each] == stage and holds(each))
+
     if release != stage or not holds(pixel) { continue }
     if edit runs.last() is some(run) and run.end == pixel {
       run.end += 1
@@ -40,7 +96,25 @@ pub fn Clue.pixels(self) -> List<Size> {
 
 // A clue is owed from its release on, whenever less than half of it is bare.
 pub fn Clue.is_owed(self, wall: Wall) -> Bool {
+  claim result == (wall.stage >= @stage and not is_half_bare(@members(), wall.grout))
+
   if wall.stage < @stage { return false }
-  bare = @runs.sum(run => wall.grout[run.first..run.end].count(units => units == 0))
-  2 * bare < @runs.sum(run => run.end - run.first)
+  var bare = 0, size = 0
+  for at, run in @runs {
+    invariant size == pixels_in(@runs[..at]).size
+    invariant bare == pixels_in(@runs[..at]).count(pixel => wall.grout.get(pixel) == 0)
+
+    bare += wall.grout[run.first..run.end].count(units => units == 0)
+    size += run.end - run.first
+    proof count_in_run(wall.grout, run.first, run.end)
+    prove pixels_in(@runs[..at + 1]) == pixels_in(@runs[..at]) + range_list(run.first, run.end)
+  }
+
+  2 * bare < size
+}
+
+proof fn count_in_run(grout: [u8], first: Int, end: Int) {
+  require 0 <= first <= end <= grout.size
+  claim grout[first..end].count(units => units == 0)
+    == range_list(first, end).count(pixel => grout.get(pixel) == 0)
 }

@@ -28,11 +28,8 @@ pub type Film {
   claim @wall.stage == @schedule.stage_at(@frame)
   claim 1 <= @clean_frame <= @schedule.last_frame
   claim if @wall.is_clean() { @clean_frame <= @frame }
-  claim every pixel in 0..@wall.releases.size {
-    every region in @ranking.regions {
-      if region.holds(@wall.grid, pixel) { @wall.releases[pixel] >= @ranking.stage_of(region.rank) }
-    }
-  }
+  claim @ranking.are_releases(@wall.grid, @wall.releases)
+  claim clues.are_of_regions(@clues, @ranking, @wall.grid)
 
 // Each stage needs a frame of its own.
 pub data TooShort { least_frames: Int }
@@ -95,10 +92,12 @@ pub fn Film.advance(edit self) {
   claim identical(@ranking, old @ranking)
   claim @clean_frame <= old @clean_frame  // Points that have ended never come back.
 
-  // Nothing is released while a less telling region is owed its turn. This rests on the check
+  // At a release, half of each earlier region's own pixels were bare. This rests on the check
   // below.
-  claim if @wall.stage != old @wall.stage {
-    every clue in @clues { not clue.is_owed(old @wall) }
+  claim every region in @ranking.regions {
+    if @release_of(region) < @frame and @schedule.starts.has(@frame) {
+      clues.is_half_bare(@ranking.own_pixels(region, @wall.grid), old @wall.grout)
+    }
   }
 
   frame = @frame + 1

@@ -11,6 +11,9 @@ pub data Region { rank: Rank, name: Text, shape: Shape }
 
 // A region holds every pixel that its shape would tint, so that it hides a smoothed edge too.
 pub fn Region.holds(self, grid: Grid, pixel: Size) -> Bool {
+  claim never panics
+  claim terminates
+
   @shape.coverage(pixel % grid.width, pixel / grid.width) > 0
 }
 
@@ -44,20 +47,54 @@ pub proof fn more_telling_is_a_later_stage(ranking: Ranking, telling: Region, ot
 }
 
 // A region's own pixels are those that aren't in any more telling region.
+pub spec fn Ranking.is_own(self, region: Region, grid: Grid, pixel: Int) -> Bool {
+  0 <= pixel < grid.area()
+    and region.holds(grid, pixel)
+    and every other in @regions { other.rank >= region.rank or not other.holds(grid, pixel) }
+}
+
+pub spec fn Ranking.own_pixels(self, region: Region, grid: Grid) -> List<Int> {
+  range_list(0, grid.area()).filter(pixel => @is_own(region, grid, pixel))
+}
+
 pub fn Ranking.has_own_pixels(self, region: Region, grid: Grid) -> Bool {
+  claim if result {
+    any pixel in 0..grid.area() { @is_own(region, grid, pixel) }
+  }
+
   region.shape.tints_any(grid, pixel => {
     not @regions.any(other => other.rank < region.rank and other.holds(grid, pixel))
   })
 }
 
-// Returns the stage that releases each pixel. Where regions overlap, the most telling one decides.
-pub fn Ranking.release_stages(self, grid: Grid) -> List<Stage> {
-  claim result.size == grid.area()
-  claim every pixel in 0..result.size {
-    every region in @regions {
-      if region.holds(grid, pixel) { result[pixel] >= @stage_of(region.rank) }
-    }
+// Each pixel waits for the most telling region that holds it, and no longer.
+pub spec fn Ranking.are_releases(self, grid: Grid, releases: [Stage]) -> Bool {
+  releases.size == grid.area() and every pixel in 0..releases.size {
+    (every region in @regions {
+      if region.holds(grid, pixel) { releases[pixel] >= @stage_of(region.rank) }
+    })
+      and (releases[pixel] == 0 or any region in @regions {
+        region.holds(grid, pixel) and releases[pixel] == @stage_of(region.rank)
+      })
   }
+}
+
+pub proof fn own_pixels_are_released_with_their_region(
+  ranking: Ranking,
+  grid: Grid,
+  releases: [Stage],
+  region: Region,
+  pixel: Size,
+) {
+  require ranking.are_releases(grid, releases), pixel < grid.area()
+  require any each in ranking.regions { identical(each, region) }
+  claim ranking.is_own(region, grid, pixel)
+    == (region.holds(grid, pixel) and releases[pixel] == ranking.stage_of(region.rank))
+}
+
+// Returns the stage that releases each pixel.
+pub fn Ranking.release_stages(self, grid: Grid) -> List<Stage> {
+  claim @are_releases(grid, result)
 
   var stages: List<Stage> = List.filled(grid.area(), 0)
   for region in @regions {

@@ -20,6 +20,11 @@ pub data Mistake { line: Int, message: Text }
 type Problem { message: Text }
 
 pub fn parse(text: Str) -> Scene {
+  // A region with no own pixels could never have its turn.
+  claim if succeeds {
+    every each in result.ranking.regions { result.ranking.own_pixels(each, result.grid).size > 0 }
+  }
+
   var scene: Scene? = none
   var region_lines = List<Int>()
   for index, line in text.trim_prefix("\u{feff}").lines() {
