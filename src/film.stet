@@ -1,17 +1,18 @@
 // A whole round: it's planned, timed, and then played a frame at a time.
+//
+// A film is only given the picture to draw a frame, which can't change the film. So no color
+// affects a stroke, the grout, a release time or the points.
 import ./clues { Clue }
-import ./image { Image }
+import ./image { Grid, Image }
 import ./motion { Move, Pose }
 import ./planner
 import ./regions { Ranking, Region }
 import ./render
-import ./scene { Scene }
 import ./schedule { Frame, FrameRate, Prize, Schedule, Step }
 import ./sponge { Sponge }
 import ./wall { Wall }
 
 pub type Film {
-  pub readonly picture: Image,
   pub readonly ranking: Ranking,
   pub readonly schedule: Schedule,
   pub readonly frame: Frame,
@@ -23,7 +24,7 @@ pub type Film {
   played: Size,  // the moves of this stage that have been made
   pose: Pose,
 }
-  claim @wall.grid == @picture.grid and @frame <= @schedule.last_frame
+  claim @frame <= @schedule.last_frame
   claim @schedule.starts.size == @ranking.last_stage() + 1
   claim @wall.stage == @schedule.stage_at(@frame)
   claim 1 <= @clean_frame <= @schedule.last_frame
@@ -35,17 +36,16 @@ pub type Film {
 pub data TooShort { least_frames: Int }
 
 // Returns the film at frame 0.
-pub fn Film.new(scene: Scene, last_frame: Frame, seed: Int) -> Film {
-  claim fails == (last_frame <= scene.ranking.last_stage())
+pub fn Film.new(grid: Grid, ranking: Ranking, last_frame: Frame, seed: Int) -> Film {
+  claim fails == (last_frame <= ranking.last_stage())
   claim if succeeds {
-    result.picture == scene.picture() and identical(result.ranking, scene.ranking)
+    result.wall.grid == grid and identical(result.ranking, ranking)
   }
 
   claim if succeeds {
     result.frame == 0 and result.schedule.last_frame == last_frame
   }
 
-  Scene { grid, ranking, .. } = scene
   if last_frame <= ranking.last_stage() { fail TooShort { least_frames: ranking.last_stage() + 1 } }
   sponge = Sponge.for_picture(grid)
   coat = render.troweled_coat(grid, sponge)
@@ -54,9 +54,7 @@ pub fn Film.new(scene: Scene, last_frame: Frame, seed: Int) -> Film {
   stages = planner.plan(wall, sponge, turns, ranking.last_stage(), seed)
   schedule = Schedule(stages.map(moves => moves.size), last_frame)
   pose = motion.resting_pose(sponge, grid)
-  picture = scene.picture()
   Film {
-    picture,
     ranking,
     schedule,
     frame: 0,
@@ -88,7 +86,7 @@ pub fn Film.is_over(self) -> Bool { @frame == @schedule.last_frame }
 pub fn Film.advance(edit self) {
   require not @is_over()
   claim @frame == old @frame + 1 and @wall.spread == old @wall.spread
-  claim @picture == old @picture and @schedule == old @schedule
+  claim @wall.grid == old @wall.grid and @schedule == old @schedule
   claim identical(@ranking, old @ranking)
   claim @clean_frame <= old @clean_frame  // Points that have ended never come back.
 
@@ -133,20 +131,38 @@ pub fn Film.steps(self, rate: FrameRate, prize: Prize) -> List<Step> {
   @schedule.steps(rate, prize, @clean_frame)
 }
 
-pub fn Film.image(self) -> Image {
+// Whether the pixel is in a region whose release is still to come.
+pub spec fn Film.hides(self, pixel: Size) -> Bool {
+  any region in @ranking.regions {
+    region.holds(@wall.grid, pixel) and @frame < @release_of(region)
+  }
+}
+
+pub fn Film.image(self, picture: Image) -> Image {
+  require picture.grid == @wall.grid
+  claim result.grid == picture.grid
+
   // Nothing of a region shows before its release.
-  claim every region in @ranking.regions {
-    every pixel in 0..result.pixels.size {
-      if region.holds(@picture.grid, pixel) and @frame < @release_of(region) {
-        result.pixels[pixel] == render.hidden_color(@wall, @sponge, @pose, pixel)
-      }
+  claim every pixel in 0..result.pixels.size {
+    if @hides(pixel) {
+      result.pixels[pixel] == render.hidden_color(@wall, @sponge, @pose, pixel)
     }
   }
 
   // The last frame is the clean picture. This rests on the check below.
-  claim if @is_over() { result == @picture }
+  claim if @is_over() { result == picture }
 
-  if not @is_over() { return render.draw(@picture, @wall, @sponge, @pose) }
+  if not @is_over() { return render.draw(picture, @wall, @sponge, @pose) }
   if not @wall.is_clean() { panic("the plan left grout on the picture") }
-  render.draw(@picture, @wall, @sponge, none)
+  render.draw(picture, @wall, @sponge, none)
+}
+
+// Nor does it show anywhere else in the frame: repainting what's hidden changes no pixel at all.
+pub proof fn what_is_hidden_changes_nothing(film: Film, picture: Image, repainted: Image) {
+  require picture.grid == film.wall.grid, repainted.grid == film.wall.grid
+  require every pixel in 0..picture.pixels.size {
+    film.hides(pixel) or picture.pixels[pixel] == repainted.pixels[pixel]
+  }
+
+  claim film.image(picture) == film.image(repainted)
 }

@@ -1,5 +1,5 @@
 import vectors { vec2 }
-import ./scene
+import ./scene { Scene }
 import ./shapes { Shape }
 
 type SmallSide = Int where 1 <= it <= 40
@@ -26,6 +26,10 @@ fn scene_with(width: Int, height: Int, secrets: [Secret], colors: [Str]) -> Scen
   }
 }
 
+fn film_of(drawn: Scene, last_frame: Frame, seed: Int) -> Film {
+  Film(drawn.grid, drawn.ranking, last_frame, seed)
+}
+
 test "repainting a region changes no frame before its release" (
   width: SmallSide,
   height: SmallSide,
@@ -41,18 +45,20 @@ test "repainting a region changes no frame before its release" (
   colors[first.rank] = "yellow"
   repainted = scene_with(width, height, secrets, colors)
 
-  var film = Film(original, 3 + spare_frames, seed), twin = Film(repainted, 3 + spare_frames, seed)
+  var film = film_of(original, 3 + spare_frames, seed)
+  var twin = film_of(repainted, 3 + spare_frames, seed)
+  (picture, other) = (original.picture(), repainted.picture())
   region = film.ranking.regions.first_where(each => each.rank <= first.rank)
     else panic("it's there, or else what covers it is")
   while not film.is_over() {
-    if film.frame < film.release_of(region) { expect film.image() == twin.image() }
+    if film.frame < film.release_of(region) { expect film.image(picture) == twin.image(other) }
     film.advance()
     twin.advance()
     on_picture = film.wall.grout.sum(units => Int(units))
     expect on_picture + film.wall.carried + film.wall.rinsed == film.wall.spread
   }
 
-  expect film.image() == original.picture() and twin.image() == repainted.picture()
+  expect film.image(picture) == picture and twin.image(other) == other
   expect film.wall.rinsed == film.wall.spread
 }
 
@@ -64,20 +70,22 @@ const apart: List<Secret> = [
 ]
 
 test "the first frame shows nothing of the picture" {
-  other = scene_with(80, 60, [], ["white"])
-  expect Film(scene_with(80, 60, apart, palette), 9, 1).image() == Film(other, 9, 1).image()
+  (drawn, other) = (scene_with(80, 60, apart, palette), scene_with(80, 60, [], ["white"]))
+  expect film_of(drawn, 9, 1).image(drawn.picture()) == film_of(other, 9, 1).image(other.picture())
 }
 
 test "a region is in plain view before the next one is released" {
-  var film = Film(scene_with(80, 60, apart, palette), 60, 1)
+  drawn = scene_with(80, 60, apart, palette)
+  picture = drawn.picture()
+  var film = film_of(drawn, 60, 1)
   while film.frame + 1 < film.schedule.starts[2] { film.advance() }
-  shown = film.image().pixels
-  expect shown[40 * 80 + 60] == film.picture.pixels[40 * 80 + 60]
-  expect shown[15 * 80 + 15] != film.picture.pixels[15 * 80 + 15]
+  shown = film.image(picture).pixels
+  expect shown[40 * 80 + 60] == picture.pixels[40 * 80 + 60]
+  expect shown[15 * 80 + 15] != picture.pixels[15 * 80 + 15]
 }
 
 test "the picture comes out gradually" {
-  var film = Film(scene_with(80, 60, apart, palette), 200, 1)
+  var film = film_of(scene_with(80, 60, apart, palette), 200, 1)
   while not film.is_over() {
     before = film.wall.on_picture()
     film.advance()
@@ -86,8 +94,8 @@ test "the picture comes out gradually" {
 }
 
 test "a film needs a frame for each stage" {
-  expect Film(scene_with(80, 60, apart, palette), 2, 1) fails TooShort { least_frames: 3 }
-  expect Film(scene_with(80, 60, apart, palette), 3, 1).schedule.starts == [1, 2, 3]
+  expect film_of(scene_with(80, 60, apart, palette), 2, 1) fails TooShort { least_frames: 3 }
+  expect film_of(scene_with(80, 60, apart, palette), 3, 1).schedule.starts == [1, 2, 3]
 }
 
 // The region's pixels that aren't in any more telling region.
@@ -101,16 +109,17 @@ fn own_pixels(drawn: Scene, region: Region) -> List<Size> {
 
 // Plays a round, and looks at each less telling region in the frame before each release.
 fn check_turns(drawn: Scene, last_frame: Frame, seed: Int) {
-  var film = Film(drawn, last_frame, seed)
+  picture = drawn.picture()
+  var film = film_of(drawn, last_frame, seed)
   while not film.is_over() {
     next = drawn.ranking.regions.first_where(each => film.release_of(each) == film.frame + 1)
     if next is some(telling) {
-      shown = film.image().pixels
+      shown = film.image(picture).pixels
       for region in drawn.ranking.regions.filter(each => each.rank > telling.rank) {
         own = own_pixels(drawn, region)
         bare = own.filter(pixel => film.wall.grout[pixel] == 0)
         expect bare.size > 0 and 2 * bare.size >= own.size
-        expect bare.all(pixel => shown[pixel] == film.picture.pixels[pixel])
+        expect bare.all(pixel => shown[pixel] == picture.pixels[pixel])
       }
     }
 

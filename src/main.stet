@@ -34,8 +34,10 @@ fn read_scene(file: Path) -> Scene {
 }
 
 fn save_film(scene_file: Path, folder: Path, round: Round) {
+  drawn = read_scene(scene_file)
   var playing = Film(
-    read_scene(scene_file),
+    drawn.grid,
+    drawn.ranking,
     round.seconds * round.fps,
     round.seed,
   ) catch film.TooShort(e) {
@@ -47,9 +49,10 @@ fn save_film(scene_file: Path, folder: Path, round: Round) {
   _lock = io.lock("{folder}/")
   if not io.list_names(folder).is_empty() { fail Failure.refused("the folder isn't empty") }
 
+  picture = drawn.picture()
   loop {
     name = sheets.frame_name(playing.frame, playing.schedule.last_frame)
-    io.save("{folder}/{name}", playing.image().to_ppm())
+    io.save("{folder}/{name}", playing.image(picture).to_ppm())
     if playing.is_over() { break }
     playing.advance()
   }

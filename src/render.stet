@@ -26,19 +26,28 @@ pub fn draw(picture: Image, wall: Wall, sponge: Sponge, pose: Pose?) -> Image {
     }
   }
 
+  // A pixel of the picture has no effect on any other.
+  claim every pixel in 0..result.pixels.size {
+    result.pixels[pixel] == shown_color(picture.pixels[pixel], wall, sponge, pose, pixel)
+  }
+
   claim if pose is none and wall.is_clean() { result.pixels == picture.pixels }
 
   pixels = parallel.filled_by(picture.pixels.size, pixel => {
-    var color = picture.pixels[pixel]
-    units = wall.grout[pixel]
-    if units > 0 {
-      color = color.under(grout_color(wall, sponge, pixel), grout_opacity(units))
-    }
-
-    with_sponge(color, wall, sponge, pose, pixel)
+    shown_color(picture.pixels[pixel], wall, sponge, pose, pixel)
   })
 
   Image { grid: picture.grid, pixels }
+}
+
+fn shown_color(painted: Rgb, wall: Wall, sponge: Sponge, pose: Pose?, pixel: Size) -> Rgb {
+  var color = painted
+  units = wall.grout[pixel]
+  if units > 0 {
+    color = color.under(grout_color(wall, sponge, pixel), grout_opacity(units))
+  }
+
+  with_sponge(color, wall, sponge, pose, pixel)
 }
 
 // What a covered pixel looks like. It isn't given the picture, so it can't give anything away.

@@ -1,6 +1,11 @@
 import ./scene
 import ./schedule { Prize }
 
+fn film_of(text: Str, last_frame: Frame, seed: Int) -> Film {
+  drawn = scene.parse(text)
+  Film(drawn.grid, drawn.ranking, last_frame, seed)
+}
+
 // Plays the film to its end, and returns the first frame that had no grout on the picture.
 fn play_out(edit round: Film) -> Frame {
   while round.wall.grout.any(units => units > 0) { round.advance() }
@@ -18,7 +23,7 @@ const lighthouse: [u8] = embed "../examples/lighthouse.scene"
 
 test "a logo or the lighthouse earns nothing once the last grout is off" {
   set_time_limit(120s)
-  var round = Film(scene.parse(each(logo, "{lighthouse.utf8_lossy()}")), 800, 1)
+  var round = film_of(each(logo, "{lighthouse.utf8_lossy()}"), 800, 1)
   clean = play_out(edit round)
   expect clean < 800
   csv = points_csv(round.steps(20, 1000), 20)
@@ -31,7 +36,7 @@ test "grout never comes back once the points have ended" {
     "picture 11 13 red\nprotect 3 a rect 4 0 3 13",
     "picture 15 14 red\nprotect 2 a rect 11 4 13 1\nprotect 2 b rect 8 0 5 14",
   )
-  var round = Film(scene.parse(text), 800, 1)
+  var round = film_of(text, 800, 1)
   clean = play_out(edit round)
   expect round.steps(20, 1000).last() == Step { frame: clean, points: 0 }
 }
@@ -50,7 +55,7 @@ test "in any round, a frame earns points until the first with no grout, and then
   set_time_limit(120s)
   var text = "picture 30 {height} red\n"
   for rank in 1..=ranks { text.add("protect {rank} spot circle {8 * rank} 0 3\n") }
-  var round = Film(scene.parse(text), ranks + 1 + spare_frames, seed)
+  var round = film_of(text, ranks + 1 + spare_frames, seed)
   clean = play_out(edit round)
   steps = round.steps(rate, prize)
   expect steps.last() == Step { frame: clean, points: 0 }
