@@ -57,21 +57,33 @@ pub fn grow(
   radius: F64,
   fits: fn(Point) -> Bool,
 ) -> Arc {
+  require min_reach <= reach <= max_reach, min_length <= length <= max_length
+  claim terminates
+
   arm = reach * radius
   pivot = through - direction(angle) * arm
   step = probe_spacing / reach
   widest = min(max_sweep, length / reach)
   var before = 0.0, sweep = 0.0, can_go_back = true, can_go_on = true
+  spec var steps = 0
   while (can_go_back or can_go_on) and sweep + step <= widest {
+    // Each step turns by more than a hundredth of a radian.
+    invariant 0 <= steps <= 210 and F64(steps) * 0.01 <= sweep <= widest
+    decreases 210 - steps + Int(can_go_back) + Int(can_go_on)
+
     if can_go_back and (not can_go_on or before < sweep - before) {
       can_go_back = fits(pivot + direction(angle - before - step) * arm)
       if can_go_back {
         before += step
         sweep += step
+        spec steps += 1
       }
     } else {
       can_go_on = fits(pivot + direction(angle - before + sweep + step) * arm)
-      if can_go_on { sweep += step }
+      if can_go_on {
+        sweep += step
+        spec steps += 1
+      }
     }
   }
 

@@ -37,6 +37,7 @@ pub data TooShort { least_frames: Int }
 
 // Returns the film at frame 0.
 pub fn Film.new(grid: Grid, ranking: Ranking, last_frame: Frame, seed: Int) -> Film {
+  claim terminates
   claim fails == (last_frame <= ranking.last_stage())
   claim if succeeds {
     result.wall.grid == grid and identical(result.ranking, ranking)

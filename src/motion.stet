@@ -26,6 +26,13 @@ pub data Move { pose: Pose, action: Action }
 pub fn Move.apply(self, sponge: Sponge, edit wall: Wall) {
   claim wall.stage == old wall.stage and wall.releases == old wall.releases
   claim wall.grid == old wall.grid and wall.spread == old wall.spread
+  claim wall.capacity == old wall.capacity
+  claim if old wall.is_clean() { wall.is_clean() }
+  claim match @action {
+    :carry => wall == old wall
+    :press(_) => wall.rinsed == old wall.rinsed
+    :rinse => wall.rinsed == old wall.rinsed + old wall.carried and wall.carried == 0
+  }
 
   match @action {
     :carry => {}
@@ -66,6 +73,9 @@ pub fn stroke(sponge: Sponge, from: Pose, arc: Arc, cover: F64) -> List<Move> {
 
 // Carries the sponge out over the nearest edge, and rinses it there.
 pub fn rinse_trip(sponge: Sponge, grid: Grid, from: Pose) -> List<Move> {
+  claim result.size > 0 and result[result.size - 1].action is :rinse
+  claim every move in result { move.action is not :press(_) }
+
   margin = out_of_sight * sponge.radius
   exits = [
     vec2(from.at.x, F64(grid.height) + margin),
@@ -80,6 +90,8 @@ pub fn rinse_trip(sponge: Sponge, grid: Grid, from: Pose) -> List<Move> {
 
 // Lifts the sponge and swings it across. A long trip bows upward and lifts it higher.
 fn carry(sponge: Sponge, from: Pose, to: Pose) -> List<Move> {
+  claim every move in result { move.action is :carry }
+
   distance = (to.at - from.at).length()
   count = ticks(sponge, distance, carrying_speed)
   lift = min(1.0, distance / (3.0 * sponge.radius))

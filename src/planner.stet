@@ -28,6 +28,7 @@ pub fn plan(
   last_stage: Stage,
   seed: Int,
 ) -> List<List<Move>> {
+  claim terminates
   claim result.size == last_stage + 1
 
   pose = motion.resting_pose(sponge, wall.grid)
@@ -44,12 +45,24 @@ pub fn plan(
 
 type Rehearsal { wall: Wall, sponge: Sponge, pose: Pose, rng: Rng, moves: List<Move> }
 
+// More has been rinsed away, or else the sponge holds more. Grout runs out, so this can't go on for
+// ever, and that's what ends each loop below.
+spec fn has_gained(now: Wall, was: Wall) -> Bool {
+  is_same_job(now, was)
+    and (now.rinsed > was.rinsed or (now.rinsed == was.rinsed and now.carried > was.carried))
+}
+
+spec fn is_same_job(now: Wall, was: Wall) -> Bool {
+  now.spread == was.spread and now.capacity == was.capacity
+}
+
 // Any stroke can smear what was bare, so this looks at everything again after each clue.
-//
-// It ends, because each stroke either adds to the sponge's load or is followed by a rinse, and a
-// rinsed sponge always keeps something of the target that it passes over.
 fn Rehearsal.finish_stage(edit self, terrain: Terrain, clues: [Clue]) {
+  claim terminates
+
   loop {
+    decreases (@wall.spread - @wall.rinsed, @wall.capacity - @wall.carried)
+
     @clear(terrain)
     owed = clues.first_where(clue => clue.is_owed(@wall)) else break
     @uncover(owed)
@@ -60,7 +73,13 @@ fn Rehearsal.finish_stage(edit self, terrain: Terrain, clues: [Clue]) {
 
 // Wipes until no grout is left but what's protected, and a fringe around that.
 fn Rehearsal.clear(edit self, terrain: Terrain) {
+  claim terminates
+  claim @wall == old @wall or has_gained(@wall, old @wall)
+
   loop {
+    invariant @wall == old @wall or has_gained(@wall, old @wall)
+    decreases (@wall.spread - @wall.rinsed, @wall.capacity - @wall.carried)
+
     left = terrain.survey(@wall)
     if left.targets.is_empty() { break }
     arc = @best_arc(terrain, left)
@@ -74,14 +93,22 @@ fn Rehearsal.clear(edit self, terrain: Terrain) {
   }
 }
 
-// Wipes in the fringe until half of the clue is bare.
+// Wipes in the fringe until half of a clue that's owed is bare.
 fn Rehearsal.uncover(edit self, clue: Clue) {
+  claim terminates
+  claim has_gained(@wall, old @wall)
+
   view = Closeup(clue, @wall, @sponge)
-  while clue.is_owed(@wall) {
-    spots = view.spots(@wall)
-    if spots.is_empty() { break }  // A smear has spoiled what the closeup counted on.
+  var spots = view.spots(@wall)
+  loop {
+    invariant @wall == old @wall or has_gained(@wall, old @wall)
+    decreases (@wall.spread - @wall.rinsed, @wall.capacity - @wall.carried)
+
     if @wall.sponge_fill() > smear_free_fill { @rinse() }
     @wipe(@best_close_arc(view, spots), polishing_cover)
+    if not clue.is_owed(@wall) { break }
+    spots = view.spots(@wall)
+    if spots.is_empty() { break }  // A smear has spoiled what the closeup counted on.
   }
 }
 
@@ -123,15 +150,32 @@ fn random_arc(edit rng: Rng, through: Point, sponge: Sponge, fits: fn(Point) -> 
   arcs.grow(through, angle, reach, length, sponge.radius, fits)
 }
 
+// A rinsed sponge always keeps something of the target that it passes over. If it ever didn't, the
+// planner could repeat that stroke for ever, so it stops.
 fn Rehearsal.wipe(edit self, arc: Arc, cover: F64) {
+  claim has_gained(@wall, old @wall)
+
   carried = @wall.carried
   @perform(motion.stroke(@sponge, @pose, arc, cover))
+  if @wall.carried == 0 { panic("a stroke left the sponge empty") }
   if @wall.sponge_fill() > rinse_fill or @wall.carried <= carried { @rinse() }
 }
 
-fn Rehearsal.rinse(edit self) { @perform(motion.rinse_trip(@sponge, @wall.grid, @pose)) }
+fn Rehearsal.rinse(edit self) {
+  claim is_same_job(@wall, old @wall)
+  claim @wall.carried == 0 and @wall.rinsed == old @wall.rinsed + old @wall.carried
+
+  @perform(motion.rinse_trip(@sponge, @wall.grid, @pose))
+}
 
 fn Rehearsal.perform(edit self, take moves: List<Move>) {
+  claim is_same_job(@wall, old @wall) and @wall.rinsed >= old @wall.rinsed
+  claim if every move in old moves { move.action is not :press(_) } {
+    @wall.rinsed + @wall.carried == old @wall.rinsed + old @wall.carried
+  }
+
+  claim if (old moves).last() is some(move) and move.action is :rinse { @wall.carried == 0 }
+
   for move in moves {
     move.apply(@sponge, edit @wall)
     @pose = move.pose

@@ -37,6 +37,7 @@ pub data Contact { arc: Arc, from: Point?, to: Point }
 pub fn Sponge.press(self, edit wall: Wall, contact: Contact) {
   claim wall.stage == old wall.stage and wall.releases == old wall.releases
   claim wall.grid == old wall.grid and wall.spread == old wall.spread
+  claim wall.rinsed == old wall.rinsed and wall.capacity == old wall.capacity
   claim if old wall.is_clean() { wall.is_clean() }
 
   // The points end when the picture is clean, so the rest of that stroke mustn't smear it again.

@@ -20,13 +20,16 @@ pub type Wall {
   claim @grout.size == @grid.area() and @releases.size == @grid.area()
   // Every unit is on the picture, in the sponge or rinsed away.
   claim @grout.sum() + @carried + @rinsed == @spread
-  claim 0 <= @carried <= @capacity and @rinsed >= 0
+  claim 0 <= @carried <= @capacity and @capacity > 0 and @rinsed >= 0
   // A pixel that isn't released yet is completely hidden.
   claim every pixel in 0..@grout.size {
     if @stage < @releases[pixel] { @grout[pixel] >= opaque }
   }
   claim every method {
-    @spread == old @spread and @releases == old @releases and @grid == old @grid
+    @spread == old @spread
+      and @releases == old @releases
+      and @grid == old @grid
+      and @capacity == old @capacity
   }
 
 pub fn Wall.new(grid: Grid, coat: [Coat], take releases: List<Stage>, capacity: Int) -> Wall {
@@ -57,7 +60,11 @@ pub fn Wall.on_picture(self) -> Int {
 pub fn Wall.is_clean(self) -> Bool { @grout.all(units => units == 0) }
 
 // How full the sponge is, from 0 to 1.
-pub fn Wall.sponge_fill(self) -> F64 { F64(@carried) / F64(@capacity) }
+pub fn Wall.sponge_fill(self) -> F64 {
+  claim if @carried == 0 { result == 0.0 }
+
+  F64(@carried) / F64(@capacity)
+}
 
 // Moves grout between a pixel and the sponge until the pixel has `wanted` units, or the sponge is
 // full or empty. A protected pixel is left alone, as if it were taped over.
@@ -76,6 +83,7 @@ pub fn Wall.exchange(edit self, pixel: Size, wanted: u8) {
 
 pub fn Wall.rinse(edit self) {
   claim @carried == 0 and @grout == old @grout and @stage == old @stage
+  claim @rinsed == old @rinsed + old @carried
 
   @rinsed += @carried
   @carried = 0
