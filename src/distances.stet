@@ -6,6 +6,8 @@ const far = 1_000_000
 
 // Returns squared distances. If nothing is marked, all are at least `far` squared.
 pub fn squared_to_nearest(width: Int, height: Int, is_marked: fn(Size) -> Bool) -> List<Int> {
+  claim every distance in result { distance >= 0 }
+
   // First find the distances within each column.
   var distances = List.filled(width * height, far)
   for pixel in 0..distances.size {
@@ -31,6 +33,10 @@ fn Run.squared_distance(self, x: Int) -> Int { (x - @column) * (x - @column) + @
 
 // Replaces a row's distances within columns by squared distances in any direction.
 fn combine_columns(edit row: [Int]) {
+  claim if every rise in old row { rise >= 0 } {
+    every distance in row { distance >= 0 }
+  }
+
   var runs = List<Run>()
   for column, rise in row {
     var next = Run { first: 0, column, rise }

@@ -75,6 +75,9 @@ fn Rehearsal.finish_stage(edit self, terrain: Terrain, clues: [Clue]) {
 fn Rehearsal.clear(edit self, terrain: Terrain) {
   claim terminates
   claim @wall == old @wall or has_gained(@wall, old @wall)
+  claim if terrain.has_no_fringe(@wall.grid) {
+    every pixel in 0..@wall.grid.area() { survey.is_done(@wall, pixel) }
+  }
 
   loop {
     invariant @wall == old @wall or has_gained(@wall, old @wall)

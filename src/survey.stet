@@ -29,8 +29,14 @@ pub type Terrain {
   clearance: Int,   // the least of those at which the sponge touches nothing that's protected
   fringe_end: Int,  // the least of those that's beyond the fringe
 }
+  claim every distance in @to_telling { distance >= 0 }
+
+// Nothing is protected, so no grout may be left for a later stage.
+pub spec fn Terrain.has_no_fringe(self, grid: Grid) -> Bool { @grid == grid and @fringe_end == 0 }
 
 pub fn Terrain.new(wall: Wall, sponge: Sponge, last_stage: Stage) -> Terrain {
+  claim if wall.stage >= last_stage { result.has_no_fringe(wall.grid) }
+
   Grid { width, height } = wall.grid
   telling = min(wall.stage + 1, last_stage)
   to_telling = distances.squared_to_nearest(width, height, pixel => wall.releases[pixel] >= telling)
@@ -97,24 +103,63 @@ pub type Survey {
 }
 
 pub fn Terrain.survey(self, wall: Wall) -> Survey {
+  // No speck is overlooked.
+  claim if @has_no_fringe(wall.grid) and result.targets.is_empty() {
+    every pixel in 0..wall.grid.area() { is_done(wall, pixel) }
+  }
+
   cell_side = (@sponge.radius / 3.0).to_int_clamped(1, @grid.area())
   columns = @grid.width.ceil_div(cell_side)
   var cells = List<Cell>(), targets = List<Point>()
+  spec is_clear = @has_no_fringe(wall.grid)
   for top in 0..@grid.height by cell_side {
+    invariant if is_clear and targets.is_empty() { is_all_done(wall, 0, 0, @grid.width, top) }
+
     for left in 0..@grid.width by cell_side {
+      invariant if is_clear and targets.is_empty() {
+        is_all_done(wall, 0, 0, @grid.width, top)
+          and is_all_done(wall, 0, top, left, top + cell_side)
+      }
+
       (cell, target) = @survey_cell(wall, left, top, cell_side)
       cells.push(cell)
       if target is some(point) { targets.push(point) }
     }
   }
 
+  prove if is_clear and targets.is_empty() { is_all_done(wall, 0, 0, @grid.width, @grid.height) }
   Survey { radius: @sponge.radius, cell_side, columns, cells, targets }
 }
 
+// Each pixel in these columns and rows is bare or protected.
+spec fn is_all_done(wall: Wall, left: Int, top: Int, right: Int, bottom: Int) -> Bool {
+  every pixel in 0..wall.grid.area() {
+    if left <= pixel % wall.grid.width < right and top <= pixel / wall.grid.width < bottom {
+      is_done(wall, pixel)
+    }
+  }
+}
+
+pub spec fn is_done(wall: Wall, pixel: Size) -> Bool {
+  pixel < wall.grid.area() and (wall.grout[pixel] == 0 or wall.is_protected(pixel))
+}
+
 fn Terrain.survey_cell(self, wall: Wall, left: Int, top: Int, side: Int) -> (Cell, Point?) {
+  claim if @has_no_fringe(wall.grid) and result.1 is none {
+    is_all_done(wall, left, top, left + side, top + side)
+  }
+
   var hiding = 0, target: Point? = none
   for y in top..min(top + side, @grid.height) {
+    invariant if @has_no_fringe(wall.grid) and target is none {
+      is_all_done(wall, left, top, left + side, y)
+    }
+
     for x in left..min(left + side, @grid.width) {
+      invariant if @has_no_fringe(wall.grid) and target is none {
+        is_all_done(wall, left, top, left + side, y) and is_all_done(wall, left, y, x, y + 1)
+      }
+
       pixel = y * @grid.width + x
       if wall.grout[pixel] == 0 or wall.is_protected(pixel) { continue }
       hiding += min(wall.grout[pixel], opaque)
