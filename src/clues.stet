@@ -18,6 +18,8 @@ pub spec fn is_half_bare(pixels: [Int], grout: [u8]) -> Bool {
   2 * pixels.count(pixel => grout.get(pixel) == 0) >= pixels.size
 }
 
+pub spec fn Clue.is_half_bare_on(self, wall: Wall) -> Bool { is_half_bare(@members(), wall.grout) }
+
 // The clue has the region's stage, and just its own pixels.
 pub spec fn Clue.is_of(self, region: Region, ranking: Ranking, grid: Grid) -> Bool {
   @stage == ranking.stage_of(region.rank) and @members() == ranking.own_pixels(region, grid)

@@ -2,10 +2,10 @@
 //
 // A film is only given the picture to draw a frame, which can't change the film. So no color
 // affects a stroke, the grout, a release time or the points.
-import ./clues { Clue }
+import ./clues
 import ./image { Grid, Image }
-import ./motion { Move, Pose }
-import ./planner
+import ./motion { Pose }
+import ./planner { Plan }
 import ./regions { Ranking, Region }
 import ./render
 import ./schedule { Frame, FrameRate, Prize, Schedule, Step }
@@ -18,9 +18,7 @@ pub type Film {
   pub readonly frame: Frame,
   pub readonly wall: Wall,
   clean_frame: Frame,  // the first frame with no grout, or the last until that has been played
-  clues: List<Clue>,
-  sponge: Sponge,
-  stages: List<List<Move>>,
+  plan: Plan,
   played: Size,  // the moves of this stage that have been made
   pose: Pose,
 }
@@ -30,7 +28,22 @@ pub type Film {
   claim 1 <= @clean_frame <= @schedule.last_frame
   claim if @wall.is_clean() { @clean_frame <= @frame }
   claim @ranking.are_releases(@wall.grid, @wall.releases)
-  claim clues.are_of_regions(@clues, @ranking, @wall.grid)
+  // The wall is just as it was at this point of the rehearsal.
+  claim @plan.stages.size == @schedule.starts.size
+  claim @played <= @plan.stages[@wall.stage].size
+  claim if @schedule.ends_a_stage(@frame) { @played == @plan.stages[@wall.stage].size }
+  claim @wall == motion.replayed(
+    @plan.starts[@wall.stage],
+    @plan.sponge,
+    @plan.stages[@wall.stage][..@played],
+  )
+  claim every stage, end in @plan.ends {
+    every region in @ranking.regions {
+      if @ranking.stage_of(region.rank) <= stage {
+        clues.is_half_bare(@ranking.own_pixels(region, @wall.grid), end.grout)
+      }
+    }
+  }
 
 // Each stage needs a frame of its own.
 pub data TooShort { least_frames: Int }
@@ -52,21 +65,10 @@ pub fn Film.new(grid: Grid, ranking: Ranking, last_frame: Frame, seed: Int) -> F
   coat = render.troweled_coat(grid, sponge)
   wall = Wall(grid, coat, ranking.release_stages(grid), sponge.capacity())
   turns = clues.of_regions(ranking, wall)
-  stages = planner.plan(wall, sponge, turns, ranking.last_stage(), seed)
-  schedule = Schedule(stages.map(moves => moves.size), last_frame)
+  plan = planner.plan(wall, sponge, turns, ranking.last_stage(), seed)
+  schedule = Schedule(plan.stages.map(moves => moves.size), last_frame)
   pose = motion.resting_pose(sponge, grid)
-  Film {
-    ranking,
-    schedule,
-    frame: 0,
-    wall,
-    clean_frame: last_frame,
-    clues: turns,
-    sponge,
-    stages,
-    played: 0,
-    pose,
-  }
+  Film { ranking, schedule, frame: 0, wall, clean_frame: last_frame, plan, played: 0, pose }
 }
 
 // Returns the first frame that may show any of the region.
@@ -82,6 +84,31 @@ pub proof fn more_telling_is_released_later(film: Film, telling: Region, other: 
   regions.more_telling_is_a_later_stage(film.ranking, telling, other)
 }
 
+// In the frame before a release, half of each less telling region's own pixels have no grout.
+pub proof fn each_region_has_its_turn(film: Film, telling: Size, other: Size) {
+  spec all = film.ranking.regions
+
+  require telling < all.size, other < all.size, all[telling].rank < all[other].rank
+  require film.frame + 1 == film.release_of(all[telling])
+
+  claim clues.is_half_bare(film.ranking.own_pixels(all[other], film.wall.grid), film.wall.grout)
+
+  regions.more_telling_is_a_later_stage(film.ranking, all[telling], all[other])
+  spec next = film.ranking.stage_of(all[telling].rank)
+  prove 1 <= next < film.schedule.starts.size and film.schedule.starts[next] == film.frame + 1
+  prove film.schedule.starts[next - 1] < film.schedule.starts[next]
+  prove film.wall.stage == next - 1
+  prove film.wall == film.plan.ends[film.wall.stage]
+}
+
+pub proof fn all_is_rinsed_away_in_the_end(film: Film) {
+  require film.is_over()
+  claim film.wall.is_clean() and film.wall.rinsed == film.wall.spread
+
+  prove film.wall.stage == film.plan.stages.size - 1
+  prove film.wall == film.plan.ends[film.wall.stage]
+}
+
 pub fn Film.is_over(self) -> Bool { @frame == @schedule.last_frame }
 
 pub fn Film.advance(edit self) {
@@ -91,29 +118,28 @@ pub fn Film.advance(edit self) {
   claim identical(@ranking, old @ranking)
   claim @clean_frame <= old @clean_frame  // Points that have ended never come back.
 
-  // At a release, half of each earlier region's own pixels were bare. This rests on the check
-  // below.
-  claim every region in @ranking.regions {
-    if @release_of(region) < @frame and @schedule.starts.has(@frame) {
-      clues.is_half_bare(@ranking.own_pixels(region, @wall.grid), old @wall.grout)
-    }
-  }
-
   frame = @frame + 1
   stage = @schedule.stage_at(frame)
   if stage != @wall.stage {
-    if @clues.any(clue => clue.is_owed(@wall)) { panic("the plan skipped a region's turn") }
+    prove stage == @wall.stage + 1 and @schedule.starts[stage] == frame
+    prove @wall == @plan.ends[stage - 1]
     @played = 0
   }
 
-  due = @schedule.ticks_by(frame, @stages[stage].size)
+  due = @schedule.ticks_by(frame, @plan.stages[stage].size)
+  moves = @plan.stages[stage][@played..due]
   @frame = frame
   @wall.begin_stage(stage)
-  for move in @stages[stage][@played..due] {
-    move.apply(@sponge, edit @wall)
-    @pose = move.pose
-  }
-
+  prove @wall == motion.replayed(@plan.starts[stage], @plan.sponge, @plan.stages[stage][..@played])
+  proof motion.replays_in_parts(
+    @plan.starts[stage],
+    @plan.sponge,
+    @plan.stages[stage][..@played],
+    moves,
+  )
+  prove identical(@plan.stages[stage][..due], @plan.stages[stage][..@played] + moves)
+  motion.play(moves, @plan.sponge, edit @wall)
+  if moves.last() is some(move) { @pose = move.pose }
   @played = due
   if @wall.is_clean() { @clean_frame = min(@clean_frame, frame) }
 }
@@ -146,16 +172,15 @@ pub fn Film.image(self, picture: Image) -> Image {
   // Nothing of a region shows before its release.
   claim every pixel in 0..result.pixels.size {
     if @hides(pixel) {
-      result.pixels[pixel] == render.hidden_color(@wall, @sponge, @pose, pixel)
+      result.pixels[pixel] == render.hidden_color(@wall, @plan.sponge, @pose, pixel)
     }
   }
 
-  // The last frame is the clean picture. This rests on the check below.
+  // The last frame is the clean picture.
   claim if @is_over() { result == picture }
 
-  if not @is_over() { return render.draw(picture, @wall, @sponge, @pose) }
-  if not @wall.is_clean() { panic("the plan left grout on the picture") }
-  render.draw(picture, @wall, @sponge, none)
+  prove if @is_over() { @wall.is_clean() } by { all_is_rinsed_away_in_the_end(self) }
+  render.draw(picture, @wall, @plan.sponge, if @is_over() { none } else { @pose })
 }
 
 // Nor does it show anywhere else in the frame: repainting what's hidden changes no pixel at all.

@@ -24,6 +24,8 @@ pub type Action = carry | press(Contact) | rinse
 pub data Move { pose: Pose, action: Action }
 
 pub fn Move.apply(self, sponge: Sponge, edit wall: Wall) {
+  claim never panics
+  claim terminates
   claim wall.stage == old wall.stage and wall.releases == old wall.releases
   claim wall.grid == old wall.grid and wall.spread == old wall.spread
   claim wall.capacity == old wall.capacity
@@ -31,13 +33,55 @@ pub fn Move.apply(self, sponge: Sponge, edit wall: Wall) {
   claim match @action {
     :carry => wall == old wall
     :press(_) => wall.rinsed == old wall.rinsed
-    :rinse => wall.rinsed == old wall.rinsed + old wall.carried and wall.carried == 0
+    :rinse => wall.grout == old wall.grout
+      and wall.rinsed == old wall.rinsed + old wall.carried
+      and wall.carried == 0
   }
 
   match @action {
     :carry => {}
     :press(contact) => sponge.press(edit wall, contact)
     :rinse => wall.rinse()
+  }
+}
+
+fn Move.applied(self, sponge: Sponge, wall: Wall) -> Wall {
+  var after = copy wall
+  @apply(sponge, edit after)
+  after
+}
+
+// The wall as these moves leave it.
+pub spec fn replayed(wall: Wall, sponge: Sponge, moves: [Move]) -> Wall {
+  last = moves.last() else return wall
+  last.applied(sponge, replayed(wall, sponge, moves[..moves.size - 1]))
+}
+
+pub proof fn replays_in_parts(wall: Wall, sponge: Sponge, first: [Move], then: [Move]) {
+  claim replayed(wall, sponge, first + then)
+    == replayed(replayed(wall, sponge, first), sponge, then)
+
+  if then.size > 0 { replays_in_parts(wall, sponge, first, then[..then.size - 1]) }
+}
+
+// The planner and the film both make their moves here, so the film goes as it was rehearsed.
+pub fn play(moves: [Move], sponge: Sponge, edit wall: Wall) {
+  claim wall == replayed(old wall, sponge, moves)
+  claim wall.stage == old wall.stage and wall.releases == old wall.releases
+  claim wall.grid == old wall.grid and wall.spread == old wall.spread
+  claim wall.capacity == old wall.capacity and wall.rinsed >= old wall.rinsed
+  claim if old wall.is_clean() { wall.is_clean() }
+  claim if every move in moves { move.action is not :press(_) } {
+    wall.rinsed + wall.carried == old wall.rinsed + old wall.carried
+      and wall.grout == old wall.grout
+  }
+
+  claim if moves.last() is some(move) and move.action is :rinse { wall.carried == 0 }
+
+  for at, move in moves {
+    invariant wall == replayed(old wall, sponge, moves[..at])
+
+    move.apply(sponge, edit wall)
   }
 }
 

@@ -20,45 +20,115 @@ const rinse_fill = 0.62
 // A stroke over less cover than this is polishing, which a smearing sponge would spoil.
 const polishing_cover = 0.3
 
-// Returns the moves of each stage. Each begins and ends with the sponge rinsed and out of frame.
-pub fn plan(
-  take wall: Wall,
+// The moves of each stage. Each begins and ends with the sponge rinsed and out of frame.
+pub type Plan {
+  pub readonly sponge: Sponge,
+  pub readonly stages: List<List<Move>>,
+  // The wall as each stage begins, and as it ends.
+  pub readonly starts: ProofOnly<List<Wall>>,
+  pub readonly ends: ProofOnly<List<Wall>>,
+}
+  claim is_record_of(@sponge, @stages, @starts, @ends)
+  claim @ends.last() is some(end) and end.is_clean() and end.carried == 0
+
+pub spec fn is_record_of(
   sponge: Sponge,
-  clues: [Clue],
-  last_stage: Stage,
-  seed: Int,
-) -> List<List<Move>> {
-  claim terminates
-  claim result.size == last_stage + 1
-
-  pose = motion.resting_pose(sponge, wall.grid)
-  var rehearsal = Rehearsal { wall, sponge, pose, rng: random.new(seed), moves: [] }
-  var stages = List<List<Move>>()
-  for stage in 0..last_stage + 1 {
-    rehearsal.wall.begin_stage(stage)
-    rehearsal.finish_stage(Terrain(rehearsal.wall, sponge, last_stage), clues)
-    stages.push(replace(edit rehearsal.moves, []))
-  }
-
-  stages
+  stages: [List<Move>],
+  starts: [Wall],
+  ends: [Wall],
+) -> Bool {
+  starts.size == stages.size
+    and ends.size == stages.size
+    and (every stage in 0..stages.size {
+      starts[stage].stage == stage
+        and ends[stage] == motion.replayed(starts[stage], sponge, stages[stage])
+    })
+    and every stage in 1..stages.size { starts[stage].carries_on_from(ends[stage - 1]) }
 }
 
-type Rehearsal { wall: Wall, sponge: Sponge, pose: Pose, rng: Rng, moves: List<Move> }
+spec fn has_paid(wall: Wall, stage: Int, clues: [Clue]) -> Bool {
+  every clue in clues { clue.stage > stage or clue.is_half_bare_on(wall) }
+}
+
+pub fn plan(take wall: Wall, sponge: Sponge, clues: [Clue], last_stage: Stage, seed: Int) -> Plan {
+  proved require wall.stage == 0 and every release in wall.releases { release <= last_stage }
+  claim terminates
+  claim result.stages.size == last_stage + 1 and result.starts[0] == old wall
+  claim every stage, end in result.ends { has_paid(end, stage, clues) }
+
+  pose = motion.resting_pose(sponge, wall.grid)
+  spec fresh = wall
+  var rehearsal = Rehearsal {
+    start: proof_only(fresh),
+    wall,
+    sponge,
+    pose,
+    rng: random.new(seed),
+    moves: [],
+  }
+
+  var stages = List<List<Move>>()
+  var starts: ProofOnly<List<Wall>> = proof_only([]), ends: ProofOnly<List<Wall>> = proof_only([])
+  for stage in 0..last_stage + 1 {
+    invariant stages.size == stage and is_record_of(sponge, stages, starts, ends)
+    invariant identical(rehearsal.sponge, sponge) and rehearsal.moves.is_empty()
+    invariant rehearsal.wall.releases == fresh.releases
+    invariant if stage == 0 {
+      rehearsal.wall == fresh
+    } else {
+      rehearsal.wall == ends[stage - 1] and starts[0] == fresh
+    }
+
+    invariant every done, end in ends { has_paid(end, done, clues) }
+    invariant if stage > last_stage { rehearsal.wall.is_clean() and rehearsal.wall.carried == 0 }
+
+    rehearsal.wall.begin_stage(stage)
+    rehearsal.start = proof_only(rehearsal.wall)
+    starts = proof_only(starts + [rehearsal.wall])
+    rehearsal.finish_stage(Terrain(rehearsal.wall, sponge, last_stage), clues)
+    ends = proof_only(ends + [rehearsal.wall])
+    stages.push(replace(edit rehearsal.moves, []))
+    rehearsal.start = proof_only(rehearsal.wall)
+  }
+
+  Plan { sponge, stages, starts, ends }
+}
+
+// `moves` are those of this stage so far, and `start` is the wall before them.
+type Rehearsal {
+  start: ProofOnly<Wall>,
+  wall: Wall,
+  sponge: Sponge,
+  pose: Pose,
+  rng: Rng,
+  moves: List<Move>,
+}
+  claim @wall == motion.replayed(@start, @sponge, @moves)
+  claim every method {
+    @start == old @start and identical(@sponge, old @sponge) and is_same_job(@wall, old @wall)
+  }
 
 // More has been rinsed away, or else the sponge holds more. Grout runs out, so this can't go on for
 // ever, and that's what ends each loop below.
 spec fn has_gained(now: Wall, was: Wall) -> Bool {
-  is_same_job(now, was)
-    and (now.rinsed > was.rinsed or (now.rinsed == was.rinsed and now.carried > was.carried))
+  now.rinsed > was.rinsed or (now.rinsed == was.rinsed and now.carried > was.carried)
 }
 
 spec fn is_same_job(now: Wall, was: Wall) -> Bool {
-  now.spread == was.spread and now.capacity == was.capacity
+  now.spread == was.spread
+    and now.capacity == was.capacity
+    and now.grid == was.grid
+    and now.stage == was.stage
+    and now.releases == was.releases
 }
 
 // Any stroke can smear what was bare, so this looks at everything again after each clue.
 fn Rehearsal.finish_stage(edit self, terrain: Terrain, clues: [Clue]) {
   claim terminates
+  claim @wall.carried == 0 and has_paid(@wall, @wall.stage, clues)
+  claim if terrain.has_no_fringe(@wall.grid) {
+    every pixel in 0..@wall.grid.area() { survey.is_done(@wall, pixel) }
+  }
 
   loop {
     decreases (@wall.spread - @wall.rinsed, @wall.capacity - @wall.carried)
@@ -165,24 +235,15 @@ fn Rehearsal.wipe(edit self, arc: Arc, cover: F64) {
 }
 
 fn Rehearsal.rinse(edit self) {
-  claim is_same_job(@wall, old @wall)
+  claim @wall.grout == old @wall.grout
   claim @wall.carried == 0 and @wall.rinsed == old @wall.rinsed + old @wall.carried
 
   @perform(motion.rinse_trip(@sponge, @wall.grid, @pose))
 }
 
 fn Rehearsal.perform(edit self, take moves: List<Move>) {
-  claim is_same_job(@wall, old @wall) and @wall.rinsed >= old @wall.rinsed
-  claim if every move in old moves { move.action is not :press(_) } {
-    @wall.rinsed + @wall.carried == old @wall.rinsed + old @wall.carried
-  }
-
-  claim if (old moves).last() is some(move) and move.action is :rinse { @wall.carried == 0 }
-
-  for move in moves {
-    move.apply(@sponge, edit @wall)
-    @pose = move.pose
-  }
-
+  proof motion.replays_in_parts(@start, @sponge, @moves, moves)
+  motion.play(moves, @sponge, edit @wall)
+  if moves.last() is some(move) { @pose = move.pose }
   @moves.append(moves)
 }

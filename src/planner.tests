@@ -89,7 +89,7 @@ fn check_round(grid: Grid, blocks: [Block], seed: Int) -> Bool {
   var pose = motion.resting_pose(tool, grid)
   var has_passed_over = false
   turns = blocks.map(block => Clue(wall, block.stage, pixel => block.holds(grid, pixel)))
-  stages = plan(wall, tool, turns, last_stage, seed)
+  stages = plan(wall, tool, turns, last_stage, seed).stages
   for stage, moves in stages {
     wall.begin_stage(stage)
     excuses = hemmed_in(wall, tool, blocks)
@@ -176,7 +176,7 @@ test "what's far from a telling region is wiped before what's near it" {
   grid = Grid { width: 160, height: 120 }
   tool = Sponge.for_picture(grid)
   var wall = wall_with(grid, [Block { stage: 1, left: 150, top: 0, width: 9, height: 119 }], tool)
-  moves = plan(wall, tool, [], 1, each(1..=5))[0]
+  moves = plan(wall, tool, [], 1, each(1..=5)).stages[0]
   for move in moves[..moves.size / 3] { move.apply(tool, edit wall) }
   far = wall.grout.chunks(160).map(row => row[..50].sum(units => Int(units))).sum()
   near = wall.grout.chunks(160).map(row => row[100..150].sum(units => Int(units))).sum()
@@ -187,6 +187,6 @@ test "a seed decides the plan" {
   grid = Grid { width: 40, height: 30 }
   tool = Sponge.for_picture(grid)
   wall = wall_with(grid, [], tool)
-  expect plan(wall, tool, [], 0, 7) == plan(wall, tool, [], 0, 7)
-  expect plan(wall, tool, [], 0, 7) != plan(wall, tool, [], 0, 8)
+  expect plan(wall, tool, [], 0, 7).stages == plan(wall, tool, [], 0, 7).stages
+  expect plan(wall, tool, [], 0, 7).stages != plan(wall, tool, [], 0, 8).stages
 }

@@ -42,7 +42,7 @@ pub fn Ranking.stage_of(self, rank: Rank) -> Stage {
 }
 
 pub proof fn more_telling_is_a_later_stage(ranking: Ranking, telling: Region, other: Region) {
-  require ranking.regions.has(telling), telling.rank < other.rank
+  require ranking.ranks.has(telling.rank), telling.rank < other.rank
   claim ranking.stage_of(telling.rank) > ranking.stage_of(other.rank)
 }
 

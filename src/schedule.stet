@@ -55,9 +55,15 @@ pub fn Schedule.stage_at(self, frame: Frame) -> Stage {
   stage
 }
 
+pub spec fn Schedule.ends_a_stage(self, frame: Int) -> Bool {
+  frame == @last_frame or any stage in 1..@starts.size { @starts[stage] == frame + 1 }
+}
+
 // Returns how many of its stage's ticks have passed by this frame. By its last, they all have.
 pub fn Schedule.ticks_by(self, frame: Frame, stage_ticks: Size) -> Size {
   require frame <= @last_frame
+  claim result <= stage_ticks
+  claim if @ends_a_stage(frame) { result == stage_ticks }
 
   stage = @stage_at(frame)
   end = @starts.get(stage + 1) else (@last_frame + 1)

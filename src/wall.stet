@@ -42,9 +42,20 @@ pub fn Wall.new(grid: Grid, coat: [Coat], take releases: List<Stage>, capacity: 
   Wall { grid, grout, releases, stage: 0, spread, carried: 0, capacity, rinsed: 0 }
 }
 
+// Only the stage may differ.
+pub spec fn Wall.carries_on_from(self, was: Wall) -> Bool {
+  @grid == was.grid
+    and @grout == was.grout
+    and @releases == was.releases
+    and @spread == was.spread
+    and @carried == was.carried
+    and @capacity == was.capacity
+    and @rinsed == was.rinsed
+}
+
 pub fn Wall.begin_stage(edit self, stage: Stage) {
   require stage >= @stage
-  claim @stage == stage
+  claim @stage == stage and @carries_on_from(old self)
 
   @stage = stage
 }
