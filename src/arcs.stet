@@ -17,8 +17,19 @@ const max_sweep = 2.0 * pi / 3.0
 // How far apart `grow` tries the sponge, in sponge radii.
 const probe_spacing = 0.125
 
+// A sponge's radius, in pixels. The largest picture's is just over 4,681.
+pub type Radius = F64 where 3.0 <= it <= 4682.0
+
 // Angles are in radians, and a positive sweep is clockwise on the screen.
 pub data Arc { pivot: Point, reach: F64, start: F64, sweep: F64 } where sweep.abs() <= max_sweep
+
+// The limits of NOTES.md, with room for rounding. They're written out, so that a slip in a constant
+// above can't move them too.
+pub spec fn Arc.suits_a_wrist(self, radius: Radius) -> Bool {
+  2.499 * radius <= @reach <= 12.001 * radius
+    and @sweep.abs() <= 2.0944  // 120 degrees
+    and @reach * @sweep.abs() <= 11.001 * radius
+}
 
 pub fn direction(angle: F64) -> Point { vec2(angle.cos(), angle.sin()) }
 
@@ -33,6 +44,8 @@ pub fn Arc.reversed(self) -> Arc { Arc { ..self, start: @start + @sweep, sweep: 
 
 // Returns the fraction of the way along at which the arc is nearest to the point.
 pub fn Arc.nearest_to(self, point: Point) -> F64 {
+  claim result.is_nan() or 0.0 <= result <= 1.0
+
   if @sweep == 0.0 { return 0.0 }
   middle = direction(@start + @sweep / 2.0)
   offset = point - @pivot
@@ -41,8 +54,13 @@ pub fn Arc.nearest_to(self, point: Point) -> F64 {
 
 // Cuts the arc at a point on it, and returns the longer part, leading away from that point.
 pub fn Arc.leaving(self, point: Point) -> Arc {
+  claim every radius: Radius {
+    if @suits_a_wrist(radius) and @length() <= 11.0001 * radius { result.suits_a_wrist(radius) }
+  }
+
   along = @nearest_to(point)
   rest = if along < 0.5 { 1.0 - along } else { -along }
+  prove (@sweep * rest).abs() <= @sweep.abs() * 1.000002 + 1e-12 or rest.is_nan()
   Arc { ..self, start: @start + @sweep * along, sweep: @sweep * rest }
 }
 
@@ -54,11 +72,12 @@ pub fn grow(
   angle: F64,
   reach: F64,
   length: F64,
-  radius: F64,
+  radius: Radius,
   fits: fn(Point) -> Bool,
 ) -> Arc {
   require min_reach <= reach <= max_reach, min_length <= length <= max_length
   claim terminates
+  claim result.suits_a_wrist(radius) and result.length() <= 11.0001 * radius
 
   arm = reach * radius
   pivot = through - direction(angle) * arm

@@ -37,6 +37,13 @@ pub type Film {
     @plan.sponge,
     @plan.stages[@wall.stage][..@played],
   )
+  claim if @played > 0 {
+    identical(@pose, @plan.stages[@wall.stage][@played - 1].pose)
+  }
+  // Its strokes suit a wrist, and it's rinsed out of frame.
+  claim identical(@plan.sponge, Sponge.for_picture(@wall.grid))
+  claim every moves in @plan.stages { motion.are_natural(moves, @plan.sponge, @wall.grid) }
+  // Each stage ends with every region that's been released at least half bare.
   claim every stage, end in @plan.ends {
     every region in @ranking.regions {
       if @ranking.stage_of(region.rank) <= stage {

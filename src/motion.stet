@@ -23,6 +23,41 @@ pub data Pose { at: Point, turn: F64, height: F64 }
 pub type Action = carry | press(Contact) | rinse
 pub data Move { pose: Pose, action: Action }
 
+pub spec fn are_natural(moves: [Move], sponge: Sponge, grid: Grid) -> Bool {
+  are_by_a_wrist(moves, sponge) and every move in moves {
+    if move.action is :rinse { is_out_of_frame(move.pose.at, 1.9 * sponge.radius, grid) }
+  }
+}
+
+// The sponge is only pressed on an arc that a wrist could make. It's carried to each one, so two
+// arcs never join into a longer stroke.
+pub spec fn are_by_a_wrist(moves: [Move], sponge: Sponge) -> Bool {
+  every at, move in moves {
+    if move.action is :press(contact) {
+      contact.arc.suits_a_wrist(sponge.radius)
+        and is_on(contact.arc, contact.to)
+        and identical(move.pose.at, contact.to)
+        and at > 0
+        and leads_to(moves[at - 1], contact.arc)
+    }
+  }
+}
+
+spec fn is_on(arc: Arc, point: Point) -> Bool {
+  any along: F64 { 0.0 <= along <= 1.000001 and identical(point, arc.at(along)) }
+}
+
+spec fn is_out_of_frame(point: Point, margin: F64, grid: Grid) -> Bool {
+  point.x <= -margin
+    or point.y <= -margin
+    or point.x >= F64(grid.width) + margin
+    or point.y >= F64(grid.height) + margin
+}
+
+spec fn leads_to(move: Move, arc: Arc) -> Bool {
+  move.action is :carry or (move.action is :press(contact) and identical(contact.arc, arc))
+}
+
 pub fn Move.apply(self, sponge: Sponge, edit wall: Wall) {
   claim never panics
   claim terminates
@@ -101,13 +136,20 @@ pub fn effort(sponge: Sponge, from: Pose, arc: Arc) -> Int {
 // Carries the sponge to the arc and wipes along it, turning it as the wrist turns. The more `cover`
 // there is on its way, from 0 to 1, the slower it goes, which gives the audience time to look.
 pub fn stroke(sponge: Sponge, from: Pose, arc: Arc, cover: F64) -> List<Move> {
+  claim if arc.suits_a_wrist(sponge.radius) { are_by_a_wrist(result, sponge) }
+  claim every move in result { move.action is not :rinse }
+
   var moves = carry(sponge, from, Pose { at: arc.at(0.0), turn: -arc.sweep / 2.0, height: 0.0 })
   var previous: Point? = none
   speed = 1.0 / (cover / dragging_speed + (1.0 - cover) / polishing_speed)
   count = ticks(sponge, arc.length(), speed)
-  for tick in 0..=count {
+  for tick in 0..count + 1 {
+    invariant moves.size > 0 and leads_to(moves[moves.size - 1], arc)
+    invariant if arc.suits_a_wrist(sponge.radius) { are_by_a_wrist(moves, sponge) }
+
     along = eased(tick, count)
     pose = Pose { at: arc.at(along), turn: arc.sweep * (along - 0.5), height: 0.0 }
+    prove is_on(arc, pose.at)
     moves.push(Move { pose, action: :press(Contact { arc, from: previous, to: pose.at }) })
     previous = pose.at
   }
@@ -119,6 +161,7 @@ pub fn stroke(sponge: Sponge, from: Pose, arc: Arc, cover: F64) -> List<Move> {
 pub fn rinse_trip(sponge: Sponge, grid: Grid, from: Pose) -> List<Move> {
   claim result.size > 0 and result[result.size - 1].action is :rinse
   claim every move in result { move.action is not :press(_) }
+  claim are_natural(result, sponge, grid)
 
   margin = out_of_sight * sponge.radius
   exits = [
@@ -134,7 +177,7 @@ pub fn rinse_trip(sponge: Sponge, grid: Grid, from: Pose) -> List<Move> {
 
 // Lifts the sponge and swings it across. A long trip bows upward and lifts it higher.
 fn carry(sponge: Sponge, from: Pose, to: Pose) -> List<Move> {
-  claim every move in result { move.action is :carry }
+  claim result.size > 0 and every move in result { move.action is :carry }
 
   distance = (to.at - from.at).length()
   count = ticks(sponge, distance, carrying_speed)
@@ -153,12 +196,18 @@ fn carry(sponge: Sponge, from: Pose, to: Pose) -> List<Move> {
 }
 
 fn ticks(sponge: Sponge, distance: F64, speed: F64) -> Int {
-  cruising = (distance / (sponge.radius * speed)).to_int() else panic("distances are finite")
+  claim starting_ticks <= result <= 1 << 41
+
+  cruising =
+    (distance / (sponge.radius * speed)).to_int(0, 1 << 40) else panic("distances are finite")
   starting_ticks + cruising
 }
 
 // A hand speeds up and slows down smoothly. Returns the fraction of the way that it has gone.
 fn eased(tick: Int, count: Int) -> F64 {
+  require 0 <= tick <= count, 1 <= count <= 1 << 41
+  claim 0.0 <= result <= 1.000001
+
   time = F64(tick) / F64(count)
   time * time * (3.0 - 2.0 * time)
 }

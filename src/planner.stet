@@ -30,6 +30,7 @@ pub type Plan {
 }
   claim is_record_of(@sponge, @stages, @starts, @ends)
   claim @ends.last() is some(end) and end.is_clean() and end.carried == 0
+  claim every moves in @stages { motion.are_natural(moves, @sponge, @starts[0].grid) }
 
 pub spec fn is_record_of(
   sponge: Sponge,
@@ -54,6 +55,7 @@ pub fn plan(take wall: Wall, sponge: Sponge, clues: [Clue], last_stage: Stage, s
   proved require wall.stage == 0 and every release in wall.releases { release <= last_stage }
   claim terminates
   claim result.stages.size == last_stage + 1 and result.starts[0] == old wall
+  claim identical(result.sponge, sponge)
   claim every stage, end in result.ends { has_paid(end, stage, clues) }
 
   pose = motion.resting_pose(sponge, wall.grid)
@@ -72,7 +74,8 @@ pub fn plan(take wall: Wall, sponge: Sponge, clues: [Clue], last_stage: Stage, s
   for stage in 0..last_stage + 1 {
     invariant stages.size == stage and is_record_of(sponge, stages, starts, ends)
     invariant identical(rehearsal.sponge, sponge) and rehearsal.moves.is_empty()
-    invariant rehearsal.wall.releases == fresh.releases
+    invariant rehearsal.wall.releases == fresh.releases and rehearsal.wall.grid == fresh.grid
+    invariant every moves in stages { motion.are_natural(moves, sponge, fresh.grid) }
     invariant if stage == 0 {
       rehearsal.wall == fresh
     } else {
@@ -104,6 +107,7 @@ type Rehearsal {
   moves: List<Move>,
 }
   claim @wall == motion.replayed(@start, @sponge, @moves)
+  claim motion.are_natural(@moves, @sponge, @wall.grid)
   claim every method {
     @start == old @start and identical(@sponge, old @sponge) and is_same_job(@wall, old @wall)
   }
@@ -187,8 +191,12 @@ fn Rehearsal.uncover(edit self, clue: Clue) {
 
 // Tries arcs through random targets, and returns the one that gains the most for its time.
 fn Rehearsal.best_arc(edit self, terrain: Terrain, left: Survey) -> Arc {
+  claim result.suits_a_wrist(@sponge.radius)
+
   var rated = List<(Arc, F64)>()
   for _ in 0..candidates {
+    invariant every each in rated { each.0.suits_a_wrist(@sponge.radius) }
+
     target = @rng.choice(left.targets) else panic("a stroke is only planned for a target")
     arc = @nearer_end_first(random_arc(edit @rng, target, @sponge, center => terrain.fits(center)))
     rated.push((arc, left.haul(arc).worth / F64(motion.effort(@sponge, @pose, arc))))
@@ -200,8 +208,12 @@ fn Rehearsal.best_arc(edit self, terrain: Terrain, left: Survey) -> Arc {
 // The same for a clue. These arcs begin at a spot's landing, because a rim that only slides past
 // may lift nothing.
 fn Rehearsal.best_close_arc(edit self, view: Closeup, spots: [Spot]) -> Arc {
+  claim result.suits_a_wrist(@sponge.radius)
+
   var rated = List<(Arc, F64)>()
   for _ in 0..candidates {
+    invariant every each in rated { each.0.suits_a_wrist(@sponge.radius) }
+
     landing = (@rng.choice(spots) else panic("a stroke is only planned for a spot")).landing
     arc = random_arc(edit @rng, landing, @sponge, center => view.fits(center)).leaving(landing)
     rated.push((arc, closeup.haul(@sponge, spots, arc) / F64(motion.effort(@sponge, @pose, arc))))
@@ -226,6 +238,7 @@ fn random_arc(edit rng: Rng, through: Point, sponge: Sponge, fits: fn(Point) -> 
 // A rinsed sponge always keeps something of the target that it passes over. If it ever didn't, the
 // planner could repeat that stroke for ever, so it stops.
 fn Rehearsal.wipe(edit self, arc: Arc, cover: F64) {
+  proved require arc.suits_a_wrist(@sponge.radius)
   claim has_gained(@wall, old @wall)
 
   carried = @wall.carried
@@ -242,6 +255,8 @@ fn Rehearsal.rinse(edit self) {
 }
 
 fn Rehearsal.perform(edit self, take moves: List<Move>) {
+  proved require motion.are_natural(moves, @sponge, @wall.grid)
+
   proof motion.replays_in_parts(@start, @sponge, @moves, moves)
   motion.play(moves, @sponge, edit @wall)
   if moves.last() is some(move) { @pose = move.pose }

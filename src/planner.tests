@@ -95,7 +95,7 @@ fn check_round(grid: Grid, blocks: [Block], seed: Int) -> Bool {
     excuses = hemmed_in(wall, tool, blocks)
     for move in moves {
       expect (move.pose.at - pose.at).length() < 0.5 * tool.radius
-      check_move(move, tool, wall)
+      check_move(move, tool, grid)
       if move.action is :press(contact) and is_near_protected(wall, contact.to, tool.radius) {
         expect excuses.any(point => (point - contact.to).length() < 0.5 * tool.radius)
         has_passed_over = true
@@ -116,10 +116,10 @@ fn check_round(grid: Grid, blocks: [Block], seed: Int) -> Bool {
   has_passed_over
 }
 
-fn check_move(move: Move, tool: Sponge, wall: Wall) {
+fn check_move(move: Move, tool: Sponge, grid: Grid) {
   match move.action {
     :carry => {}
-    :rinse => expect is_out_of_frame(wall.grid, move.pose.at, 1.9 * tool.radius)
+    :rinse => expect is_out_of_frame(grid, move.pose.at, 1.9 * tool.radius)
     :press(contact) => {
       expect 2.499 <= (contact.to - contact.arc.pivot).length() / tool.radius <= 12.001
       expect contact.arc.sweep.abs().to_degrees() <= 120.001
@@ -189,4 +189,41 @@ test "a seed decides the plan" {
   wall = wall_with(grid, [], tool)
   expect plan(wall, tool, [], 0, 7).stages == plan(wall, tool, [], 0, 7).stages
   expect plan(wall, tool, [], 0, 7).stages != plan(wall, tool, [], 0, 8).stages
+}
+
+// The claims speak of an arc's numbers. This measures the path that the sponge really takes.
+fn check_stroke_and_rinse(grid: Grid, x: u16, y: u16, seed: Int) {
+  tool = Sponge.for_picture(grid)
+  target = shapes.center_of(Int(x) % grid.width, Int(y) % grid.height)
+  var rng = random.new(seed)
+  whole = random_arc(edit rng, target, tool, _ => true)
+  for arc in [whole, whole.reversed(), whole.leaving(target)] {
+    moves = motion.stroke(tool, Pose { at: target, turn: 0.0, height: 1.0 }, arc, rng.float())
+    path = moves.filter(move => move.action is :press(_)).map(move => move.pose.at)
+    var length = 0.0, turn = 0.0
+    for at in 1..path.size {
+      (from, to) = (path[at - 1] - arc.pivot, path[at] - arc.pivot)
+      expect 2.499 <= to.length() / tool.radius <= 12.001
+      length += (to - from).length()
+      turn += from.cross(to).atan2(from.dot(to)).abs()
+    }
+
+    expect 1.0 < length / tool.radius <= 11.001 and turn.to_degrees() <= 120.001
+    trip = motion.rinse_trip(tool, grid, moves[moves.size - 1].pose)
+    for move in trip { check_move(move, tool, grid) }
+  }
+}
+
+test "strokes suit a wrist, and rinses are out of frame, on a picture of any size" (
+  grid: Grid,
+  x: u16,
+  y: u16,
+  seed: Int,
+) {
+  check_stroke_and_rinse(grid, x, y, seed)
+}
+
+test "so they are in the corners and the middle of the largest pictures" {
+  grid = Grid { width: each(1, 3840, 65_535), height: each(1, 65_535) }
+  check_stroke_and_rinse(grid, each(0, 32_767, 65_534), each(0, 32_767, 65_534), each(1, 2))
 }

@@ -1,7 +1,7 @@
 // What a round sponge does to the grout that it's pressed on.
 import shading
 import vectors { vec2 }
-import ./arcs { Arc }
+import ./arcs { Arc, Radius }
 import ./image { Grid }
 import ./shapes { Point }
 import ./wall { Wall }
@@ -18,7 +18,7 @@ const thinnest_film = 8
 // The outer part of the radius, where the sponge presses less and less.
 const soft_rim = 0.22
 
-pub data Sponge { radius: F64 }
+pub data Sponge { radius: Radius }
 
 // A sponge is sized to the picture, so a round looks much the same at any resolution.
 pub fn Sponge.for_picture(grid: Grid) -> Sponge {
