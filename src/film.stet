@@ -18,6 +18,7 @@ pub type Film {
   pub readonly frame: Frame,
   pub readonly wall: Wall,
   clean_frame: Frame,  // the first frame with no grout, or the last until that has been played
+  pub readonly was_clean: ProofOnly<List<Bool>>,  // for each frame so far
   plan: Plan,
   played: Size,  // the moves of this stage that have been made
   pose: Pose,
@@ -26,7 +27,9 @@ pub type Film {
   claim @schedule.starts.size == @ranking.last_stage() + 1
   claim @wall.stage == @schedule.stage_at(@frame)
   claim 1 <= @clean_frame <= @schedule.last_frame
-  claim if @wall.is_clean() { @clean_frame <= @frame }
+  claim @was_clean.size == @frame + 1 and @was_clean[@frame] == @wall.is_clean()
+  claim every frame, is_clean in @was_clean { is_clean == (frame >= @clean_frame) }
+  claim @wall.is_clean() or @clean_frame == @schedule.last_frame
   claim @ranking.are_releases(@wall.grid, @wall.releases)
   // The wall is just as it was at this point of the rehearsal.
   claim @plan.stages.size == @schedule.starts.size
@@ -75,7 +78,17 @@ pub fn Film.new(grid: Grid, ranking: Ranking, last_frame: Frame, seed: Int) -> F
   plan = planner.plan(wall, sponge, turns, ranking.last_stage(), seed)
   schedule = Schedule(plan.stages.map(moves => moves.size), last_frame)
   pose = motion.resting_pose(sponge, grid)
-  Film { ranking, schedule, frame: 0, wall, clean_frame: last_frame, plan, played: 0, pose }
+  Film {
+    ranking,
+    schedule,
+    frame: 0,
+    wall,
+    clean_frame: last_frame,
+    was_clean: proof_only([false]),
+    plan,
+    played: 0,
+    pose,
+  }
 }
 
 // Returns the first frame that may show any of the region.
@@ -123,6 +136,7 @@ pub fn Film.advance(edit self) {
   claim @frame == old @frame + 1 and @wall.spread == old @wall.spread
   claim @wall.grid == old @wall.grid and @schedule == old @schedule
   claim identical(@ranking, old @ranking)
+  claim @was_clean == old @was_clean + [@wall.is_clean()]
   claim @clean_frame <= old @clean_frame  // Points that have ended never come back.
 
   frame = @frame + 1
@@ -149,18 +163,22 @@ pub fn Film.advance(edit self) {
   if moves.last() is some(move) { @pose = move.pose }
   @played = due
   if @wall.is_clean() { @clean_frame = min(@clean_frame, frame) }
+  @was_clean = proof_only(@was_clean + [@wall.is_clean()])
+  prove if frame == @schedule.last_frame {
+    stage == @plan.stages.size - 1 and @wall == @plan.ends[stage]
+  }
 }
 
 // What a right guess earns, as far as the film has been played.
 pub fn Film.steps(self, rate: FrameRate, prize: Prize) -> List<Step> {
   claim result.size >= 2 and result[0] == Step { frame: 0, points: prize }
   claim result[result.size - 1] == Step { frame: @clean_frame, points: 0 }
-  claim every at in 1..result.size {
-    result[at].frame > result[at - 1].frame and result[at].points < result[at - 1].points
-  }
+  claim schedule.are_falling(result)
 
-  // A frame with no grout on the picture earns nothing.
-  claim if @wall.is_clean() { result[result.size - 1].frame <= @frame }
+  // A frame with no grout on the picture earns nothing, and any other earns at least a point.
+  claim every frame, is_clean in @was_clean {
+    if is_clean { schedule.earned(result, frame) == 0 } else { schedule.earned(result, frame) >= 1 }
+  }
 
   @schedule.steps(rate, prize, @clean_frame)
 }

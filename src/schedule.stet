@@ -73,6 +73,35 @@ pub fn Schedule.ticks_by(self, frame: Frame, stage_ticks: Size) -> Size {
 // From this frame until the next step's, a right guess earns these points.
 pub data Step { frame: Frame, points: Int }
 
+// What a guesser who reads these steps is owed for a right guess in this frame.
+pub spec fn earned(steps: [Step], frame: Int) -> Int {
+  last = steps.last() else return 0
+  if last.frame <= frame { last.points } else { earned(steps[..steps.size - 1], frame) }
+}
+
+pub spec fn are_falling(steps: [Step]) -> Bool {
+  every at in 1..steps.size {
+    steps[at].frame > steps[at - 1].frame and steps[at].points < steps[at - 1].points
+  }
+}
+
+proof fn earns_at_least_the_last_step(steps: [Step], frame: Int) {
+  require are_falling(steps), steps.size > 0, steps[0].frame <= frame
+  claim earned(steps, frame) >= steps[steps.size - 1].points
+
+  if steps.size > 1 { earns_at_least_the_last_step(steps[..steps.size - 1], frame) }
+}
+
+pub proof fn waiting_never_earns_more(steps: [Step], early: Int, late: Int) {
+  require are_falling(steps), steps.size > 0, steps[0].frame <= early <= late
+  claim earned(steps, late) <= earned(steps, early)
+
+  earns_at_least_the_last_step(steps, early)
+  if steps.size > 1 {
+    waiting_never_earns_more(steps[..steps.size - 1], early, late)
+  }
+}
+
 // The points are looked at again each second and at each release, and listed if they've fallen.
 // They drop to 0 at `clean_frame`.
 pub fn Schedule.steps(self, rate: FrameRate, prize: Prize, clean_frame: Frame) -> List<Step> {
@@ -80,8 +109,9 @@ pub fn Schedule.steps(self, rate: FrameRate, prize: Prize, clean_frame: Frame) -
   claim result.size >= 2
   claim result[0] == Step { frame: 0, points: prize }
   claim result[result.size - 1] == Step { frame: clean_frame, points: 0 }
-  claim every at in 1..result.size {
-    result[at].frame > result[at - 1].frame and result[at].points < result[at - 1].points
+  claim are_falling(result)
+  claim every frame: Frame {
+    if frame < clean_frame { earned(result, frame) >= 1 } else { earned(result, frame) == 0 }
   }
 
   var steps: List<Step> = [Step { frame: 0, points: prize }]
@@ -89,6 +119,10 @@ pub fn Schedule.steps(self, rate: FrameRate, prize: Prize, clean_frame: Frame) -
     if frame % rate != 0 and not @starts[1..].has(frame) { continue }
     points = @points_at(frame, prize)
     if points < steps[steps.size - 1].points { steps.push(Step { frame, points }) }
+  }
+
+  prove every frame: Frame { earned(steps, frame) >= 1 } by {
+    earns_at_least_the_last_step(steps, frame)
   }
 
   steps.push(Step { frame: clean_frame, points: 0 })
