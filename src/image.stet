@@ -37,6 +37,10 @@ pub fn Grid.area(self) -> Size { @width * @height }
 pub data Image { grid: Grid, pixels: List<Rgb> } where pixels.size == grid.area()
 
 pub fn Image.to_ppm(self) -> List<u8> {
+  claim result
+    == "P6\n{@grid.width} {@grid.height}\n255\n".bytes
+      + @pixels.flat_map(pixel => [pixel.red, pixel.green, pixel.blue])
+
   var bytes = "P6\n{@grid.width} {@grid.height}\n255\n".into_bytes()
   bytes.reserve(3 * @pixels.size)
   for pixel in @pixels { bytes.extend([pixel.red, pixel.green, pixel.blue]) }

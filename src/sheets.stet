@@ -1,15 +1,32 @@
 // The text that goes with a film: the points for the guessers, and a summary for the host.
 import printf
 import ./film { Film }
+import ./regions { Region }
 import ./schedule { Frame, FrameRate, Step }
+import ./wall { Wall }
 
 // Every name has as many digits as the last, so the frames sort in order.
 pub fn frame_name(frame: Frame, last_frame: Frame) -> Text {
+  claim result
+    == "frame-".bytes + zero_padded(frame, max(4, signed_decimal(last_frame).size)) + ".ppm".bytes
+
   "frame-{frame.zero_pad(max(4, "{last_frame}".size))}.ppm"
+}
+
+// When a frame appears, rounded down to the millisecond.
+spec fn time_of(frame: Int, rate: FrameRate) -> [u8] {
+  ms = frame * 1000 / rate
+  signed_decimal(ms / 1000) + ".".bytes + zero_padded(ms % 1000, 3)
+}
+
+spec fn row_of(step: Step, rate: FrameRate) -> [u8] {
+  time_of(step.frame, rate) + ",{step.frame},{step.points}\n".bytes
 }
 
 // Guessers may see this, so it isn't given the regions, whose names would be clues.
 pub fn points_csv(steps: [Step], rate: FrameRate) -> Text {
+  claim result == "seconds,frame,points\n".bytes + steps.flat_map(step => row_of(step, rate))
+
   var csv = "seconds,frame,points\n"
   for step in steps {
     csv.add("{seconds(step.frame, rate)},{step.frame},{step.points}\n")
@@ -18,23 +35,48 @@ pub fn points_csv(steps: [Step], rate: FrameRate) -> Text {
   csv
 }
 
-pub fn host_summary(film: Film, rate: FrameRate) -> Text {
-  last = film.schedule.last_frame
-  var summary = "{frame_name(0, last)} to {frame_name(last, last)}, at {rate} a second\n"
-  for region in film.ranking.regions.sorted_by(each => -each.rank) {
-    release = film.release_of(region)
-    name = printf.replace_control_chars(region.name)
-    summary.add("{name} (rank {region.rank}) is hidden until ")
-    summary.add("{seconds(release, rate)} s, frame {release}\n")
-  }
+// The line that tells the host when a region is released.
+fn release_line(film: Film, region: Region, rate: FrameRate) -> Text {
+  claim result.ends_with(
+    " (rank {region.rank}) is hidden until ".bytes
+      + time_of(film.release_of(region), rate)
+      + " s, frame {film.release_of(region)}\n".bytes
+  )
+  claim result.starts_with(printf.replace_control_chars(region.name))
 
-  wall = film.wall
-  summary.add("grout: {wall.spread} units spread = {wall.on_picture()} on the picture")
-  summary + " + {wall.carried} in the sponge + {wall.rinsed} rinsed away\n"
+  release = film.release_of(region)
+  name = printf.replace_control_chars(region.name)
+  "{name} (rank {region.rank}) is hidden until {seconds(release, rate)} s, frame {release}\n"
+}
+
+fn release_lines(film: Film, rate: FrameRate) -> List<Text> {
+  claim result.size == film.ranking.regions.size
+  claim every region in film.ranking.regions { result.has(release_line(film, region, rate)) }
+
+  film.ranking.regions.sorted_by(each => -each.rank).map(region => release_line(film, region, rate))
+}
+
+pub fn host_summary(film: Film, rate: FrameRate) -> Text {
+  claim result
+    == frames_line(film, rate) + release_lines(film, rate).join("") + grout_line(film.wall)
+
+  frames_line(film, rate) + release_lines(film, rate).join("") + grout_line(film.wall)
+}
+
+fn frames_line(film: Film, rate: FrameRate) -> Text {
+  last = film.schedule.last_frame
+  "{frame_name(0, last)} to {frame_name(last, last)}, at {rate} a second\n"
+}
+
+fn grout_line(wall: Wall) -> Text {
+  "grout: {wall.spread} units spread = {wall.on_picture()} on the picture"
+    + " + {wall.carried} in the sponge + {wall.rinsed} rinsed away\n"
 }
 
 // This rounds down, so nothing shows before the time that's written for it.
 fn seconds(frame: Frame, rate: FrameRate) -> Text {
+  claim result == time_of(frame, rate)
+
   "{frame / rate}.{(frame % rate * 1000 / rate).zero_pad(3)}"
 }
 
