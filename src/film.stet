@@ -169,6 +169,14 @@ pub fn Film.advance(edit self) {
   }
 }
 
+// The same film was at `earlier` on its way here.
+pub spec fn Film.has_played(self, earlier: Film) -> Bool {
+  identical(@ranking, earlier.ranking)
+    and @schedule == earlier.schedule
+    and earlier.frame < @was_clean.size
+    and @was_clean[earlier.frame] == earlier.wall.is_clean()
+}
+
 // What a right guess earns, as far as the film has been played.
 pub fn Film.steps(self, rate: FrameRate, prize: Prize) -> List<Step> {
   claim result.size >= 2 and result[0] == Step { frame: 0, points: prize }

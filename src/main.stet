@@ -3,6 +3,7 @@ import cli
 import io
 import system
 import ./film { Film }
+import ./image { Image }
 import ./scene { Scene }
 import ./schedule { FrameRate, Prize }
 import ./sheets
@@ -28,12 +29,56 @@ Round is cli.Cli
 // The ways that a run can fail. Each one holds the message for the user.
 type Failure = bad_scene(Text) | refused(Text) | write_failed(Text)
 
+// Nothing else writes a file.
+claim never uses files except [files.read, save_film, preview]
+
 fn read_scene(file: Path) -> Scene {
   text = io.read_text(file) catch e { fail Failure.refused("{e}") }
   scene.parse(text) catch e { fail Failure.bad_scene("line {e.line}: {e.message}") }
 }
 
 fn save_film(scene_file: Path, folder: Path, round: Round) {
+  claim never uses files except [files.read, io.make_folders, io.lock, save_frame, save_points]
+
+  // The round is planned from the scene's size and regions, and from none of its colors.
+  claim before Film.new(grid, ranking, last_frame, seed) {
+    last_frame == round.seconds * round.fps
+      and seed == round.seed
+      and last read_scene returned drawn
+      and grid == drawn.grid
+      and identical(ranking, drawn.ranking)
+  }
+
+  // Every frame is saved once and in order, from the scene that was read.
+  claim before save_frame(to, shown, picture) {
+    to == folder
+      and shown.frame == save_frame.calls.size
+      and shown.schedule.last_frame == round.seconds * round.fps
+      and last read_scene(file) returned drawn
+      and file == scene_file
+      and picture == drawn.picture()
+      and identical(shown.ranking, drawn.ranking)
+  }
+
+  // The points come after them all, and are for those same frames.
+  claim before save_points(to, whole, rate, prize) {
+    to == folder
+      and rate == round.fps
+      and prize == round.points
+      and whole.is_over()
+      and save_frame.calls.size == whole.frame + 1
+      and save_frame never failed
+      and every save_frame(_, shown, _) returned _ { whole.has_played(shown) }
+  }
+
+  // So are the release times.
+  claim before io.write_stdout(text) {
+    last save_points(_, whole, _, _) returned _
+      and text == sheets.host_summary(whole, round.fps).bytes
+  }
+
+  claim if succeeds { io.write_stdout returned _ }
+
   drawn = read_scene(scene_file)
   var playing = Film(
     drawn.grid,
@@ -51,21 +96,52 @@ fn save_film(scene_file: Path, folder: Path, round: Round) {
 
   picture = drawn.picture()
   loop {
-    name = sheets.frame_name(playing.frame, playing.schedule.last_frame)
-    io.save("{folder}/{name}", playing.image(picture).to_ppm())
+    invariant playing.frame == save_frame.calls.size
+    invariant every save_frame(_, shown, _) returned _ { playing.has_played(shown) }
+
+    save_frame(folder, playing, picture)
     if playing.is_over() { break }
     playing.advance()
   }
 
   // This comes last, so a folder that has it has every frame.
-  io.save(
-    "{folder}/points.csv",
-    sheets.points_csv(playing.steps(round.fps, round.points), round.fps),
-  )
+  save_points(folder, playing, round.fps, round.points)
   io.write_stdout(sheets.host_summary(playing, round.fps))
 }
 
+fn frame_path(folder: Path, shown: Film) -> Path {
+  "{folder}/{sheets.frame_name(shown.frame, shown.schedule.last_frame)}"
+}
+
+fn points_path(folder: Path) -> Path { "{folder}/points.csv" }
+
+fn save_frame(folder: Path, shown: Film, picture: Image) {
+  claim before io.save(path, bytes, _) {
+    path == frame_path(folder, shown) and bytes == shown.image(picture).to_ppm()
+  }
+
+  claim if succeeds { io.save returned _ }
+  claim never uses files except [io.save]
+
+  io.save(frame_path(folder, shown), shown.image(picture).to_ppm())
+}
+
+fn save_points(folder: Path, whole: Film, rate: FrameRate, prize: Prize) {
+  claim before io.save(path, bytes, _) {
+    path == points_path(folder) and bytes == sheets.points_csv(whole.steps(rate, prize), rate).bytes
+  }
+
+  claim if succeeds { io.save returned _ }
+  claim never uses files except [io.save]
+
+  io.save(points_path(folder), sheets.points_csv(whole.steps(rate, prize), rate))
+}
+
 fn preview(scene_file: Path, image_file: Path) {
+  claim before io.save(path, bytes, _) {
+    path == image_file and last read_scene returned drawn and bytes == drawn.picture().to_ppm()
+  }
+
   picture = read_scene(scene_file).picture()
   if io.is_same_file(scene_file, image_file) {
     fail Failure.refused("the image would replace the scene")
