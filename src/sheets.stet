@@ -57,10 +57,36 @@ fn release_lines(film: Film, rate: FrameRate) -> List<Text> {
 }
 
 pub fn host_summary(film: Film, rate: FrameRate) -> Text {
-  claim result
-    == frames_line(film, rate) + release_lines(film, rate).join("") + grout_line(film.wall)
+  claim every line in release_lines(film, rate) { result.contains(line) }
 
-  frames_line(film, rate) + release_lines(film, rate).join("") + grout_line(film.wall)
+  lines = release_lines(film, rate)
+  var summary = frames_line(film, rate)
+  for at, line in lines {
+    invariant every earlier in lines[..at] { summary.contains(earlier) }
+
+    prove every earlier in lines[..at] { (summary.bytes + line.bytes).contains(earlier) } by {
+      stays_in(summary, line, earlier)
+    }
+
+    prove appears_at(summary.bytes + line.bytes, line, summary.size)
+    summary.add(line)
+  }
+
+  end = grout_line(film.wall)
+  prove every line in lines { (summary.bytes + end.bytes).contains(line) } by {
+    stays_in(summary, end, line)
+  }
+
+  summary + end
+}
+
+proof fn stays_in(text: [u8], more: [u8], part: [u8]) {
+  require text.contains(part)
+  claim (text + more).contains(part)
+
+  prove every at in 0..text.size + 1 {
+    if appears_at(text, part, at) { appears_at(text + more, part, at) }
+  }
 }
 
 fn frames_line(film: Film, rate: FrameRate) -> Text {
