@@ -1,5 +1,7 @@
 // These tests run the real main on a simulated machine.
-import server/scenarios { CommandResult, check_concurrent, read_file, read_file_bytes, run_command }
+import server/scenarios {
+  CommandResult, check_concurrent, main_host, read_file, read_file_bytes, run_command, write_file,
+}
 
 const flag = "picture 2 1 blue\nrect 1 0 1 1 red\n"
 const broken = flag + "circle 1 1 red\n"
@@ -155,4 +157,136 @@ test "no frame that earns points is the clean picture" with scenarios {
       expect read_file_bytes("out/{sheets.frame_name(frame, 200)}") != clean
     }
   })
+}
+
+test "a film that runs out of disk has no points.csv, and prints no release times" with scenarios {
+  with_tool(() => {
+    // A frame is 1,813 bytes, so the last case has room for all three, but not for the points.
+    room = each(0, 2000, 4000, 3 * 1813 + 10)
+    main_host().edit_disk((edit disk) => disk.free_bytes = room)
+    result = run_command("film door out --seconds 2 --fps 1")
+    expect result.exit_code == 3 and result.stdout == ""
+    expect read_file("out/points.csv") is none
+    expect (read_file_bytes("out/frame-0002.ppm") is not none) == (room >= 3 * 1813)
+  })
+}
+
+// The rest of this file judges a round as a host could, from its files and what it prints. It uses
+// none of the program's own code.
+const width = 24
+const height = 16
+
+type Few = Int where 1 <= it <= 3
+type Span = Int where 1 <= it <= 16
+type Rate = Int where 1 <= it <= 7
+
+// A rectangle, whose corner is a pixel of the picture.
+data Patch { rank: Few, left: Span, top: Span, across: Span, down: Span }
+
+fn Patch.shape(self) -> Text { "rect {@left - 1} {@top - 1} {@across} {@down}" }
+
+fn Patch.holds(self, pixel: Int) -> Bool {
+  0 <= pixel % width + 1 - @left < @across and 0 <= pixel / width + 1 - @top < @down
+}
+
+fn Patch.own_pixels(self, all: [Patch]) -> List<Int> {
+  List.filled_by(width * height, pixel => pixel).filter(pixel => {
+    @holds(pixel) and not all.any(other => other.rank < @rank and other.holds(pixel))
+  })
+}
+
+// Returns the color of each pixel.
+fn read_frame(folder: Str, frame: Int) -> List<List<u8>> {
+  ppm = read_file_bytes("{folder}/frame-{frame.zero_pad(4)}.ppm") else panic("a frame is missing")
+  body = ppm.strip_prefix("P6\n{width} {height}\n255\n") else panic("the header is wrong")
+  body.chunks(3).map(color => copy color)
+}
+
+fn time_text(frame: Int, fps: Int) -> Text {
+  ms = 1000 * frame / fps
+  "{ms / 1000}.{(ms % 1000).zero_pad(3)}"
+}
+
+fn printed_release(summary: Str, name: Str, rank: Int, fps: Int) -> Int {
+  line = summary.lines().first_where(each => each.starts_with("{name} ")) else panic("no line")
+  frame = line.cut_last(' ').1?.to_int() else panic("a line ends with a frame")
+  expect line == "{name} (rank {rank}) is hidden until {time_text(frame, fps)} s, frame {frame}"
+  frame
+}
+
+// Checks that the points only fall, from the prize to 0, and returns the frame at which they end.
+fn end_of_points(csv: Str, prize: Int, fps: Int) -> Int {
+  expect csv.starts_with("seconds,frame,points\n0.000,0,{prize}\n")
+  var frame = 0, points = prize
+  for row in csv.lines()[2..] {
+    [time, from, earns] = row.split(',').list() else panic("a row has three fields")
+    next = (from.to_int() else panic("no frame"), earns.to_int() else panic("no points"))
+    expect next.0 > frame and next.1 < points and time == time_text(next.0, fps)
+    (frame, points) = next
+  }
+
+  expect points == 0
+  frame
+}
+
+fn check_files(drawn: [Patch], seconds: Int, fps: Int, prize: Int, seed: Int) {
+  patches = drawn.filter(patch => not patch.own_pixels(drawn).is_empty())
+  var text = "picture {width} {height} blue\n"
+  for at, patch in patches { text.add("protect {patch.rank} patch{at} {patch.shape()}\n") }
+  write_file("blue", text)
+  write_file("red", text + "{patches[0].shape()} red\n")
+  options = "--seconds {seconds} --fps {fps} --points {prize} --seed {seed}"
+  result = run_command("film blue a {options}")
+  expect result.exit_code == 0
+  releases = List.filled_by(
+    patches.size,
+    at => printed_release(result.stdout, "patch{at}", patches[at].rank, fps),
+  )
+
+  // The first patch's color changes no time, no points and no frame before its release.
+  expect run_command("film red b {options}") == result
+  expect read_file("b/points.csv") == read_file("a/points.csv")
+  for frame in 0..releases[0] { expect read_frame("a", frame) == read_frame("b", frame) }
+
+  // Each patch has its turn before a more telling one.
+  blue: List<u8> = [0, 0, 255]
+  for late, telling in patches {
+    shown = read_frame("a", releases[late] - 1)
+    for early, patch in patches {
+      expect (releases[early] < releases[late]) == (patch.rank > telling.rank)
+      if patch.rank <= telling.rank { continue }
+      own = patch.own_pixels(patches)
+      expect 2 * own.count(pixel => shown[pixel] == blue) >= own.size
+    }
+  }
+
+  // The points outlast every release, and the clean picture earns none.
+  end = end_of_points(read_file("a/points.csv") else panic("the film is finished"), prize, fps)
+  expect releases.all(release => release <= end) and end <= seconds * fps
+  for frame in 0..end { expect read_frame("a", frame).any(color => color != blue) }
+  red: List<u8> = [255, 0, 0]
+  expect read_frame("b", seconds * fps)
+    == List.filled_by(width * height, pixel => if patches[0].holds(pixel) { red } else { blue })
+}
+
+test "in any round, the frames keep to the printed times and to points.csv" (
+  first: Patch,
+  others: List<Patch>,
+  extra_seconds: Few,
+  fps: Rate,
+  prize: Prize,
+  seed: u32,
+) with scenarios {
+  set_time_limit(120s)
+  with_tool(() => check_files([first] + others.first_items(4), 3 + extra_seconds, fps, prize, seed))
+}
+
+test "so they do with three ranks that overlap, listed out of order" with scenarios {
+  set_time_limit(120s)
+  patches = [
+    Patch { rank: 2, left: 5, top: 3, across: 9, down: 9 },
+    Patch { rank: 3, left: 1, top: 1, across: 16, down: 16 },
+    Patch { rank: 1, left: 8, top: 6, across: 16, down: 3 },
+  ]
+  with_tool(() => check_files(patches, 4, each(1, 7), 1000, 1))
 }
