@@ -101,3 +101,37 @@ test "any line is painted or refused" (choices: List<u8>) {
 
   expect scene.picture().pixels.size == 1200
 }
+
+// In eighths of a pixel, from 8 pixels before the frame to 8 beyond its width.
+type Place = Int where -64 <= it <= 192
+type Length = Int where 1 <= it <= 128
+
+fn shape_text(kind: Kind, places: [Place; 6], lengths: [Length; 2]) -> Text {
+  at = places.map(eighths => "{F64(eighths) / 8.0}")
+  size = lengths.map(eighths => "{F64(eighths) / 8.0}")
+  numbers = match kind {
+    :rect | :ellipse => at[..2] + size
+    :circle => at[..2] + size[..1]
+    :polygon => at
+    :line => size[..1] + at
+  }
+
+  "{kind.name} {numbers.join(" ")}"
+}
+
+// The proofs take a region's pixels as given, so this checks them against what's painted.
+test "a region protects just the pixels that its shape would tint" (
+  places: [Place; 6],
+  lengths: [Length; 2],
+) {
+  drawn = shape_text(each(Kind.all), places, lengths)
+  text = "picture 16 12 black\n{drawn} white\n"
+  tinted = parse(text).picture().pixels.map(pixel => pixel.red > 0)
+  if not tinted.has(true) {
+    expect mistake_in(text + "protect 1 it {drawn}") == "3: `it` covers no pixel of the picture"
+    return
+  }
+
+  scene = parse(text + "protect 1 it {drawn}")
+  expect scene.ranking.release_stages(scene.grid).map(stage => stage == 1) == tinted
+}

@@ -47,3 +47,18 @@ test "a later layer covers an earlier one" {
   layers = [Layer { shape, color: black }, Layer { shape, color: white }]
   expect paint(Grid { width: 1, height: 1 }, black, layers).pixels == [white]
 }
+
+type Eighths = Int where 1 <= it <= 128
+
+// A box that was too tight would leave part of a region unprotected.
+test "the box around a shape cuts off no pixel whose center is inside it" (numbers: [Eighths; 7]) {
+  n = numbers.map(eighths => F64(eighths) / 8.0)
+  points: List<Point> = [at(n[0], n[1]), at(n[2], n[3]), at(n[4], n[5])]
+  outline = each(Outline.ellipse(points[0], points[1]), :polygon(points), :line(points, n[6]))
+  shape = Shape(outline)
+  for y in -16..32 {
+    for x in -16..32 {
+      if outline.distance(center_of(x, y)) <= 0.0 { expect shape.coverage(x, y) >= 128 }
+    }
+  }
+}
