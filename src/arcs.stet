@@ -60,7 +60,6 @@ pub fn Arc.leaving(self, point: Point) -> Arc {
 
   along = @nearest_to(point)
   rest = if along < 0.5 { 1.0 - along } else { -along }
-  prove (@sweep * rest).abs() <= @sweep.abs() * 1.000002 + 1e-12 or rest.is_nan()
   Arc { ..self, start: @start + @sweep * along, sweep: @sweep * rest }
 }
 

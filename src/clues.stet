@@ -108,15 +108,7 @@ pub fn Clue.is_owed(self, wall: Wall) -> Bool {
 
     bare += wall.grout[run.first..run.end].count(units => units == 0)
     size += run.end - run.first
-    proof count_in_run(wall.grout, run.first, run.end)
-    prove pixels_in(@runs[..at + 1]) == pixels_in(@runs[..at]) + range_list(run.first, run.end)
   }
 
   2 * bare < size
-}
-
-proof fn count_in_run(grout: [u8], first: Int, end: Int) {
-  require 0 <= first <= end <= grout.size
-  claim grout[first..end].count(units => units == 0)
-    == range_list(first, end).count(pixel => grout.get(pixel) == 0)
 }

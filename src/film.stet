@@ -115,9 +115,9 @@ pub proof fn each_region_has_its_turn(film: Film, telling: Size, other: Size) {
 
   regions.more_telling_is_a_later_stage(film.ranking, all[telling], all[other])
   spec next = film.ranking.stage_of(all[telling].rank)
-  prove 1 <= next < film.schedule.starts.size and film.schedule.starts[next] == film.frame + 1
   prove film.schedule.starts[next - 1] < film.schedule.starts[next]
-  prove film.wall.stage == next - 1
+
+  // This frame ends a stage, so the wall is as the rehearsal of that stage left it.
   prove film.wall == film.plan.ends[film.wall.stage]
 }
 

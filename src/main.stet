@@ -97,6 +97,8 @@ fn save_film(scene_file: Path, folder: Path, round: Round) {
   picture = drawn.picture()
   loop {
     invariant playing.frame == save_frame.calls.size
+
+    // The film remembers which of the saved frames had grout, and its points go by that.
     invariant every save_frame(_, shown, _) returned _ { playing.has_played(shown) }
 
     save_frame(folder, playing, picture)

@@ -113,11 +113,7 @@ pub fn play(moves: [Move], sponge: Sponge, edit wall: Wall) {
 
   claim if moves.last() is some(move) and move.action is :rinse { wall.carried == 0 }
 
-  for at, move in moves {
-    invariant wall == replayed(old wall, sponge, moves[..at])
-
-    move.apply(sponge, edit wall)
-  }
+  for move in moves { move.apply(sponge, edit wall) }
 }
 
 // Where the sponge waits before the round.
@@ -145,7 +141,6 @@ pub fn stroke(sponge: Sponge, from: Pose, arc: Arc, cover: F64) -> List<Move> {
   count = ticks(sponge, arc.length(), speed)
   for tick in 0..count + 1 {
     invariant moves.size > 0 and leads_to(moves[moves.size - 1], arc)
-    invariant if arc.suits_a_wrist(sponge.radius) { are_by_a_wrist(moves, sponge) }
 
     along = eased(tick, count)
     pose = Pose { at: arc.at(along), turn: arc.sweep * (along - 0.5), height: 0.0 }

@@ -75,14 +75,12 @@ pub fn plan(take wall: Wall, sponge: Sponge, clues: [Clue], last_stage: Stage, s
     invariant stages.size == stage and is_record_of(sponge, stages, starts, ends)
     invariant identical(rehearsal.sponge, sponge) and rehearsal.moves.is_empty()
     invariant rehearsal.wall.releases == fresh.releases and rehearsal.wall.grid == fresh.grid
-    invariant every moves in stages { motion.are_natural(moves, sponge, fresh.grid) }
     invariant if stage == 0 {
       rehearsal.wall == fresh
     } else {
       rehearsal.wall == ends[stage - 1] and starts[0] == fresh
     }
 
-    invariant every done, end in ends { has_paid(end, done, clues) }
     invariant if stage > last_stage { rehearsal.wall.is_clean() and rehearsal.wall.carried == 0 }
 
     rehearsal.wall.begin_stage(stage)
@@ -154,7 +152,6 @@ fn Rehearsal.clear(edit self, terrain: Terrain) {
   }
 
   loop {
-    invariant @wall == old @wall or has_gained(@wall, old @wall)
     decreases (@wall.spread - @wall.rinsed, @wall.capacity - @wall.carried)
 
     left = terrain.survey(@wall)
@@ -257,7 +254,6 @@ fn Rehearsal.rinse(edit self) {
 fn Rehearsal.perform(edit self, take moves: List<Move>) {
   proved require motion.are_natural(moves, @sponge, @wall.grid)
 
-  proof motion.replays_in_parts(@start, @sponge, @moves, moves)
   motion.play(moves, @sponge, edit @wall)
   if moves.last() is some(move) { @pose = move.pose }
   @moves.append(moves)

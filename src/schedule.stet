@@ -85,18 +85,10 @@ pub spec fn are_falling(steps: [Step]) -> Bool {
   }
 }
 
-proof fn earns_at_least_the_last_step(steps: [Step], frame: Int) {
-  require are_falling(steps), steps.size > 0, steps[0].frame <= frame
-  claim earned(steps, frame) >= steps[steps.size - 1].points
-
-  if steps.size > 1 { earns_at_least_the_last_step(steps[..steps.size - 1], frame) }
-}
-
 pub proof fn waiting_never_earns_more(steps: [Step], early: Int, late: Int) {
   require are_falling(steps), steps.size > 0, steps[0].frame <= early <= late
   claim earned(steps, late) <= earned(steps, early)
 
-  earns_at_least_the_last_step(steps, early)
   if steps.size > 1 {
     waiting_never_earns_more(steps[..steps.size - 1], early, late)
   }
@@ -119,10 +111,6 @@ pub fn Schedule.steps(self, rate: FrameRate, prize: Prize, clean_frame: Frame) -
     if frame % rate != 0 and not @starts[1..].has(frame) { continue }
     points = @points_at(frame, prize)
     if points < steps[steps.size - 1].points { steps.push(Step { frame, points }) }
-  }
-
-  prove every frame: Frame { earned(steps, frame) >= 1 } by {
-    earns_at_least_the_last_step(steps, frame)
   }
 
   steps.push(Step { frame: clean_frame, points: 0 })

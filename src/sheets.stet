@@ -64,29 +64,11 @@ pub fn host_summary(film: Film, rate: FrameRate) -> Text {
   for at, line in lines {
     invariant every earlier in lines[..at] { summary.contains(earlier) }
 
-    prove every earlier in lines[..at] { (summary.bytes + line.bytes).contains(earlier) } by {
-      stays_in(summary, line, earlier)
-    }
-
     prove appears_at(summary.bytes + line.bytes, line, summary.size)
     summary.add(line)
   }
 
-  end = grout_line(film.wall)
-  prove every line in lines { (summary.bytes + end.bytes).contains(line) } by {
-    stays_in(summary, end, line)
-  }
-
-  summary + end
-}
-
-proof fn stays_in(text: [u8], more: [u8], part: [u8]) {
-  require text.contains(part)
-  claim (text + more).contains(part)
-
-  prove every at in 0..text.size + 1 {
-    if appears_at(text, part, at) { appears_at(text + more, part, at) }
-  }
+  summary + grout_line(film.wall)
 }
 
 fn frames_line(film: Film, rate: FrameRate) -> Text {

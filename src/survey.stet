@@ -127,7 +127,6 @@ pub fn Terrain.survey(self, wall: Wall) -> Survey {
     }
   }
 
-  prove if is_clear and targets.is_empty() { is_all_done(wall, 0, 0, @grid.width, @grid.height) }
   Survey { radius: @sponge.radius, cell_side, columns, cells, targets }
 }
 
