@@ -25,6 +25,7 @@ pub spec fn Clue.is_of(self, region: Region, ranking: Ranking, grid: Grid) -> Bo
   @stage == ranking.stage_of(region.rank) and @members() == ranking.own_pixels(region, grid)
 }
 
+// Each region has its clue.
 pub spec fn are_of_regions(clues: [Clue], ranking: Ranking, grid: Grid) -> Bool {
   clues.size == ranking.regions.size
     and every at, region in ranking.regions { clues[at].is_of(region, ranking, grid) }

@@ -23,6 +23,7 @@ pub data Pose { at: Point, turn: F64, height: F64 }
 pub type Action = carry | press(Contact) | rinse
 pub data Move { pose: Pose, action: Action }
 
+// Strokes suit a wrist, and the sponge is only rinsed well out of frame.
 pub spec fn are_natural(moves: [Move], sponge: Sponge, grid: Grid) -> Bool {
   are_by_a_wrist(moves, sponge) and every move in moves {
     if move.action is :rinse { is_out_of_frame(move.pose.at, 1.9 * sponge.radius, grid) }
@@ -80,6 +81,7 @@ pub fn Move.apply(self, sponge: Sponge, edit wall: Wall) {
   }
 }
 
+// Only `replayed` calls this, since a spec can't edit a wall.
 fn Move.applied(self, sponge: Sponge, wall: Wall) -> Wall {
   var after = copy wall
   @apply(sponge, edit after)
@@ -190,6 +192,8 @@ fn carry(sponge: Sponge, from: Pose, to: Pose) -> List<Move> {
   })
 }
 
+// The upper limit is only there for the rounding proof in `eased`. Crossing the largest picture
+// takes under a million ticks.
 fn ticks(sponge: Sponge, distance: F64, speed: F64) -> Int {
   claim starting_ticks <= result <= 1 << 41
 

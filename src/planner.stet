@@ -32,6 +32,7 @@ pub type Plan {
   claim @ends.last() is some(end) and end.is_clean() and end.carried == 0
   claim every moves in @stages { motion.are_natural(moves, @sponge, @starts[0].grid) }
 
+// Each stage's moves lead from its start to its end, where the next stage starts.
 pub spec fn is_record_of(
   sponge: Sponge,
   stages: [List<Move>],
@@ -47,7 +48,8 @@ pub spec fn is_record_of(
     and every stage in 1..stages.size { starts[stage].carries_on_from(ends[stage - 1]) }
 }
 
-spec fn has_paid(wall: Wall, stage: Int, clues: [Clue]) -> Bool {
+// Each clue that this stage or an earlier one releases is at least half bare.
+spec fn have_had_turns(clues: [Clue], stage: Int, wall: Wall) -> Bool {
   every clue in clues { clue.stage > stage or clue.is_half_bare_on(wall) }
 }
 
@@ -56,7 +58,7 @@ pub fn plan(take wall: Wall, sponge: Sponge, clues: [Clue], last_stage: Stage, s
   claim terminates
   claim result.stages.size == last_stage + 1 and result.starts[0] == old wall
   claim identical(result.sponge, sponge)
-  claim every stage, end in result.ends { has_paid(end, stage, clues) }
+  claim every stage, end in result.ends { have_had_turns(clues, stage, end) }
 
   pose = motion.resting_pose(sponge, wall.grid)
   spec fresh = wall
@@ -107,7 +109,7 @@ type Rehearsal {
   claim @wall == motion.replayed(@start, @sponge, @moves)
   claim motion.are_natural(@moves, @sponge, @wall.grid)
   claim every method {
-    @start == old @start and identical(@sponge, old @sponge) and is_same_job(@wall, old @wall)
+    @start == old @start and identical(@sponge, old @sponge) and is_same_stage(@wall, old @wall)
   }
 
 // More has been rinsed away, or else the sponge holds more. Grout runs out, so this can't go on for
@@ -116,7 +118,7 @@ spec fn has_gained(now: Wall, was: Wall) -> Bool {
   now.rinsed > was.rinsed or (now.rinsed == was.rinsed and now.carried > was.carried)
 }
 
-spec fn is_same_job(now: Wall, was: Wall) -> Bool {
+spec fn is_same_stage(now: Wall, was: Wall) -> Bool {
   now.spread == was.spread
     and now.capacity == was.capacity
     and now.grid == was.grid
@@ -127,7 +129,7 @@ spec fn is_same_job(now: Wall, was: Wall) -> Bool {
 // Any stroke can smear what was bare, so this looks at everything again after each clue.
 fn Rehearsal.finish_stage(edit self, terrain: Terrain, clues: [Clue]) {
   claim terminates
-  claim @wall.carried == 0 and has_paid(@wall, @wall.stage, clues)
+  claim @wall.carried == 0 and have_had_turns(clues, @wall.stage, @wall)
   claim if terrain.has_no_fringe(@wall.grid) {
     every pixel in 0..@wall.grid.area() { survey.is_done(@wall, pixel) }
   }
