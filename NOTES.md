@@ -9,7 +9,8 @@ None.
    half of each less telling region's own pixels have no grout on them.
 3. No grout appears or vanishes: each unit is on the picture, in the sponge or rinsed away.
 4. The last frame is exactly the clean picture.
-5. Waiting never earns a guesser more points, and a frame with no grout on the picture earns none.
+5. Waiting never earns a guesser more points. A frame with no grout on the picture earns none, and
+   any other earns at least 1.
 6. Every stroke is a curve that a wrist could make, and the sponge is only rinsed out of frame.
 
 ## Other rules
@@ -35,7 +36,7 @@ None.
 - Half of the points drain away with time, and half are lost in equal parts at the releases. With
   nothing protected, they all go with time. They change each second and at each release.
 - The points fall as if they had the whole round, but points.csv ends with 0 at the first frame that
-  has no grout, even if the sponge is still in view. Every earlier frame earns at least 1.
+  has no grout, even if the sponge is still in view.
 - Once the whole picture is clean it stays so: even a loaded sponge leaves no smear on it.
 - points.csv names no region. It's written last, so a folder without it holds an unfinished film.
 - The same scene and options give the same files.

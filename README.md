@@ -63,23 +63,49 @@ the scene. Regions of one rank may cover each other.
 
 ## How sure it is
 
+The proofs hold for every scene, size and seed.
+
 **Proved**
-- Until a region's release frame, its pixels are drawn from the grout and the sponge alone, and the
-  picture has no part in them. Which pixels a shape covers is only tested.
-- A more telling region is released in a later frame than a less telling one.
+- Until a region's release frame, its pixels are drawn from the grout and the sponge alone, and
+  repainting them changes no pixel of the frame. The strokes, the grout, the release times and the
+  points are worked out without the picture's colors.
+- A more telling region is released in a later frame than a less telling one. In the frame before,
+  at least half of each less telling region's own pixels have no grout. A scene is only accepted if
+  every region has some.
 - The whole units of grout on the picture, in the sponge and rinsed away always add up to what was
   spread, and the sponge never holds more than its capacity.
-- The points start at the prize, fall at every step of the schedule, and are 0 by any frame that has
-  no grout on the picture. That they last until the first such frame is only tested.
+- By the last frame all of it has been rinsed away, and that frame is the clean picture.
+- Planning can't loop for ever, and the film goes just as it was planned.
+- The sponge is only pressed on arcs that are within a wrist's reach, turn and length, and is
+  carried from one to the next. It's only rinsed at least 1.9 radii outside the frame.
+- The points start at the prize and never rise. A frame earns at least 1 if it has any grout, and
+  otherwise nothing.
+- `film` saves each frame once and in order, as a PPM of that frame's image. Only then does it save
+  points.csv, whose rows are that film's points, and print a line with each region's release frame.
+  Times are rounded down, so nothing shows before the time that's written for it.
+
+**Where the proofs stop**
+- They begin at the scene as it was read, and take as given which pixels a shape covers and how the
+  clean picture is painted.
+- They speak of an arc's radius and angles, and can't follow sines and cosines. That the sponge's
+  path is that arc, traveled once, is only tested, at sizes up to the largest.
+- They don't say how long planning takes, or rule out a stop with exit code 101. See below.
+- They say what's handed to the system to save, and not that the frames' names all differ or that
+  the disk keeps them.
 
 **Checked on every run**
-- Before each release, at least half of every less telling region's own pixels have no grout, or
-  else the program stops. Finding a region's own pixels is only tested.
-- No grout is left for the last frame, or else the program stops without writing it. Given that, the
-  frame is proved to equal the clean picture.
+- Each stroke leaves some grout in the sponge, and a region that's owed its turn has a pixel to aim
+  at. The proof that planning ends rests on these. If one failed, the program would stop before it
+  wrote anything. No scene is known to do that.
+- Indexes and arithmetic that the compiler couldn't prove safe.
 
 **Only tested**
-- The planner finishes, gives each region its turn, and gets all the grout off.
-- Strokes stay within a wrist's limits, steer around what's protected wherever they can, and clear
-  what's far from it first. The sponge smears when it's loaded, and is only rinsed out of frame.
-- Reading scenes, painting shapes, and writing the frames, points.csv and the release times.
+- The planner finds a plan for every scene that's accepted.
+- Strokes steer around what's protected wherever they can, and clear what's far from it first. The
+  sponge smears when it's loaded, can't be seen while it's rinsed, and uncovers the picture
+  gradually.
+- How time is shared among the stages, and how fast the points fall.
+- Reading scenes, painting shapes, and that a region holds just the pixels that its shape would
+  tint.
+- The files' names, the rest of what's printed, and the exit codes. Random rounds are also judged
+  from their files and printed times alone.
