@@ -37,6 +37,27 @@ test "a star drawn in one line has no hole" {
   expect star.coverage(50, 85) == 0
 }
 
+test "nor has it cracks where its edges cross its body" {
+  star = Shape(:polygon([at(50, 0), at(80, 90), at(2, 35), at(98, 35), at(20, 90)]))
+  expect star.coverage(each(25..75), 45) == image.full_opacity
+  expect star.coverage(each(36..64), 60) == image.full_opacity
+}
+
+test "a ring drawn as one polygon keeps its hole, and shows no join" {
+  outside: List<Point> = [at(0, 0), at(7, 0), at(7, 5), at(0, 5), at(0, 0)]
+  hole: List<Point> = [at(2, 2), at(2, 3), at(5, 3), at(5, 2), at(2, 2)]
+  expect sketch(Shape(:polygon(outside + hole))) == "####### ####### ##...## ####### #######"
+}
+
+test "a line that comes back beside itself leaves no crack, unless there's a gap" {
+  (back, expected) = each(
+    (4.0, "####### ####### ####### ####### #######"),
+    (5.0, "####### ####### +++++++ +++++++ #######"),
+  )
+  points: List<Point> = [at(-9, 1), at(19, 1), at(19, back), at(-9, back)]
+  expect sketch(Shape(:line(points, 3.0))) == expected
+}
+
 test "shapes are cut off at the frame" {
   expect sketch(Shape.rectangle(at(5, -9), at(90, 10))) == ".....## ....... ....... ....... ......."
   expect not sketch(Shape.rectangle(at(-20, -20), at(5, 5))).contains("#")
