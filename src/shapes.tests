@@ -83,3 +83,60 @@ test "the box around a shape cuts off no pixel whose center is inside it" (numbe
     }
   }
 }
+
+type Side = Int where 1 <= it <= 12
+type Share = Int where 0 <= it <= 64
+
+// However its edges cross, touch or double back, a polygon that holds just a box looks like one.
+test "a scribble inside a box is painted just as the box is" (
+  width: Side,
+  height: Side,
+  scribble: List<(Share, Share)>,
+) {
+  (right, bottom) = (F64(width), F64(height))
+  var corners: List<Point> = [at(0, 0)]
+  for (across, down) in scribble.first_items(7) {
+    corners.push(at(right * F64(across) / 64.0, bottom * F64(down) / 64.0))
+  }
+
+  // Eight corners wind at most three times the other way, so four laps leave no hole.
+  for _ in 0..4 {
+    corners.append([at(0, 0), at(right, 0), at(right, bottom), at(0, bottom)])
+  }
+
+  shape = Shape(:polygon(corners))
+  for y in -2..14 {
+    for x in -2..14 {
+      is_inside = 0 <= x < width and 0 <= y < height
+      expect shape.coverage(x, y) == if is_inside { image.full_opacity } else { 0 }
+    }
+  }
+}
+
+// In sixteenths of a line's width.
+type Spacing = Int where 8 <= it <= 16
+
+test "a line that shades an area with no gaps paints it solid" (
+  eighths: Eighths,
+  spacing: Spacing,
+  offset: Share,
+  degrees: u8,
+) {
+  width = 0.5 + F64(eighths) / 8.0
+  angle = F64(degrees).to_radians()
+  (along, across) = (at(angle.cos(), angle.sin()), at(-angle.sin(), angle.cos()))
+
+  // The runs go back and forth over all that's within 10 pixels of the origin.
+  var points = List<Point>(), side = -12.0 - F64(offset) / 64.0, end = 12.0
+  loop {
+    points.append([across * side - along * end, across * side + along * end])
+    if side > 10.0 { break }
+    side += width * F64(spacing) / 16.0
+    end = -end
+  }
+
+  shape = Shape(:line(points, width))
+  for y in -4..4 {
+    for x in -4..4 { expect shape.coverage(x, y) == image.full_opacity }
+  }
+}
