@@ -18,6 +18,8 @@ None.
   sound.
 - Frame 0 is all grout. The round then has a stage for what isn't protected, and one for each rank.
 - Regions of one rank are released together. A pixel in several regions waits for the most telling.
+- A shape is solid wherever it crosses or touches itself. Its edges are smoothed, and a slit in it
+  that's under a quarter of a pixel wide may be painted over.
 - A region holds every pixel that its shape would tint. One that holds none is a mistake in the scene.
 - A region with no own pixels is reported only if the scene has no other mistake. Of several, it's
   the first in the file.

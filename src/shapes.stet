@@ -52,7 +52,11 @@ pub fn nearest_pixel(grid: Grid, point: Point) -> (Int, Int) {
 pub fn Shape.coverage(self, x: Int, y: Int) -> Opacity {
   point = center_of(x, y)
   if point.x < @low.x or point.x > @high.x or point.y < @low.y or point.y > @high.y { return 0 }
-  image.opacity(0.5 - @outline.distance(point))
+  distance = @outline.distance(point)
+
+  // A shape may cross or touch itself, so an edge that's near can have more of it on its far side.
+  if -0.5 < distance <= hair and @outline.fills_pixel(point) { return image.full_opacity }
+  image.opacity(0.5 - distance)
 }
 
 pub fn Shape.shows_in(self, grid: Grid) -> Bool { @tints_any(grid, _ => true) }
@@ -70,7 +74,20 @@ pub fn Shape.tints_any(self, grid: Grid, is_wanted: fn(Size) -> Bool) -> Bool {
   false
 }
 
-// Returns the distance from the point to the outline, which is negative inside it.
+// Rounding can put a point that's on an edge this far outside it.
+const hair = 0.000_001
+
+// Where a pixel is sampled, across and down from its center.
+const sample_offsets = [-0.5, -0.25, 0.0, 0.25, 0.5]
+
+// Returns whether the outline holds all of the pixel, apart from any slit between the samples.
+fn Outline.fills_pixel(self, center: Point) -> Bool {
+  sample_offsets.all(down => {
+    sample_offsets.all(across => @distance(center + vec2(across, down)) <= hair)
+  })
+}
+
+// Returns the distance from the point to the nearest edge, which is negative inside the outline.
 fn Outline.distance(self, point: Point) -> F64 {
   match self {
     :ellipse(center, radii) => ellipse_distance(point - center, radii)
