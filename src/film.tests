@@ -155,6 +155,21 @@ test "so does a gap that's too narrow for the sponge" {
   check_turns(gap, 3, 1)
 }
 
+// The examples' hands make about two strokes a second.
+test "a thin halo is wiped at a pace that a hand could keep" {
+  set_time_limit(120s)
+  sun = scene.parse("""
+    picture 480 360 teal
+    protect 1 sun circle 240 180 100
+    protect 2 halo circle 240 180 104
+    """)
+  (seconds, fps) = (40, 20)
+  film = film_of(sun, seconds * fps, 1)
+  strokes = film.plan.stages[1].count(move => move.action is :press(step) and step.from is none)
+  frames = film.schedule.starts[2] - film.schedule.starts[1]
+  expect strokes * fps / frames < 5
+}
+
 type Span = Int where 1 <= it <= 20
 
 // A rectangle whose corner is taken modulo the picture's size.
