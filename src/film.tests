@@ -170,6 +170,37 @@ test "a thin halo is wiped at a pace that a hand could keep" {
   expect strokes * fps / frames < 5
 }
 
+type Place = Int where 0 <= it <= 160
+type Extent = Int where 1 <= it <= 80
+type Quarters = Int where 1 <= it <= 32
+
+// A telling box or ellipse, inside a less telling one that's only a little larger.
+data Rimmed { is_round: Bool, x: Place, y: Place, across: Extent, down: Extent, rim: Quarters }
+
+fn Rimmed.shape(self, margin: F64) -> Shape {
+  (center, half) = (vec2(F64(@x), F64(@y)), vec2(F64(@across) + margin, F64(@down) + margin))
+  if @is_round { Shape(:ellipse(center, half)) } else { Shape.rectangle(center - half, half * 2.0) }
+}
+
+fn Film.work(self) -> Int { @plan.stages.sum(moves => moves.size) }
+
+// A round's length is fixed, so any more work makes the hand that much faster.
+test "however closely its regions fit, a round is not much more work than a plain one" (
+  first: Rimmed,
+  others: List<Rimmed>,
+  seed: Int,
+) {
+  set_time_limit(120s)
+  var ranking = Ranking()
+  for each in [first] + others.first_items(2) {
+    ranking.add(Region { rank: 1, name: "core", shape: each.shape(0.0) })
+    ranking.add(Region { rank: 2, name: "rim", shape: each.shape(F64(each.rim) / 4.0) })
+  }
+
+  grid = Grid { width: 160, height: 160 }
+  expect 2 * Film(grid, ranking, 3, seed).work() < 3 * Film(grid, Ranking(), 3, seed).work()
+}
+
 type Span = Int where 1 <= it <= 20
 
 // A rectangle whose corner is taken modulo the picture's size.
