@@ -5,13 +5,13 @@ import ./clues { Clue }
 import ./distances
 import ./image { Grid }
 import ./shapes { Point }
-import ./sponge { Sponge }
+import ./sponge { Sponge, Touch }
 import ./survey
 import ./wall { Wall }
 
-// A pixel is in reach within this many radii of the sponge's center. The rim barely presses there,
-// but each stroke that comes down on it still thins its grout.
-const reach = 0.97
+// A pixel is in reach within this many radii of the sponge's center, where one firm stroke wipes it
+// bare.
+const reach = 1.0 - Touch.firm.rim
 
 // About this many dirty pixels stand for them all when a stroke is judged.
 const samples = 64
@@ -134,5 +134,5 @@ fn Closeup.spot(self, pixel: Size) -> Spot {
 
 // How hard a stroke would press on these spots, in all.
 pub fn haul(sponge: Sponge, spots: [Spot], arc: Arc) -> F64 {
-  spots.sum(spot => sponge.pressure(spot.dirt - arc.at(arc.nearest_to(spot.dirt))))
+  spots.sum(spot => sponge.pressure(spot.dirt - arc.at(arc.nearest_to(spot.dirt)), :firm))
 }

@@ -4,7 +4,7 @@ import vectors { vec2 }
 import ./arcs { Arc }
 import ./image { Grid }
 import ./shapes { Point }
-import ./sponge { Contact, Sponge }
+import ./sponge { Contact, Sponge, Touch }
 import ./wall { Wall }
 
 // Average speeds, in sponge radii per tick.
@@ -133,7 +133,7 @@ pub fn effort(sponge: Sponge, from: Pose, arc: Arc) -> Int {
 
 // Carries the sponge to the arc and wipes along it, turning it as the wrist turns. The more `cover`
 // there is on its way, from 0 to 1, the slower it goes, which gives the audience time to look.
-pub fn stroke(sponge: Sponge, from: Pose, arc: Arc, cover: F64) -> List<Move> {
+pub fn stroke(sponge: Sponge, from: Pose, arc: Arc, touch: Touch, cover: F64) -> List<Move> {
   claim if arc.suits_a_wrist(sponge.radius) { are_by_a_wrist(result, sponge) }
   claim every move in result { move.action is not :rinse }
 
@@ -147,7 +147,7 @@ pub fn stroke(sponge: Sponge, from: Pose, arc: Arc, cover: F64) -> List<Move> {
     along = eased(tick, count)
     pose = Pose { at: arc.at(along), turn: arc.sweep * (along - 0.5), height: 0.0 }
     prove is_on(arc, pose.at)
-    moves.push(Move { pose, action: :press(Contact { arc, from: previous, to: pose.at }) })
+    moves.push(Move { pose, action: :press(Contact { arc, touch, from: previous, to: pose.at }) })
     previous = pose.at
   }
 

@@ -4,7 +4,7 @@ const arc = Arc { pivot: vec2(100.0, 110.0), reach: 60.0, start: -2.2, sweep: 1.
 
 test "a stroke is carried to its arc, and then pressed along all of it" {
   rest = resting_pose(tool, grid)
-  moves = stroke(tool, rest, arc, 0.0)
+  moves = stroke(tool, rest, arc, :light, 0.0)
   expect moves.size == effort(tool, rest, arc) + 1
   first = moves.find_where(move => move.action is :press(_)) else panic("no press")
   expect moves[..first].all(move => move.action is :carry)
@@ -16,7 +16,7 @@ test "a stroke is carried to its arc, and then pressed along all of it" {
 }
 
 test "a stroke is fastest in its middle" {
-  points = stroke(tool, resting_pose(tool, grid), arc, 0.5)
+  points = stroke(tool, resting_pose(tool, grid), arc, :light, 0.5)
     .filter_map(move => if move.action is :press(contact) { contact.to } else { none })
   steps = List.filled_by(points.size - 1, at => (points[at + 1] - points[at]).length())
   expect steps[steps.size / 2] > 10.0 * max(steps[0], steps[steps.size - 1])
@@ -24,7 +24,7 @@ test "a stroke is fastest in its middle" {
 
 test "thick grout slows a stroke down" {
   start = Pose { at: arc.at(0.0), turn: 0.0, height: 0.0 }
-  expect stroke(tool, start, arc, 1.0).size > 3 * stroke(tool, start, arc, 0.0).size
+  expect stroke(tool, start, arc, :light, 1.0).size > 3 * stroke(tool, start, arc, :light, 0.0).size
 }
 
 test "the sponge is rinsed beyond the nearest edge" {

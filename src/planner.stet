@@ -7,7 +7,7 @@ import ./closeup { Closeup, Spot }
 import ./motion { Move, Pose }
 import ./regions { Stage }
 import ./shapes { Point }
-import ./sponge { Sponge, smear_free_fill }
+import ./sponge { Sponge, Touch, smear_free_fill }
 import ./survey { Survey, Terrain }
 import ./wall { Wall }
 
@@ -165,7 +165,7 @@ fn Rehearsal.clear(edit self, terrain: Terrain) {
       continue
     }
 
-    @wipe(arc, cover)
+    @wipe(arc, :light, cover)
   }
 }
 
@@ -181,7 +181,7 @@ fn Rehearsal.uncover(edit self, clue: Clue) {
     decreases (@wall.spread - @wall.rinsed, @wall.capacity - @wall.carried)
 
     if @wall.sponge_fill() > smear_free_fill { @rinse() }
-    @wipe(@best_close_arc(view, spots), polishing_cover)
+    @wipe(@best_close_arc(view, spots), :firm, polishing_cover)
     if not clue.is_owed(@wall) { break }
     spots = view.spots(@wall)
     if spots.is_empty() { break }  // A smear has spoiled what the closeup counted on.
@@ -236,12 +236,12 @@ fn random_arc(edit rng: Rng, through: Point, sponge: Sponge, fits: fn(Point) -> 
 
 // A rinsed sponge always keeps something of the target that it passes over. If it ever didn't, the
 // planner could repeat that stroke for ever, so it stops.
-fn Rehearsal.wipe(edit self, arc: Arc, cover: F64) {
+fn Rehearsal.wipe(edit self, arc: Arc, touch: Touch, cover: F64) {
   proved require arc.suits_a_wrist(@sponge.radius)
   claim has_gained(@wall, old @wall)
 
   carried = @wall.carried
-  @perform(motion.stroke(@sponge, @pose, arc, cover))
+  @perform(motion.stroke(@sponge, @pose, arc, touch, cover))
   if @wall.carried == 0 { panic("a stroke left the sponge empty") }
   if @wall.sponge_fill() > rinse_fill or @wall.carried <= carried { @rinse() }
 }

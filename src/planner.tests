@@ -198,7 +198,8 @@ fn check_stroke_and_rinse(grid: Grid, x: u16, y: u16, seed: Int) {
   var rng = random.new(seed)
   whole = random_arc(edit rng, target, tool, _ => true)
   for arc in [whole, whole.reversed(), whole.leaving(target)] {
-    moves = motion.stroke(tool, Pose { at: target, turn: 0.0, height: 1.0 }, arc, rng.float())
+    moves =
+      motion.stroke(tool, Pose { at: target, turn: 0.0, height: 1.0 }, arc, :light, rng.float())
     path = moves.filter(move => move.action is :press(_)).map(move => move.pose.at)
     var length = 0.0, turn = 0.0
     for at in 1..path.size {

@@ -15,8 +15,12 @@ const full_smear = 210.0
 // A wet sponge takes up any film that's thinner, so no stroke is spent on grout nobody can see.
 const thinnest_film = 8
 
-// The outer part of the radius, where the sponge presses less and less.
-const soft_rim = 0.22
+// `rim` is the outer part of the radius, where the sponge presses less and less. A light touch
+// leaves a soft edge, and a firm one is for wiping close to what's protected.
+pub table Touch | rim: F64 {
+  light         | 0.22
+  firm          | 0.03
+}
 
 pub data Sponge { radius: Radius }
 
@@ -31,7 +35,7 @@ pub fn Sponge.capacity(self) -> Int {
 }
 
 // One small step of a stroke. `from` is none when the sponge first comes down.
-pub data Contact { arc: Arc, from: Point?, to: Point }
+pub data Contact { arc: Arc, touch: Touch, from: Point?, to: Point }
 
 // Wipes the pixels that the sponge has newly reached, and leaves its smear on them.
 pub fn Sponge.press(self, edit wall: Wall, contact: Contact) {
@@ -51,9 +55,9 @@ pub fn Sponge.press(self, edit wall: Wall, contact: Contact) {
   for y in top..=bottom {
     for x in left..=right {
       point = shapes.center_of(x, y)
-      before = if contact.from is some(from) { @pressure(point - from) } else { 0.0 }
+      before = if contact.from is some(from) { @pressure(point - from, contact.touch) } else { 0.0 }
       if before == 1.0 { continue }
-      now = @pressure(point - contact.to)
+      now = @pressure(point - contact.to, contact.touch)
       if now <= before { continue }
 
       // Over a stroke, these shares add up to the greatest pressure that the pixel felt.
@@ -73,8 +77,8 @@ pub fn Sponge.press(self, edit wall: Wall, contact: Contact) {
 }
 
 // Returns 1 under the body of the sponge, falling to 0 at its edge.
-pub fn Sponge.pressure(self, offset: Point) -> F64 {
-  ((1.0 - offset.length() / @radius) / soft_rim).clamp(0.0, 1.0)
+pub fn Sponge.pressure(self, offset: Point, touch: Touch) -> F64 {
+  ((1.0 - offset.length() / @radius) / touch.rim).clamp(0.0, 1.0)
 }
 
 fn smear_at(fill: F64) -> F64 {

@@ -6,11 +6,11 @@ fn fresh_wall() -> Wall {
 }
 
 // Drags the sponge from left to right along row 10.
-fn drag(edit wall: Wall, left: Int, right: Int) {
+fn drag(edit wall: Wall, left: Int, right: Int, touch: Touch = :light) {
   arc = Arc { pivot: vec2(60, 500), reach: 490.0, start: 0.0, sweep: 0.0 }
   for x in left..=right {
     from: Point? = if x > left { shapes.center_of(x - 1, 10) } else { none }
-    sponge.press(edit wall, Contact { arc, from, to: shapes.center_of(x, 10) })
+    sponge.press(edit wall, Contact { arc, touch, from, to: shapes.center_of(x, 10) })
   }
 }
 
@@ -21,6 +21,13 @@ test "a fresh sponge clears a band with a soft edge, and nothing else" {
   drag(edit wall, 10, 20)
   expect units(wall, each(10..=20), each(7..=13)) == 0
   expect 0 < units(wall, 15, 6) < 200
+  expect units(wall, 15, 5) == 200 and units(wall, 5, 10) == 200 and units(wall, 25, 10) == 200
+}
+
+test "a firm touch clears the same band up to its edge" {
+  var wall = fresh_wall()
+  drag(edit wall, 10, 20, :firm)
+  expect units(wall, each(10..=20), each(6..=14)) == 0
   expect units(wall, 15, 5) == 200 and units(wall, 5, 10) == 200 and units(wall, 25, 10) == 200
 }
 
