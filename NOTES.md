@@ -1,7 +1,15 @@
 # Notes
 
 ## Open questions about the spec
-None.
+1. Should what isn't protected have a turn too? Today all of it may wait as fringe. With
+   `picture 480 360 skyblue` and `protect 1 subject rect 30 30 420 300`, the subject is released at
+   0.1 s, and the points fall from 1000 to 499 before anything has been wiped. The alternative is to
+   wipe what the sponge can reach of such a margin first, which would show more of the outline.
+2. May a stroke be a dab? Today the sponge may just come down and lift off where it's hemmed in. The
+   alternative is a least length, which would take it over protected regions more often.
+3. Should a slow round be smooth? Today the hand has a fixed number of positions, so it repeats
+   frames when there are too many: over a quarter of them for the cat at 120 s and 60 a second. The
+   alternative is to draw positions in between, which changes how the film is played and proved.
 
 ## What must always hold
 1. Nobody sees any pixel of a protected region before its release time, even under the sponge.
@@ -19,7 +27,8 @@ None.
 - Frame 0 is all grout. The round then has a stage for what isn't protected, and one for each rank.
 - Regions of one rank are released together. A pixel in several regions waits for the most telling.
 - A shape is solid wherever it crosses or touches itself. Its edges are smoothed, and a slit in it
-  that's under a quarter of a pixel wide may be painted over.
+  that's under a quarter of a pixel wide may be painted over. A shape that's thinner than a pixel
+  can look as much as a pixel thick.
 - A region holds every pixel that its shape would tint. One that holds none is a mistake in the scene.
 - A region with no own pixels is reported only if the scene has no other mistake. Of several, it's
   the first in the file.

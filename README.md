@@ -29,8 +29,9 @@ once the last grout is off. It prints the release times, which are for the host'
 | `--points` | 1000 | what a right guess earns at the start, up to a billion |
 | `--seed` | 1 | another seed gives other strokes, and slightly different release times |
 
-PPM isn't compressed, so that round takes about 400 MB. The exit code is 1 for a mistake in the
-scene, 2 for a wrong command or a scene that can't be read, and 3 if something couldn't be written.
+PPM isn't compressed, so that round takes about 400 MB. Filming needs 20 to 40 bytes of memory for
+each pixel of the picture. The exit code is 1 for a mistake in the scene, 2 for a wrong command or a
+scene that can't be read, and 3 if something couldn't be written.
 
 ## A scene
 
@@ -54,7 +55,8 @@ A shape and a color paint over what came before. A color is a CSS name or a hex 
 
 `protect RANK NAME SHAPE` paints nothing, and keeps that region hidden until its release. Rank 1 is
 the most telling, and goes last. The name is one word. The grout that's left takes roughly the
-region's shape, so if an outline would be a clue, protect a plainer and larger one.
+region's shape, and exactly that where a thin, less telling region lies along it. So if an outline
+would be a clue, protect a plainer and larger one.
 
 A region's own pixels are those that aren't in any more telling region. At least half of them are
 uncovered before any more telling region is released. If that takes passing the sponge over one
@@ -89,7 +91,9 @@ The proofs hold for every scene, size and seed.
   clean picture is painted.
 - They speak of an arc's radius and angles, and can't follow sines and cosines. That the sponge's
   path is that arc, traveled once, is only tested, at sizes up to the largest.
-- They don't say how long planning takes, or rule out a stop with exit code 101. See below.
+- They allow any number of strokes, at any speed, and a stroke so short that it's a dab.
+- They don't say how long planning takes, or that memory lasts. Nor do they rule out a stop with
+  exit code 101. See below.
 - They say what's handed to the system to save, and not that the frames' names all differ or that
   the disk keeps them.
 
@@ -102,10 +106,11 @@ The proofs hold for every scene, size and seed.
 **Only tested**
 - The planner finds a plan for every scene that's accepted.
 - Strokes steer around what's protected wherever they can, and clear what's far from it first. The
-  sponge smears when it's loaded, can't be seen while it's rinsed, and uncovers the picture
-  gradually.
+  sponge only moves the grout that's under it, smears when it's loaded, and uncovers the picture
+  gradually. It can't be seen while it's rinsed, or in the frame before a release.
+- Thin regions around more telling ones don't make a round much more work for the hand.
 - How time is shared among the stages, and how fast the points fall.
-- Reading scenes, painting shapes, and that a region holds just the pixels that its shape would
-  tint.
+- Reading scenes, painting shapes without cracks, and that a region holds just the pixels that its
+  shape would tint.
 - The files' names, the rest of what's printed, and the exit codes. Random rounds are also judged
   from their files and printed times alone.
