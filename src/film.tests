@@ -155,6 +155,18 @@ test "so does a gap that's too narrow for the sponge" {
   check_turns(gap, 3, 1)
 }
 
+test "half of the margin around a large subject is bare before the subject is released" {
+  set_time_limit(120s)
+  drawn = scene.parse("""
+    picture 480 360 skyblue
+    circle 240 180 120 gold
+    protect 1 subject rect 30 30 420 300
+    """)
+  var film = film_of(drawn, 800, 1)
+  while film.frame + 1 < film.schedule.starts[1] { film.advance() }
+  expect film.wall.grout.count(units => units == 0) >= 23_400
+}
+
 // The examples' hands make about two strokes a second.
 test "a thin halo is wiped at a pace that a hand could keep" {
   set_time_limit(120s)

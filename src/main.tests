@@ -159,6 +159,53 @@ test "no frame that earns points is the clean picture" with scenarios {
   })
 }
 
+// Counts the pixels of a saved frame that have this color.
+fn count_shown(file: Str, color: [u8]) -> Int {
+  ppm = read_file_bytes(file) else panic("a frame is missing")
+  pixels = ppm.cut_bytes("\n255\n").1 else panic("the header is wrong")
+  pixels.chunks(3).filter(pixel => pixel == color).size
+}
+
+test "a margin is wiped first, even in the shortest round" with scenarios {
+  set_time_limit(120s)
+  with_tool(() => {
+    write_file(
+      "large",
+      "picture 480 360 skyblue\ncircle 240 180 120 gold\nprotect 1 subject rect 30 30 420 300\n",
+    )
+    expect run_command("film large out --seconds 2 --fps 1") == CommandResult {
+      stdout: """
+        frame-0000.ppm to frame-0002.ppm, at 1 a second
+        subject (rank 1) is hidden until 2.000 s, frame 2
+        grout: 31942871 units spread = 0 on the picture + 0 in the sponge + 31942871 rinsed away
+
+        """,
+    }
+
+    expect count_shown("out/frame-0001.ppm", [135, 206, 235]) >= 23_400
+    expect read_file("out/points.csv")
+      == "seconds,frame,points\n0.000,0,1000\n1.000,1,750\n2.000,2,0\n"
+  })
+}
+
+test "so is a margin of exactly a tenth" with scenarios {
+  with_tool(() => {
+    write_file("tenth", plain + "protect 1 subject rect 0 0 30 27\n")
+    expect run_command("film tenth out --seconds 2 --fps 1") == CommandResult {
+      stdout: """
+        frame-0000.ppm to frame-0002.ppm, at 1 a second
+        subject (rank 1) is hidden until 2.000 s, frame 2
+        grout: 165949 units spread = 0 on the picture + 0 in the sponge + 165949 rinsed away
+
+        """,
+    }
+
+    expect count_shown("out/frame-0001.ppm", [255, 0, 0]) >= 45
+    expect read_file("out/points.csv")
+      == "seconds,frame,points\n0.000,0,1000\n1.000,1,750\n2.000,2,0\n"
+  })
+}
+
 test "a film that runs out of disk has no points.csv, and prints no release times" with scenarios {
   with_tool(() => {
     // A frame is 1,813 bytes, so the last case has room for all three, but not for the points.
