@@ -121,6 +121,19 @@ pub proof fn each_region_has_its_turn(film: Film, telling: Size, other: Size) {
   prove film.wall == film.plan.ends[film.wall.stage]
 }
 
+// So does half of the margin, if that's at least a tenth of the picture.
+pub proof fn the_margin_has_its_turn(film: Film, released: Size) {
+  spec all = film.ranking.regions
+  spec margin = film.ranking.margin(film.wall.grid)
+
+  require released < all.size, film.frame + 1 == film.release_of(all[released])
+  require 10 * margin.size >= film.wall.grid.area()
+
+  claim clues.is_half_bare(margin, film.wall.grout)
+
+  prove film.wall == film.plan.ends[film.wall.stage]
+}
+
 pub proof fn all_is_rinsed_away_in_the_end(film: Film) {
   require film.is_over()
   claim film.wall.is_clean() and film.wall.rinsed == film.wall.spread

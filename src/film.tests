@@ -107,16 +107,26 @@ fn own_pixels(drawn: Scene, region: Region) -> List<Size> {
   })
 }
 
-// Plays a round, and looks at each less telling region in the frame before each release.
+// The pixels that are in no region.
+fn margin_of(drawn: Scene) -> List<Size> {
+  pixels: List<Size> = List.filled_by(drawn.grid.area(), pixel => pixel)
+  pixels.filter(pixel => not drawn.ranking.regions.any(each => each.holds(drawn.grid, pixel)))
+}
+
+// Plays a round, and looks at all that's less telling in the frame before each release.
 fn check_turns(drawn: Scene, last_frame: Frame, seed: Int) {
   picture = drawn.picture()
+  margin = margin_of(drawn)
   var film = film_of(drawn, last_frame, seed)
   while not film.is_over() {
     next = drawn.ranking.regions.first_where(each => film.release_of(each) == film.frame + 1)
     if next is some(telling) {
       shown = film.image(picture).pixels
-      for region in drawn.ranking.regions.filter(each => each.rank > telling.rank) {
-        own = own_pixels(drawn, region)
+      var earlier = drawn.ranking.regions
+        .filter(each => each.rank > telling.rank)
+        .map(region => own_pixels(drawn, region))
+      if 10 * margin.size >= drawn.grid.area() { earlier.push(margin) }
+      for own in earlier {
         bare = own.filter(pixel => film.wall.grout[pixel] == 0)
         expect bare.size > 0 and 2 * bare.size >= own.size
         expect bare.all(pixel => shown[pixel] == picture.pixels[pixel])
@@ -252,4 +262,25 @@ test "in any scene that's accepted, each region has its turn before a more telli
 
   accepted = scene.parse(lines.join("\n"))
   check_turns(accepted, accepted.ranking.last_stage() + spare_frames, seed)
+}
+
+type Gap = Int where 0 <= it <= 5
+
+// Two ranks fill the picture, apart from narrow gaps around them and between them.
+test "however narrow a margin is, it has its turn if it's a tenth of the picture" (
+  across: [Span; 2],
+  down: SmallSide,
+  gaps: [Gap; 5],
+  spare_frames: Span,
+  seed: Int,
+) {
+  set_time_limit(120s)
+  [left, between, right, top, bottom] = gaps
+  second = left + across[0] + between
+  drawn = scene.parse("""
+    picture {second + across[1] + right} {top + down + bottom} red
+    protect 1 one rect {left} {top} {across[0]} {down}
+    protect {each(1, 2)} other rect {second} {top} {across[1]} {down}
+    """)
+  check_turns(drawn, 2 + spare_frames, seed)
 }

@@ -295,10 +295,17 @@ fn check_files(drawn: [Patch], seconds: Int, fps: Int, prize: Int, seed: Int) {
   expect read_file("b/points.csv") == read_file("a/points.csv")
   for frame in 0..releases[0] { expect read_frame("a", frame) == read_frame("b", frame) }
 
-  // Each patch has its turn before a more telling one.
+  // Each patch has its turn before a more telling one, and the margin before them all.
   blue: List<u8> = [0, 0, 255]
+  margin = List
+    .filled_by(width * height, pixel => pixel)
+    .filter(pixel => not patches.any(patch => patch.holds(pixel)))
   for late, telling in patches {
     shown = read_frame("a", releases[late] - 1)
+    if 10 * margin.size >= width * height {
+      expect 2 * margin.count(pixel => shown[pixel] == blue) >= margin.size
+    }
+
     for early, patch in patches {
       expect (releases[early] < releases[late]) == (patch.rank > telling.rank)
       if patch.rank <= telling.rank { continue }

@@ -57,6 +57,15 @@ pub spec fn Ranking.own_pixels(self, region: Region, grid: Grid) -> List<Int> {
   range_list(0, grid.area()).filter(pixel => @is_own(region, grid, pixel))
 }
 
+// The margin is the pixels that are in no region.
+pub spec fn Ranking.is_in_margin(self, grid: Grid, pixel: Int) -> Bool {
+  0 <= pixel < grid.area() and every region in @regions { not region.holds(grid, pixel) }
+}
+
+pub spec fn Ranking.margin(self, grid: Grid) -> List<Int> {
+  range_list(0, grid.area()).filter(pixel => @is_in_margin(grid, pixel))
+}
+
 pub fn Ranking.has_own_pixels(self, region: Region, grid: Grid) -> Bool {
   claim if result {
     any pixel in 0..grid.area() { @is_own(region, grid, pixel) }
