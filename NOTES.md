@@ -1,20 +1,17 @@
 # Notes
 
 ## Open questions about the spec
-1. Should what isn't protected have a turn too? Today all of it may wait as fringe. With
-   `picture 480 360 skyblue` and `protect 1 subject rect 30 30 420 300`, the subject is released at
-   0.1 s, and the points fall from 1000 to 499 before anything has been wiped. The alternative is to
-   wipe what the sponge can reach of such a margin first, which would show more of the outline.
-2. May a stroke be a dab? Today the sponge may just come down and lift off where it's hemmed in. The
+1. May a stroke be a dab? Today the sponge may just come down and lift off where it's hemmed in. The
    alternative is a least length, which would take it over protected regions more often.
-3. Should a slow round be smooth? Today the hand has a fixed number of positions, so it repeats
+2. Should a slow round be smooth? Today the hand has a fixed number of positions, so it repeats
    frames when there are too many: over a quarter of them for the cat at 120 s and 60 a second. The
    alternative is to draw positions in between, which changes how the film is played and proved.
 
 ## What must always hold
 1. Nobody sees any pixel of a protected region before its release time, even under the sponge.
 2. A more telling region is released later than a less telling one. In the frame before, at least
-   half of each less telling region's own pixels have no grout on them.
+   half of each less telling region's own pixels have no grout on them. The margin, which is all the
+   pixels in no region, counts as the least telling region if it's at least a tenth of the picture.
 3. No grout appears or vanishes: each unit is on the picture, in the sponge or rinsed away.
 4. The last frame is exactly the clean picture.
 5. Waiting never earns a guesser more points. A frame with no grout on the picture earns none, and
@@ -24,7 +21,9 @@
 ## Other rules
 - The program works out the release times, from the ranks and the length of the round. There's no
   sound.
-- Frame 0 is all grout. The round then has a stage for what isn't protected, and one for each rank.
+- Frame 0 is all grout. The round then has a stage for the margin, and one for each rank.
+- The margin has no name, printed line or release. Under a tenth of the picture, it has no turn
+  either, and is only wiped as any other grout is.
 - Regions of one rank are released together. A pixel in several regions waits for the most telling.
 - A shape is solid wherever it crosses or touches itself. Its edges are smoothed, and a slit in it
   that's under a quarter of a pixel wide may be painted over. A shape that's thinner than a pixel

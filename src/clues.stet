@@ -1,4 +1,5 @@
 // What a region's release gives the guessers: its own pixels, which no more telling region holds.
+// The margin, which is in no region, can be a clue too.
 import ./image { Grid }
 import ./regions { Ranking, Region, Stage }
 import ./wall { Wall }
@@ -63,6 +64,17 @@ fn of_region(ranking: Ranking, wall: Wall, at: Size) -> Clue {
   }
 
   Clue(wall, stage, pixel => region.holds(wall.grid, pixel))
+}
+
+// The margin is the least telling clue, but a sliver of one isn't worth the audience's time.
+pub fn of_margin(wall: Wall) -> Clue? {
+  spec margin = range_list(0, wall.grid.area()).filter(pixel => wall.releases[pixel] == 0)
+
+  claim (result is not none) == (10 * margin.size >= wall.grid.area())
+  claim if result is some(clue) { clue.stage == 0 and clue.members() == margin }
+
+  if 10 * wall.releases.count(release => release == 0) < wall.grid.area() { return none }
+  Clue(wall, 0, _ => true)
 }
 
 // A pixel that's released later than its region belongs to a more telling one.

@@ -20,6 +20,15 @@ test "a clue leaves out what's more telling, but shares with its own rank" {
   expect found.map(clue => clue.pixels()) == [[0, 2, 3, 6, 8, 9], [1, 7], [3, 9], [4, 10]]
 }
 
+test "the margin is a clue of stage 0, from a tenth of the picture up" {
+  expect of_margin(walled([(1, 0, 5)]).0).map(clue => (clue.stage, clue.pixels())) == (0, [5, 11])
+
+  area = each(1, 9, 10, 11)
+  releases: List<Stage> = List.filled_by(area, pixel => min(pixel, 1))
+  wall = Wall(Grid { width: area, height: 1 }, List.filled(area, 200), releases, 10_000)
+  expect (of_margin(wall) is none) == (area == 11)
+}
+
 test "a clue is owed from its release, while less than half of it has no grout at all" {
   (fresh, found) = walled([(1, 0, 2)])
   var wall = copy fresh

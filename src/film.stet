@@ -54,6 +54,10 @@ pub type Film {
       }
     }
   }
+  // The same goes for the margin, if it's at least a tenth of the picture.
+  claim if 10 * @ranking.margin(@wall.grid).size >= @wall.grid.area() {
+    every end in @plan.ends { clues.is_half_bare(@ranking.margin(@wall.grid), end.grout) }
+  }
 
 // Each stage needs a frame of its own.
 pub data TooShort { least_frames: Int }
@@ -74,7 +78,8 @@ pub fn Film.new(grid: Grid, ranking: Ranking, last_frame: Frame, seed: Int) -> F
   sponge = Sponge.for_picture(grid)
   coat = render.troweled_coat(grid, sponge)
   wall = Wall(grid, coat, ranking.release_stages(grid), sponge.capacity())
-  turns = clues.of_regions(ranking, wall)
+  var turns = clues.of_regions(ranking, wall)
+  if clues.of_margin(wall) is some(margin) { turns.push(margin) }
   plan = planner.plan(wall, sponge, turns, ranking.last_stage(), seed)
   schedule = Schedule(plan.stages.map(moves => moves.size), last_frame)
   pose = motion.resting_pose(sponge, grid)

@@ -67,14 +67,20 @@ fn can_steer_to(wall: Wall, tool: Sponge, dirt: Point) -> Bool {
   false
 }
 
-// Returns the own pixels of each released block that steering can't wipe half of.
+// Returns the own pixels of each released block that steering can't wipe half of. The margin counts
+// as a block if it's a tenth of the picture.
 fn hemmed_in(wall: Wall, tool: Sponge, blocks: [Block]) -> List<Point> {
   pixels: List<Size> = List.filled_by(wall.grid.area(), pixel => pixel)
+  var released = blocks.filter(each => each.stage <= wall.stage).map(block => {
+    pixels.filter(pixel => block.holds(wall.grid, pixel) and wall.releases[pixel] == block.stage)
+  })
+
+  margin = pixels.filter(pixel => not blocks.any(block => block.holds(wall.grid, pixel)))
+  if 10 * margin.size >= pixels.size { released.push(margin) }
+
   var points = List<Point>()
-  for block in blocks.filter(each => each.stage <= wall.stage) {
-    own = pixels
-      .filter(pixel => block.holds(wall.grid, pixel) and wall.releases[pixel] == block.stage)
-      .map(pixel => center(wall, pixel))
+  for part in released {
+    own = part.map(pixel => center(wall, pixel))
     if 2 * own.count(dirt => can_steer_to(wall, tool, dirt)) < own.size { points.append(own) }
   }
 
@@ -88,7 +94,8 @@ fn check_round(grid: Grid, blocks: [Block], seed: Int) -> Bool {
   var wall = wall_with(grid, blocks, tool)
   var pose = motion.resting_pose(tool, grid)
   var has_passed_over = false
-  turns = blocks.map(block => Clue(wall, block.stage, pixel => block.holds(grid, pixel)))
+  var turns = blocks.map(block => Clue(wall, block.stage, pixel => block.holds(grid, pixel)))
+  if clues.of_margin(wall) is some(margin) { turns.push(margin) }
   stages = plan(wall, tool, turns, last_stage, seed).stages
   for stage, moves in stages {
     wall.begin_stage(stage)
@@ -158,6 +165,14 @@ test "a strip beside a protected block is wiped without touching it, unless it's
   ]
   is_too_thin = columns == 1 or left == 2
   expect check_round(Grid { width: 160, height: 120 }, blocks, 1) == is_too_thin
+}
+
+// Both margins are over a tenth of the picture, and all of them is fringe.
+test "a margin is wiped from outside too, unless it's too thin" {
+  set_time_limit(120s)
+  gap: u8 = each(4, 10)
+  subject = Block { stage: 1, left: gap, top: gap, width: 159 - 2 * gap, height: 119 - 2 * gap }
+  expect check_round(Grid { width: 160, height: 120 }, [subject], 1) == (gap == 4)
 }
 
 test "the sponge passes over a protected block to wipe a hole in it" {
