@@ -206,6 +206,45 @@ test "so is a margin of exactly a tenth" with scenarios {
   })
 }
 
+// The second subject leaves a margin, but one that's under a tenth of the picture.
+test "a release that comes before any wiping costs nothing, and has no row" with scenarios {
+  set_time_limit(120s)
+  with_tool(() => {
+    write_file("full", plain + "protect 1 subject rect 0 0 30 {each(30, 28)}\n")
+    expect run_command("film full out --seconds 10 --fps 20") == CommandResult {
+      stdout: """
+        frame-0000.ppm to frame-0200.ppm, at 20 a second
+        subject (rank 1) is hidden until 0.100 s, frame 2
+        grout: 165949 units spread = 0 on the picture + 0 in the sponge + 165949 rinsed away
+
+        """,
+    }
+
+    points = read_file("out/points.csv") else panic("the film is finished")
+    expect points.lines()[1..4] == ["0.000,0,1000", "1.000,20,900", "2.000,40,800"]
+  })
+}
+
+test "its share of the prize is lost at the later releases" with scenarios {
+  with_tool(() => {
+    write_file("face", plain + "protect 2 face rect 0 0 30 30\nprotect 1 eye rect 10 10 4 4\n")
+    expect run_command("film face out --seconds 2 --fps 1")
+      == failure(2, "these ranks need --seconds times --fps to be at least 3")
+    expect run_command("film face out --seconds 3 --fps 1") == CommandResult {
+      stdout: """
+        frame-0000.ppm to frame-0003.ppm, at 1 a second
+        face (rank 2) is hidden until 2.000 s, frame 2
+        eye (rank 1) is hidden until 3.000 s, frame 3
+        grout: 165949 units spread = 0 on the picture + 0 in the sponge + 165949 rinsed away
+
+        """,
+    }
+
+    expect read_file("out/points.csv")
+      == "seconds,frame,points\n0.000,0,1000\n1.000,1,834\n2.000,2,667\n3.000,3,0\n"
+  })
+}
+
 test "a film that runs out of disk has no points.csv, and prints no release times" with scenarios {
   with_tool(() => {
     // A frame is 1,813 bytes, so the last case has room for all three, but not for the points.
