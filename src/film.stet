@@ -209,6 +209,31 @@ pub fn Film.steps(self, rate: FrameRate, prize: Prize) -> List<Step> {
   @schedule.steps(rate, prize, @clean_frame)
 }
 
+// If the picture is untouched in the frame before a release, only time has cost any points by that
+// release. Time takes all of the prize, or half of it if there's a later release to take the rest.
+pub proof fn a_release_is_free_until_something_is_wiped(
+  film: Film,
+  earlier: Film,
+  released: Size,
+  rate: FrameRate,
+  prize: Prize,
+) {
+  spec all = film.ranking.regions
+  spec release = earlier.frame + 1
+  spec is_last = release == film.schedule.starts.last()
+  spec for_time = if is_last { prize } else { prize - prize / 2 }
+
+  require released < all.size, release == film.release_of(all[released])
+  require film.has_played(earlier), earlier.wall.on_picture() == earlier.wall.spread
+
+  claim every step in film.steps(rate, prize) {
+    if step.frame <= release and step.points > 0 {
+      step.frame % rate == 0
+        and (prize - step.points) * film.schedule.last_frame <= for_time * step.frame
+    }
+  }
+}
+
 // Whether the pixel is in a region whose release is still to come.
 pub spec fn Film.hides(self, pixel: Size) -> Bool {
   any region in @ranking.regions {

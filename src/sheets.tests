@@ -61,3 +61,43 @@ test "in any round, a frame earns points until the first with no grout, and then
   expect steps.last() == Step { frame: clean, points: 0 }
   for step in steps[..steps.size - 1] { expect step.frame < clean and step.points >= 1 }
 }
+
+// The rows before the last, by the rules in NOTES.md. `costly` has the releases that cost points.
+fn plain_steps(costly: [Frame], last: Frame, clean: Frame, rate: Int, prize: Int) -> List<Step> {
+  for_releases = if costly.is_empty() { 0 } else { prize / 2 }
+  var steps = List<Step>()
+  for frame in 0..clean {
+    if frame % rate != 0 and not costly.has(frame) { continue }
+    var points = prize - (prize - for_releases) * frame / last
+    passed = costly.count(release => release <= frame)
+    if passed > 0 { points -= (for_releases * passed).ceil_div(costly.size) }
+    if steps.all(step => step.points > points) { steps.push(Step { frame, points }) }
+  }
+
+  steps
+}
+
+// The least telling region leaves anything from none of the picture to nearly all of it.
+test "in any round, a release costs its share just if something was wiped before it" (
+  height: Small,
+  spots: FewRanks,
+  spare_frames: u8,
+  rate: Small,
+  prize: Prize,
+  seed: Int,
+) {
+  set_time_limit(120s)
+  var text = "picture 30 {height} red\nprotect 4 subject rect 0 0 {each(30, 28, 27, 2)} 30\n"
+  for rank in 1..=spots { text.add("protect {rank} spot circle {8 * rank} 0 3\n") }
+  var round = film_of(text, spots + 2 + spare_frames, seed)
+  fresh = copy round.wall.grout
+  var costly = List<Frame>()
+  for release in copy round.schedule.starts[1..] {
+    while round.frame + 1 < release { round.advance() }
+    if round.wall.grout != fresh { costly.push(release) }
+  }
+
+  clean = play_out(edit round)
+  expect round.steps(rate, prize)
+    == plain_steps(costly, round.frame, clean, rate, prize) + [Step { frame: clean, points: 0 }]
+}
