@@ -15,7 +15,7 @@
 3. No grout appears or vanishes: each unit is on the picture, in the sponge or rinsed away.
 4. The last frame is exactly the clean picture.
 5. Waiting never earns a guesser more points. A frame with no grout on the picture earns none, and
-   any other earns at least 1.
+   any other earns at least 1. A release never costs points while the picture is untouched.
 6. Every stroke is a curve that a wrist could make, and the sponge is only rinsed out of frame.
 
 ## Other rules
@@ -44,8 +44,10 @@
   degrees, and is at most 11 radii long.
 - Half of the round's time is shared among the stages by their work, and half evenly. The hand goes
   as fast as that takes, so a very short round looks hurried. A round needs a frame for each stage.
-- Half of the points drain away with time, and half are lost in equal parts at the releases. With
-  nothing protected, they all go with time. They change each second and at each release.
+- Half of the points drain away with time, and half are lost in equal parts at the releases that
+  count. With none that count, they all go with time. They change each second and at those releases.
+- A release counts unless no grout has been wiped by the frame before it, which can only be so for
+  the first. That one still has its stage, its time and its printed line.
 - The points fall as if they had the whole round, but points.csv ends with 0 at the first frame that
   has no grout, even if the sponge is still in view.
 - Once the whole picture is clean it stays so: even a loaded sponge leaves no smear on it.

@@ -43,6 +43,10 @@ pub type Film {
   claim if @played > 0 {
     identical(@pose, @plan.stages[@wall.stage][@played - 1].pose)
   }
+  // Releases only cost points once a stage has had something to wipe.
+  claim every stage in 0..@schedule.first_wiping { @plan.stages[stage].is_empty() }
+  claim @schedule.first_wiping == @ranking.last_stage()
+    or not @plan.stages[@schedule.first_wiping].is_empty()
   // Its strokes suit a wrist, and it's rinsed out of frame.
   claim identical(@plan.sponge, Sponge.for_picture(@wall.grid))
   claim every moves in @plan.stages { motion.are_natural(moves, @plan.sponge, @wall.grid) }
@@ -80,6 +84,8 @@ pub fn Film.new(grid: Grid, ranking: Ranking, last_frame: Frame, seed: Int) -> F
   wall = Wall(grid, coat, ranking.release_stages(grid), sponge.capacity())
   var turns = clues.of_regions(ranking, wall)
   if clues.of_margin(wall) is some(margin) { turns.push(margin) }
+  prove ranking.margin(grid)
+    == range_list(0, grid.area()).filter(pixel => wall.releases[pixel] == 0)
   plan = planner.plan(wall, sponge, turns, ranking.last_stage(), seed)
   schedule = Schedule(plan.stages.map(moves => moves.size), last_frame)
   pose = motion.resting_pose(sponge, grid)
@@ -224,6 +230,7 @@ pub proof fn a_release_is_free_until_something_is_wiped(
   spec for_time = if is_last { prize } else { prize - prize / 2 }
 
   require released < all.size, release == film.release_of(all[released])
+  require film.ranking.own_pixels(all[released], earlier.wall.grid).size > 0  // as in any scene
   require film.has_played(earlier), earlier.wall.on_picture() == earlier.wall.spread
 
   claim every step in film.steps(rate, prize) {
@@ -232,6 +239,30 @@ pub proof fn a_release_is_free_until_something_is_wiped(
         and (prize - step.points) * film.schedule.last_frame <= for_time * step.frame
     }
   }
+
+  wiping_begins_at_the_release(earlier, released)
+}
+
+// No earlier stage has rinsed anything away, and this one has to uncover half of the region.
+proof fn wiping_begins_at_the_release(film: Film, released: Size) {
+  spec all = film.ranking.regions
+
+  require released < all.size, film.frame + 1 == film.release_of(all[released])
+  require film.ranking.own_pixels(all[released], film.wall.grid).size > 0
+  require film.wall.on_picture() == film.wall.spread
+
+  claim film.schedule.first_wiping == film.ranking.stage_of(all[released].rank)
+
+  spec stage = film.ranking.stage_of(all[released].rank)
+  spec own = film.ranking.own_pixels(all[released], film.wall.grid)
+  prove film.schedule.starts[stage - 1] < film.schedule.starts[stage]
+  prove film.wall.stage == stage - 1
+  prove film.wall == film.plan.ends[stage - 1]
+  prove film.schedule.first_wiping >= stage
+  prove every pixel in own { film.wall.grout.get(pixel) != 0 }
+  prove not clues.is_half_bare(own, film.wall.grout)
+  prove clues.is_half_bare(own, film.plan.ends[stage].grout)
+  prove not film.plan.stages[stage].is_empty()
 }
 
 // Whether the pixel is in a region whose release is still to come.

@@ -31,6 +31,13 @@ pub type Plan {
   claim is_record_of(@sponge, @stages, @starts, @ends)
   claim @ends.last() is some(end) and end.is_clean() and end.carried == 0
   claim every moves in @stages { motion.are_natural(moves, @sponge, @starts[0].grid) }
+  // The hand only moves to some effect.
+  claim every stage, end in @ends { end.rinsed > 0 or are_idle(@stages, stage + 1) }
+
+// The first `count` stages have no moves.
+spec fn are_idle(stages: [List<Move>], count: Int) -> Bool {
+  every stage, moves in stages { stage >= count or moves.is_empty() }
+}
 
 // Each stage's moves lead from its start to its end, where the next stage starts.
 pub spec fn is_record_of(
@@ -83,6 +90,9 @@ pub fn plan(take wall: Wall, sponge: Sponge, clues: [Clue], last_stage: Stage, s
       rehearsal.wall == ends[stage - 1] and starts[0] == fresh
     }
 
+    invariant rehearsal.wall.carried == 0 or stage == 0
+    invariant rehearsal.wall.rinsed > 0 or are_idle(stages, stage)
+    invariant every done, end in ends { end.rinsed > 0 or are_idle(stages, done + 1) }
     invariant if stage > last_stage { rehearsal.wall.is_clean() and rehearsal.wall.carried == 0 }
 
     rehearsal.wall.begin_stage(stage)
@@ -130,11 +140,15 @@ spec fn is_same_stage(now: Wall, was: Wall) -> Bool {
 fn Rehearsal.finish_stage(edit self, terrain: Terrain, clues: [Clue]) {
   claim terminates
   claim @wall.carried == 0 and have_had_turns(clues, @wall.stage, @wall)
+  claim @wall.rinsed >= old @wall.rinsed
+  claim @moves.size == old @moves.size or @wall.rinsed > 0
   claim if terrain.has_no_fringe(@wall.grid) {
     every pixel in 0..@wall.grid.area() { survey.is_done(@wall, pixel) }
   }
 
   loop {
+    invariant (@wall == old @wall and @moves.size == old @moves.size)
+      or has_gained(@wall, old @wall)
     decreases (@wall.spread - @wall.rinsed, @wall.capacity - @wall.carried)
 
     @clear(terrain)
@@ -148,7 +162,7 @@ fn Rehearsal.finish_stage(edit self, terrain: Terrain, clues: [Clue]) {
 // Wipes until no grout is left but what's protected, and a fringe around that.
 fn Rehearsal.clear(edit self, terrain: Terrain) {
   claim terminates
-  claim @wall == old @wall or has_gained(@wall, old @wall)
+  claim (@wall == old @wall and @moves.size == old @moves.size) or has_gained(@wall, old @wall)
   claim if terrain.has_no_fringe(@wall.grid) {
     every pixel in 0..@wall.grid.area() { survey.is_done(@wall, pixel) }
   }

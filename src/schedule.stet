@@ -10,8 +10,10 @@ pub type Prize = Int where 1 <= it <= 1_000_000_000
 pub type Schedule {
   pub readonly starts: List<Frame>,  // the first frame of each stage, which is its release time
   pub readonly last_frame: Frame,
+  // The stage in which the wiping begins. Only the releases after that cost any points.
+  pub readonly first_wiping: Stage,
 }
-  claim @starts.size >= 1 and @starts[0] == 1
+  claim @first_wiping < @starts.size and @starts[0] == 1
   claim every start in @starts { 1 <= start <= @last_frame }
   claim every early in 0..@starts.size {
     every late in early + 1..@starts.size { @starts[early] < @starts[late] }
@@ -23,6 +25,8 @@ pub type Schedule {
 pub fn Schedule.new(ticks: [Size], last_frame: Frame) -> Schedule {
   require 1 <= ticks.size <= last_frame
   claim result.starts.size == ticks.size and result.last_frame == last_frame
+  claim every stage in 0..result.first_wiping { ticks[stage] == 0 }
+  claim result.first_wiping == ticks.size - 1 or ticks[result.first_wiping] > 0
 
   average = ticks.sum() / ticks.size
   weights: List<Size> = ticks.map(work => if work == 0 { 0 } else { work + average })
@@ -43,7 +47,9 @@ pub fn Schedule.new(ticks: [Size], last_frame: Frame) -> Schedule {
     weight_left -= weight
   }
 
-  Schedule { starts, last_frame }
+  var first_wiping = 0
+  while first_wiping + 1 < ticks.size and ticks[first_wiping] == 0 { first_wiping += 1 }
+  Schedule { starts, last_frame, first_wiping }
 }
 
 pub fn Schedule.stage_at(self, frame: Frame) -> Stage {
@@ -94,8 +100,18 @@ pub proof fn waiting_never_earns_more(steps: [Step], early: Int, late: Int) {
   }
 }
 
-// The points are looked at again each second and at each release, and listed if they've fallen.
-// They drop to 0 at `clean_frame`.
+// Until the wiping begins, a step comes on a whole second, and only time has cost it any points.
+pub spec fn Schedule.spares_early_guesses(self, step: Step, rate: FrameRate, prize: Prize) -> Bool {
+  step.frame > @starts[@first_wiping] or (step.frame % rate == 0 and @is_by_time(step, prize))
+}
+
+spec fn Schedule.is_by_time(self, step: Step, prize: Prize) -> Bool {
+  for_time = if @first_wiping == @starts.size - 1 { prize } else { prize - prize / 2 }
+  (prize - step.points) * @last_frame <= for_time * step.frame
+}
+
+// The points are looked at again each second and at each release that costs any, and listed if
+// they've fallen. They drop to 0 at `clean_frame`.
 pub fn Schedule.steps(self, rate: FrameRate, prize: Prize, clean_frame: Frame) -> List<Step> {
   require 1 <= clean_frame <= @last_frame
   claim result.size >= 2
@@ -106,9 +122,13 @@ pub fn Schedule.steps(self, rate: FrameRate, prize: Prize, clean_frame: Frame) -
     if frame < clean_frame { earned(result, frame) >= 1 } else { earned(result, frame) == 0 }
   }
 
+  claim every step in result { step.points == 0 or @spares_early_guesses(step, rate, prize) }
+
   var steps: List<Step> = [Step { frame: 0, points: prize }]
   for frame in 1..clean_frame {
-    if frame % rate != 0 and not @starts[1..].has(frame) { continue }
+    invariant every step in steps { @spares_early_guesses(step, rate, prize) }
+
+    if frame % rate != 0 and not @starts[@first_wiping + 1..].has(frame) { continue }
     points = @points_at(frame, prize)
     if points < steps[steps.size - 1].points { steps.push(Step { frame, points }) }
   }
@@ -117,13 +137,16 @@ pub fn Schedule.steps(self, rate: FrameRate, prize: Prize, clean_frame: Frame) -
   steps
 }
 
-// Half of the prize drains away with time, and half is lost in equal parts at the releases.
+// Half of the prize drains away with time, and half is lost in equal parts at the releases that
+// come after the wiping has begun.
 fn Schedule.points_at(self, frame: Frame, prize: Prize) -> Int {
   require frame < @last_frame
   claim result >= 1
+  claim if frame <= @starts[@first_wiping] { @is_by_time(Step { frame, points: result }, prize) }
 
-  ranks = @starts.size - 1
+  ranks = @starts.size - 1 - @first_wiping
+  hidden = @starts.size - 1 - max(@stage_at(frame), @first_wiping)
   for_ranks = if ranks == 0 { 0 } else { prize / 2 }
-  for_hidden = if ranks == 0 { 0 } else { for_ranks * (ranks - @stage_at(frame)) / ranks }
+  for_hidden = if ranks == 0 { 0 } else { for_ranks * hidden / ranks }
   for_hidden + ((prize - for_ranks) * (@last_frame - frame)).ceil_div(@last_frame)
 }
