@@ -39,6 +39,13 @@ test "a scene has to begin with its size, once" {
     == "1: `{size}` isn't a whole number of pixels from 1 to 65535"
 }
 
+test "a picture may have 36 million pixels, and not a row more" {
+  expect mistake_in("picture 6000 6000 red") == "no mistake"
+  expect mistake_in("picture 7680 4320 red") == "no mistake"
+  expect mistake_in("# A typo\npicture 6000 6001 red")
+    == "2: the picture has 36006000 pixels, and the limit is 36000000"
+}
+
 test "a mistake in a shape says what was expected" {
   expect mistake_in(header + "blob 1 2 red")
     == "2: `blob` isn't a shape. The shapes are rect, circle, ellipse, polygon, line"
