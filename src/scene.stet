@@ -20,6 +20,8 @@ pub data Mistake { line: Int, message: Text }
 type Problem { message: Text }
 
 pub fn parse(text: Str) -> Scene {
+  claim if succeeds { result.grid.width * result.grid.height <= 36_000_000 }
+
   // A region with no own pixels could never have its turn.
   claim if succeeds {
     every each in result.ranking.regions { result.ranking.own_pixels(each, result.grid).size > 0 }

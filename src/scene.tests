@@ -46,6 +46,16 @@ test "a picture may have 36 million pixels, and not a row more" {
     == "2: the picture has 36006000 pixels, and the limit is 36000000"
 }
 
+// These widths can reach the limit with a height that's allowed.
+type WideSide = Int where 550 <= it <= 65_535
+
+test "the limit is the same for a picture of any shape" (width: WideSide) {
+  most = 36_000_000 / width
+  expect mistake_in("picture {width} {most} red") == "no mistake"
+  expect mistake_in("picture {width} {most + 1} red")
+    == "1: the picture has {width * (most + 1)} pixels, and the limit is 36000000"
+}
+
 test "a mistake in a shape says what was expected" {
   expect mistake_in(header + "blob 1 2 red")
     == "2: `blob` isn't a shape. The shapes are rect, circle, ellipse, polygon, line"
