@@ -53,5 +53,6 @@
 - Once the whole picture is clean it stays so: even a loaded sponge leaves no smear on it.
 - points.csv names no region. It's written last, so a folder without it holds an unfinished film.
 - The same scene and options give the same files.
-- A picture's sides are 1 to 65,535 pixels. Coordinates are within a million of 0, lengths are at
-  least 0.001, and colors are solid. A comment takes a whole line.
+- A picture's sides are 1 to 65,535 pixels, and it has at most 36,000,000 in all. Coordinates are
+  within a million of 0, lengths are at least 0.001, and colors are solid. A comment takes a whole
+  line.

@@ -17,7 +17,7 @@ const max_sweep = 2.0 * pi / 3.0
 // How far apart `grow` tries the sponge, in sponge radii.
 const probe_spacing = 0.125
 
-// A sponge's radius, in pixels. The largest picture's is just over 4,681.
+// A sponge's radius, in pixels. The largest grid's is just over 4,681.
 pub type Radius = F64 where 3.0 <= it <= 4682.0
 
 // Angles are in radians, and a positive sweep is clockwise on the screen.

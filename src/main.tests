@@ -124,6 +124,22 @@ test "a region that more telling ones cover is refused, and nothing is written" 
   })
 }
 
+test "so is a picture that's too large, by both commands" with scenarios {
+  with_tool(() => {
+    write_file("tall", "picture 6000 6001 red\n")
+    write_file("huge", "picture 65535 65535 red\n")
+    write_file("largest", "picture 6000 6000 red\nrect 1 1 1 1 blurple\n")
+    command = each("film", "preview")
+    expect run_command("{command} tall out")
+      == failure(1, "line 1: the picture has 36006000 pixels, and the limit is 36000000")
+    expect run_command("{command} huge out")
+      == failure(1, "line 1: the picture has 4294836225 pixels, and the limit is 36000000")
+    expect run_command("{command} largest out")
+      == failure(1, "line 2: `blurple` isn't a solid color, such as tomato or #ff6347")
+    expect run_command("preview out out.ppm") == failure(2, "\"out\": no such file or folder")
+  })
+}
+
 test "regions of one rank may cover each other" with scenarios {
   with_tool(() => {
     expect run_command("film cheek out --seconds 3 --fps 1") == CommandResult {

@@ -9,6 +9,9 @@ import ./shapes { Layer, Point, Shape }
 const max_coordinate = 1_000_000.0
 const min_length = 0.001
 
+// This leaves room for 8K, and keeps a typo from swamping the host's machine.
+const max_pixels = 36_000_000
+
 pub data Scene { grid: Grid, background: Rgb, layers: List<Layer>, ranking: Ranking }
 
 pub fn Scene.picture(self) -> Image { shapes.paint(@grid, @background, @layers) }
@@ -30,6 +33,8 @@ pub fn parse(text: Str) -> Scene {
   var scene: Scene? = none
   var region_lines = List<Int>()
   for index, line in text.trim_prefix("\u{feff}").lines() {
+    invariant if scene is some(started) { started.grid.area() <= max_pixels }
+
     words = line.words().list()
     if words.is_empty() or words[0].starts_with("#") { continue }
     {
@@ -57,6 +62,10 @@ const must_begin = "a scene begins with `picture WIDTH HEIGHT COLOR`"
 fn begin(words: [Str]) -> Scene {
   ["picture", width, height, background] = words else fail Problem { message: must_begin }
   grid = Grid { width: side(width), height: side(height) }
+  if grid.area() > max_pixels {
+    fail Problem { message: "the picture has {grid.area()} pixels, and the limit is {max_pixels}" }
+  }
+
   Scene { grid, background: color(background), layers: [], ranking: Ranking() }
 }
 
