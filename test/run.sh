@@ -79,3 +79,9 @@ for size in '1920 1080' '65535 1' '1 65535'; do
   check_film large.scene large
   rm -r large
 done
+
+# The largest picture. slow/largest.sh films it.
+echo 'picture 6000 6000 red' > largest.scene
+"$PROGRAM" preview largest.scene largest.ppm
+[ "$(wc -c < largest.ppm)" -eq 108000017 ]
+rm largest.ppm

@@ -1,0 +1,25 @@
+#!/bin/sh
+# Films the largest pictures, each with a narrow margin. It takes about four minutes and 4 GB.
+#
+#     stet build && slow/largest.sh tmp/main
+set -eu
+program=$1
+folder=$(mktemp -d)
+trap 'rm -r "$folder"' EXIT
+
+# Takes the picture's size, and the rectangle that's protected.
+check_film() {
+  printf 'picture %s red\nprotect 1 subject rect %s\n' "$1" "$2" > "$folder/scene"
+  "$program" film "$folder/scene" "$folder/round" --seconds 2 --fps 1
+  "$program" preview "$folder/scene" "$folder/clean.ppm"
+  cmp "$folder/clean.ppm" "$folder/round/frame-0002.ppm"
+  if cmp -s "$folder/round/frame-0000.ppm" "$folder/round/frame-0001.ppm"; then
+    echo 'the margin had no turn'
+    exit 1
+  fi
+
+  rm -r "$folder/round"
+}
+
+check_film '6000 6000' '300 300 5400 5400'
+check_film '65535 549' '0 0 65535 490'
