@@ -1,11 +1,7 @@
 # Notes
 
 ## Open questions about the spec
-1. May a stroke be a dab? Today the sponge may just come down and lift off where it's hemmed in. The
-   alternative is a least length, which would take it over protected regions more often.
-2. Should a slow round be smooth? Today the hand has a fixed number of positions, so it repeats
-   frames when there are too many: over a quarter of them for the cat at 120 s and 60 a second. The
-   alternative is to draw positions in between, which changes how the film is played and proved.
+None.
 
 ## What must always hold
 1. Nobody sees any pixel of a protected region before its release time, even under the sponge.
@@ -41,7 +37,7 @@
 - Strokes leave a soft edge, but those that only serve rule 2 are firm, and leave a sharp one.
 - The sponge's radius is 1/14 of the square root of the picture's area, and at least 3 pixels.
 - A wrist's stroke is an arc around a pivot 2.5 to 12 sponge radii away. It turns by at most 120
-  degrees, and is at most 11 radii long.
+  degrees, and is at most 11 radii long. It may be just a dab where the sponge is hemmed in.
 - Half of the round's time is shared among the stages by their work, and half evenly. The hand goes
   as fast as that takes, so a very short round looks hurried. A round needs a frame for each stage.
 - Half of the points drain away with time, and half are lost in equal parts at the releases that

@@ -29,6 +29,10 @@ once the last grout is off. It prints the release times, which are for the host'
 | `--points` | 1000 | what a right guess earns at the start, up to a billion |
 | `--seed` | 1 | another seed gives other strokes, and slightly different release times |
 
+A very slow round repeats frames, because the hand has a fixed number of positions. For the examples,
+that begins at about 3,000 frames, which is 150 seconds at 20 a second, or 50 seconds at 60. At 7,200
+frames, about a quarter are repeats.
+
 PPM isn't compressed, so that round takes about 400 MB. Filming needs 20 to 40 bytes of memory for
 each pixel of the picture. The exit code is 1 for a mistake in the scene, 2 for a wrong command or a
 scene that can't be read, and 3 if something couldn't be written.
