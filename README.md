@@ -34,8 +34,10 @@ that begins at about 3,000 frames, which is 150 seconds at 20 a second, or 50 se
 frames, about a quarter are repeats.
 
 PPM isn't compressed, so that round takes about 400 MB. Filming needs 20 to 40 bytes of memory for
-each pixel of the picture. The exit code is 1 for a mistake in the scene, 2 for a wrong command or a
-scene that can't be read, and 3 if something couldn't be written.
+each pixel of the picture, or about 60 to wipe a narrow margin, and more if the picture is a long
+strip. The largest pictures take about two minutes, and 0.6 to 3.7 GB. The exit code is 1 for a
+mistake in the scene, 2 for a wrong command or a scene that can't be read, and 3 if something
+couldn't be written.
 
 ## A scene
 
@@ -55,17 +57,22 @@ scene that can't be read, and 3 if something couldn't be written.
 | `polygon` | `X Y X Y X Y ...` |
 | `line` | `WIDTH X Y X Y ...` |
 
-A shape and a color paint over what came before. A color is a CSS name or a hex code.
+A shape and a color paint over what came before. A color is a CSS name or a hex code. A picture may
+have up to 36,000,000 pixels, which leaves room for 8K.
 
 `protect RANK NAME SHAPE` paints nothing, and keeps that region hidden until its release. Rank 1 is
 the most telling, and goes last. The name is one word. The grout that's left takes roughly the
-region's shape, and exactly that where a thin, less telling region lies along it. So if an outline
-would be a clue, protect a plainer and larger one.
+region's shape, and exactly that where a thin margin or less telling region lies along it. So if an
+outline would be a clue, protect a plainer and larger one.
 
 A region's own pixels are those that aren't in any more telling region. At least half of them are
 uncovered before any more telling region is released. If that takes passing the sponge over one
 that's still protected, that one stays wholly hidden. A region with no own pixels is a mistake in
 the scene. Regions of one rank may cover each other.
+
+The margin is the pixels that are in no region. If it's at least a tenth of the picture, it has its
+turn in the same way, before any region. If it's less, the first release may come before anything has
+been wiped, and then that release costs the guessers no points.
 
 ## How sure it is
 
@@ -78,6 +85,9 @@ The proofs hold for every scene, size and seed.
 - A more telling region is released in a later frame than a less telling one. In the frame before,
   at least half of each less telling region's own pixels have no grout. A scene is only accepted if
   every region has some.
+- In the frame before each release, at least half of the margin has no grout, if the margin is a
+  tenth of the picture or more.
+- No scene with more than 36,000,000 pixels is accepted.
 - The whole units of grout on the picture, in the sponge and rinsed away always add up to what was
   spread, and the sponge never holds more than its capacity.
 - By the last frame all of it has been rinsed away, and that frame is the clean picture.
@@ -86,6 +96,9 @@ The proofs hold for every scene, size and seed.
   carried from one to the next. It's only rinsed at least 1.9 radii outside the frame.
 - The points start at the prize and never rise. A frame earns at least 1 if it has any grout, and
   otherwise nothing.
+- If the picture is untouched in the frame before a release, then up to and at that release the
+  points only fall on whole seconds, and by no more than time's share. The exception is their end,
+  if that frame is already clean.
 - `film` saves each frame once and in order, as a PPM of that frame's image. Only then does it save
   points.csv, whose rows are that film's points, and print a line with each region's release frame.
   Times are rounded down, so nothing shows before the time that's written for it.
@@ -108,12 +121,13 @@ The proofs hold for every scene, size and seed.
 - Indexes and arithmetic that the compiler couldn't prove safe.
 
 **Only tested**
-- The planner finds a plan for every scene that's accepted.
+- A picture of up to 36,000,000 pixels is accepted, and the planner finds a plan for every scene
+  that is.
 - Strokes steer around what's protected wherever they can, and clear what's far from it first. The
   sponge only moves the grout that's under it, smears when it's loaded, and uncovers the picture
   gradually. It can't be seen while it's rinsed, or in the frame before a release.
 - Thin regions around more telling ones don't make a round much more work for the hand.
-- How time is shared among the stages, and how fast the points fall.
+- How time is shared among the stages, how fast the points fall, and what the other releases cost.
 - Reading scenes, painting shapes without cracks, and that a region holds just the pixels that its
   shape would tint.
 - The files' names, the rest of what's printed, and the exit codes. Random rounds are also judged
