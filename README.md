@@ -29,9 +29,9 @@ once the last grout is off. It prints the release times, which are for the host'
 | `--points` | 1000 | what a right guess earns at the start, up to a billion |
 | `--seed` | 1 | another seed gives other strokes, and slightly different release times |
 
-A very slow round repeats frames, because the hand has a fixed number of positions. For the examples,
-that begins at about 3,000 frames, which is 150 seconds at 20 a second, or 50 seconds at 60. At 7,200
-frames, about a quarter are repeats.
+A very slow round repeats frames, because the hand has a fixed number of positions. For the
+examples, that begins at about 3,000 frames, which is 150 seconds at 20 a second, or 50 seconds at
+60. At 7,200 frames, about a quarter are repeats.
 
 PPM isn't compressed, so that round takes about 400 MB. Filming needs 20 to 40 bytes of memory for
 each pixel of the picture, or about 60 to wipe a narrow margin, and more if the picture is a long
@@ -71,8 +71,8 @@ that's still protected, that one stays wholly hidden. A region with no own pixel
 the scene. Regions of one rank may cover each other.
 
 The margin is the pixels that are in no region. If it's at least a tenth of the picture, it has its
-turn in the same way, before any region. If it's less, the first release may come before anything has
-been wiped, and then that release costs the guessers no points.
+turn in the same way, before any region. If it's less, the first release may come before anything
+has been wiped, and then that release costs the guessers no points.
 
 ## How sure it is
 

@@ -39,6 +39,9 @@ pub fn Schedule.new(ticks: [Size], last_frame: Frame) -> Schedule {
     invariant spare >= 0 and start + spare + (ticks.size - stage) == last_frame + 1
 
     invariant if stage == 0 { start == 1 } else { starts[0] == 1 }
+    invariant every early in 0..stage {
+      starts[early] < start and every late in early + 1..stage { starts[early] < starts[late] }
+    }
 
     starts.push(start)
     share = if weight == 0 { 0 } else { spare * weight / weight_left }
