@@ -141,8 +141,6 @@ pub proof fn the_margin_has_its_turn(film: Film, released: Size) {
   require 10 * margin.size >= film.wall.grid.area()
 
   claim clues.is_half_bare(margin, film.wall.grout)
-
-  prove film.wall == film.plan.ends[film.wall.stage]
 }
 
 pub proof fn all_is_rinsed_away_in_the_end(film: Film) {

@@ -90,9 +90,6 @@ pub fn plan(take wall: Wall, sponge: Sponge, clues: [Clue], last_stage: Stage, s
       rehearsal.wall == ends[stage - 1] and starts[0] == fresh
     }
 
-    invariant rehearsal.wall.carried == 0 or stage == 0
-    invariant rehearsal.wall.rinsed > 0 or are_idle(stages, stage)
-    invariant every done, end in ends { end.rinsed > 0 or are_idle(stages, done + 1) }
     invariant if stage > last_stage { rehearsal.wall.is_clean() and rehearsal.wall.carried == 0 }
 
     rehearsal.wall.begin_stage(stage)

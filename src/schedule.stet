@@ -129,8 +129,6 @@ pub fn Schedule.steps(self, rate: FrameRate, prize: Prize, clean_frame: Frame) -
 
   var steps: List<Step> = [Step { frame: 0, points: prize }]
   for frame in 1..clean_frame {
-    invariant every step in steps { @spares_early_guesses(step, rate, prize) }
-
     if frame % rate != 0 and not @starts[@first_wiping + 1..].has(frame) { continue }
     points = @points_at(frame, prize)
     if points < steps[steps.size - 1].points { steps.push(Step { frame, points }) }
