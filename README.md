@@ -97,8 +97,8 @@ The proofs hold for every scene, size and seed.
 - The points start at the prize and never rise. A frame earns at least 1 if it has any grout, and
   otherwise nothing.
 - If the picture is untouched in the frame before a release, then up to and at that release the
-  points only fall on whole seconds, and by no more than time's share. The exception is their end,
-  if that frame is already clean.
+  points only fall on whole seconds, and by no more than time's share. They still end at the
+  release if its own frame is clean.
 - `film` saves each frame once and in order, as a PPM of that frame's image. Only then does it save
   points.csv, whose rows are that film's points, and print a line with each region's release frame.
   Times are rounded down, so nothing shows before the time that's written for it.
