@@ -13,6 +13,11 @@ None.
 5. Waiting never earns a guesser more points. A frame with no grout on the picture earns none, and
    any other earns at least 1. A release never costs points while the picture is untouched.
 6. Every stroke is a curve that a wrist could make, and the sponge is only rinsed out of frame.
+7. While a guess earns any points, no pixel of a frame depends on the answer, its length, or whether
+   there is one.
+8. The board shows exactly the points that points.csv gives for that frame.
+9. The picture's part of each frame of `show` is exactly `film`'s frame, and nothing outside it
+   depends on the picture's colors or the regions' names.
 
 ## Other rules
 - The program works out the release times, from the ranks and the length of the round. There's no
@@ -52,3 +57,15 @@ None.
 - A picture's sides are 1 to 65,535 pixels, and it has at most 36,000,000 in all. Coordinates are
   within a million of 0, lengths are at least 0.001, and colors are solid. A comment takes a whole
   line.
+- A frame of `show` is as wide as the picture, rounded up to even, and at least 320. The board is an
+  eighth of that high, rounded up, and one row more if that makes the frame's height even. The
+  picture is at the top, centered, with any odd column on its right, on the board's background.
+- A frame that's too large is refused after the scene's mistakes and before the round is planned.
+  The message gives each limit that it's over.
+- The digits are at least half the board's height, and the same size for any prize. A zero has a
+  slash. An answer stays on one line, and is as tall as the digits unless it has to shrink to fit.
+- The bar's marks are the releases that count. Marks that are very close together merge.
+- The digits are red from three seconds before a marked release until the frame before it.
+- The bar spans the whole round without the hold, so it isn't yet full when the answer replaces it.
+  The answer comes with the first frame that has no grout, even if the sponge is still in view.
+- Every frame's name has as many digits as the last one's, counting the hold, and at least four.
