@@ -1,5 +1,5 @@
-# The answer is "a cat".
 picture 400 400 #35506b
+answer a cat
 
 # A window, with the moon in it
 rect 24 24 130 150 #e8d9b5

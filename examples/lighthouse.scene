@@ -1,5 +1,5 @@
-# The answer is "a lighthouse".
 picture 480 360 #8fd0f0
+answer a lighthouse
 
 # The sky
 rect 0 150 480 50 #a8dcf3

@@ -27,6 +27,8 @@ const cheek = """
   protect 1 eye rect 10 10 4 4
   """
 
+const bad_answer = "an answer has 1 to 30 characters: A to Z, digits, spaces and ' - . , & ! ?"
+
 fn with_tool(steps: fn()) {
   files: [(Str, [u8])] = [
     ("flag", flag),
@@ -137,6 +139,23 @@ test "so is a picture that's too large, by both commands" with scenarios {
     expect run_command("{command} largest out")
       == failure(1, "line 2: `blurple` isn't a solid color, such as tomato or #ff6347")
     expect run_command("preview out out.ppm") == failure(2, "\"out\": no such file or folder")
+  })
+}
+
+test "film and preview ignore an answer, unless it's a mistake" with scenarios {
+  with_tool(() => {
+    write_file("answered", door + "answer a door\n")
+    expect run_command("film answered a --seconds 2 --fps 1")
+      == run_command("film door b --seconds 2 --fps 1")
+    for name in ["frame-0000.ppm", "frame-0001.ppm", "frame-0002.ppm", "points.csv"] {
+      expect read_file_bytes("a/{name}") is some(saved) and saved == read_file_bytes("b/{name}")
+    }
+
+    expect run_command("preview answered a.ppm") == CommandResult {}
+    expect read_file_bytes("a.ppm") == read_file_bytes("b/frame-0002.ppm")
+
+    write_file("long", plain + "answer The Hanging Gardens of Babylon!\n")
+    expect run_command("{each("film", "preview")} long out") == failure(1, "line 2: {bad_answer}")
   })
 }
 

@@ -12,7 +12,19 @@ const min_length = 0.001
 // This leaves room for 8K, and keeps a typo from swamping the host's machine.
 const max_pixels = 36_000_000
 
-pub data Scene { grid: Grid, background: Rgb, layers: List<Layer>, ranking: Ranking }
+// All that an answer may have, once it's in capitals.
+pub const answer_characters = "ABCDEFGHIJKLMNOPQRSTUVWXYZ0123456789 '-.,&!?"
+
+pub type Answer = Text
+  where 1 <= it.size <= 30 and it.bytes.all(c => answer_characters.bytes.has(c))
+
+pub data Scene {
+  grid: Grid,
+  background: Rgb,
+  layers: List<Layer>,
+  ranking: Ranking,
+  answer: Answer?,
+}
 
 pub fn Scene.picture(self) -> Image { shapes.paint(@grid, @background, @layers) }
 
@@ -66,7 +78,7 @@ fn begin(words: [Str]) -> Scene {
     fail Problem { message: "the picture has {grid.area()} pixels, and the limit is {max_pixels}" }
   }
 
-  Scene { grid, background: color(background), layers: [], ranking: Ranking() }
+  Scene { grid, background: color(background), layers: [], ranking: Ranking(), answer: none }
 }
 
 fn Scene.add(edit self, words: [Str]) {
@@ -75,7 +87,15 @@ fn Scene.add(edit self, words: [Str]) {
   match words[0] {
     "picture" => fail Problem { message: "there's already a `picture` line" }
     "protect" => @ranking.add(region(words, @grid))
+    "answer" if @answer is not none => fail Problem { message: "there's already an `answer` line" }
+    "answer" => @answer = answer(words[1..])
     else => @layers.push(layer(words))
+  }
+}
+
+fn answer(words: [Str]) -> Answer {
+  Answer.of(words.join(" ").upper_ascii()) else fail Problem {
+    message: "an answer has 1 to 30 characters: A to Z, digits, spaces and ' - . , & ! ?",
   }
 }
 

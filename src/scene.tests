@@ -106,8 +106,41 @@ test "any other mistake is reported ahead of a covered region" {
     == "4: `moon` covers no pixel of the picture"
 }
 
+test "an answer's words are joined by single spaces, in capitals" {
+  expect parse(header).answer is none
+  expect parse(header + "answer a face").answer == "A FACE"
+  expect parse(header + "  answer\tWho's   M-1 & W.W.0, mum?! Wow W \r\nrect 0 0 1 1 red").answer
+    == "WHO'S M-1 & W.W.0, MUM?! WOW W"
+}
+
+test "a scene has at most one answer, after its size" {
+  expect mistake_in("answer red\n" + header)
+    == "1: a scene begins with `picture WIDTH HEIGHT COLOR`"
+  expect mistake_in(header + "answer red\nanswer {each("red", "crimson")}")
+    == "3: there's already an `answer` line"
+}
+
+const bad_answer = "2: an answer has 1 to 30 characters: A to Z, digits, spaces and ' - . , & ! ?"
+
+test "an answer can't be empty, too long, or in other letters" {
+  text = each("", "  ", "The Hanging Gardens of Babylon!", "a caf\u{e9}", "a\u{a0}cat", "cat # pet")
+  expect mistake_in(header + "answer {text}") == bad_answer
+}
+
+test "it may have just letters, digits, spaces and seven signs" {
+  for code in 0..256 {
+    character = Char(u8(code))
+    if character == '\n' { continue }
+    is_allowed = character is 'a'..='z' | 'A'..='Z' | '0'..='9'
+      or character is ' ' | '\t' | '\r' | '\u{c}' | '\'' | '-' | '.' | ',' | '&' | '!' | '?'
+    expect (code, mistake_in(header + "answer a{character}b"))
+      == (code, if is_allowed { "no mistake" } else { bad_answer })
+  }
+}
+
 const vocabulary: List<Text> =
-  "protect rect circle ellipse polygon line red 0 0.001 7 -1e6 1e6".split(' ').map(word => "{word}")
+  "answer protect rect circle ellipse polygon line red 0 0.001 7 -1e6 1e6".split(' ')
+    .map(word => "{word}")
 
 test "any line is painted or refused" (choices: List<u8>) {
   line = choices.map(choice => vocabulary[Int(choice) % vocabulary.size]).join(" ")
