@@ -213,6 +213,24 @@ pub fn Film.steps(self, rate: FrameRate, prize: Prize) -> List<Step> {
   @schedule.steps(rate, prize, @clean_frame)
 }
 
+// What a right guess earns in this frame.
+pub fn Film.points(self, rate: FrameRate, prize: Prize) -> Int {
+  claim result >= 0 and (result == 0) == @wall.is_clean()
+
+  if @frame >= @clean_frame { 0 } else { @schedule.points_in(@frame, rate, prize) }
+}
+
+// That's what the steps say of it, once the rest of the film has been played.
+pub proof fn a_frame_earns_what_the_steps_say(
+  film: Film,
+  earlier: Film,
+  rate: FrameRate,
+  prize: Prize,
+) {
+  require film.has_played(earlier)
+  claim earlier.points(rate, prize) == schedule.earned(film.steps(rate, prize), earlier.frame)
+}
+
 // If the picture is untouched in the frame before a release, only time has cost any points by that
 // release. Time takes all of the prize, or half of it if there's a later release to take the rest.
 pub proof fn a_release_is_free_until_something_is_wiped(

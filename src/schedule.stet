@@ -113,6 +113,9 @@ spec fn Schedule.is_by_time(self, step: Step, prize: Prize) -> Bool {
   (prize - step.points) * @last_frame <= for_time * step.frame
 }
 
+// The releases that cost points, which is all but one that comes before any wiping.
+pub fn Schedule.costly_releases(self) -> [Frame] { @starts[@first_wiping + 1..] }
+
 // The points are looked at again each second and at each release that costs any, and listed if
 // they've fallen. They drop to 0 at `clean_frame`.
 pub fn Schedule.steps(self, rate: FrameRate, prize: Prize, clean_frame: Frame) -> List<Step> {
@@ -125,17 +128,28 @@ pub fn Schedule.steps(self, rate: FrameRate, prize: Prize, clean_frame: Frame) -
     if frame < clean_frame { earned(result, frame) >= 1 } else { earned(result, frame) == 0 }
   }
 
+  claim every frame in 0..clean_frame { earned(result, frame) == @points_in(frame, rate, prize) }
   claim every step in result { step.points == 0 or @spares_early_guesses(step, rate, prize) }
 
   var steps: List<Step> = [Step { frame: 0, points: prize }]
   for frame in 1..clean_frame {
-    if frame % rate != 0 and not @starts[@first_wiping + 1..].has(frame) { continue }
+    if frame % rate != 0 and not @costly_releases().has(frame) { continue }
     points = @points_at(frame, prize)
     if points < steps[steps.size - 1].points { steps.push(Step { frame, points }) }
   }
 
   steps.push(Step { frame: clean_frame, points: 0 })
   steps
+}
+
+// What the steps give for a frame that has grout, without listing them all.
+pub fn Schedule.points_in(self, frame: Frame, rate: FrameRate, prize: Prize) -> Int {
+  require frame < @last_frame
+  claim result >= 1
+
+  stage = @stage_at(frame)
+  latest_release = if stage > @first_wiping { @starts[stage] } else { 0 }
+  @points_at(max(frame - frame % rate, latest_release), prize)
 }
 
 // Half of the prize drains away with time, and half is lost in equal parts at the releases that

@@ -101,3 +101,27 @@ test "in any round, a release costs its share just if something was wiped before
   expect round.steps(rate, prize)
     == plain_steps(costly, round.frame, clean, rate, prize) + [Step { frame: clean, points: 0 }]
 }
+
+test "in any round, each frame knows the points that its row will give" (
+  height: Small,
+  spots: FewRanks,
+  spare_frames: u8,
+  rate: Small,
+  prize: Prize,
+  seed: Int,
+) {
+  set_time_limit(120s)
+  var text = "picture 30 {height} red\nprotect 4 subject rect 0 0 {each(30, 2)} 30\n"
+  for rank in 1..=spots { text.add("protect {rank} spot circle {8 * rank} 0 3\n") }
+  var round = film_of(text, spots + 2 + spare_frames, seed)
+  var earned: List<Int> = [round.points(rate, prize)]
+  while not round.is_over() {
+    round.advance()
+    earned.push(round.points(rate, prize))
+  }
+
+  steps = round.steps(rate, prize)
+  for frame, points in earned {
+    expect steps.last_where(step => step.frame <= frame)?.points == points
+  }
+}
