@@ -34,6 +34,9 @@ pub data Grid { width: Side, height: Side }
 
 pub fn Grid.area(self) -> Size { @width * @height }
 
+// A box of whole pixels.
+pub data Rect { left: Int, top: Int, width: Int, height: Int }
+
 pub data Image { grid: Grid, pixels: List<Rgb> } where pixels.size == grid.area()
 
 pub fn Image.to_ppm(self) -> List<u8> {
