@@ -47,8 +47,8 @@ pub fn patches(shown: Image, is_wanted: fn(Rgb) -> Bool) -> List<Rect> {
   found
 }
 
-// Both white and red ink are strong in red.
-pub fn is_ink(pixel: Rgb) -> Bool { pixel.red >= 128 }
+// White and red ink are both strong in red, and the bar's yellow marks have less blue than green.
+pub fn is_ink(pixel: Rgb) -> Bool { pixel.red >= 128 and pixel.blue > pixel.green / 2 }
 
 // White on black, with 10 pixels to spare around the box.
 pub fn written(text: Str, width: Int, height: Int) -> Image {
