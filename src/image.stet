@@ -39,6 +39,8 @@ pub data Rect { left: Int, top: Int, width: Int, height: Int }
 
 pub data Image { grid: Grid, pixels: List<Rgb> } where pixels.size == grid.area()
 
+pub fn Image.at(self, x: Int, y: Int) -> Rgb { @pixels[y * @grid.width + x] }
+
 pub fn Image.to_ppm(self) -> List<u8> {
   claim result
     == "P6\n{@grid.width} {@grid.height}\n255\n".bytes

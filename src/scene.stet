@@ -10,7 +10,7 @@ const max_coordinate = 1_000_000.0
 const min_length = 0.001
 
 // This leaves room for 8K, and keeps a typo from swamping the host's machine.
-const max_pixels = 36_000_000
+pub const max_pixels = 36_000_000
 
 // All that an answer may have, once it's in capitals.
 pub const answer_characters = "ABCDEFGHIJKLMNOPQRSTUVWXYZ0123456789 '-.,&!?"
