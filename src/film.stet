@@ -17,7 +17,8 @@ pub type Film {
   pub readonly schedule: Schedule,
   pub readonly frame: Frame,
   pub readonly wall: Wall,
-  clean_frame: Frame,  // the first frame with no grout, or the last until that has been played
+  // The first frame with no grout, or the last until that has been played.
+  pub readonly clean_frame: Frame,
   pub readonly was_clean: ProofOnly<List<Bool>>,  // for each frame so far
   plan: Plan,
   played: Size,  // the moves of this stage that have been made

@@ -4,12 +4,16 @@ import io
 import system
 import ./film { Film }
 import ./image { Image }
+import ./layout { Layout }
 import ./scene { Scene }
-import ./schedule { FrameRate, Prize }
+import ./schedule { Frame, FrameRate, Prize }
 import ./sheets
+import ./show { Hold, Show }
 
 // Uncovers a picture with a sponge, for an audience to guess.
 type Command =
+  // film it over a board that gives the points, and then the answer
+  | show(scene: cli.File, folder: cli.File, Round, Ending)
   // save the frames and points.csv in a new folder
   | film(scene: cli.File, folder: cli.File, Round)
   | preview(scene: cli.File, image: cli.File)  // save the clean picture as PPM
@@ -21,10 +25,15 @@ data Round {
   seed: Int = 1,          // another seed gives other strokes
 }
 
+data Ending {
+  hold: Hold = 3,  // seconds for which the last frame is repeated
+}
+
 type Seconds = Int where 1 <= it <= 86_400
 
 Command is cli.Cli
 Round is cli.Cli
+Ending is cli.Cli { hold as "--hold SECONDS" }
 
 // The ways that a run can fail. Each one holds the message for the user.
 type Failure = bad_scene(Text) | refused(Text) | write_failed(Text)
@@ -37,8 +46,21 @@ fn read_scene(file: Path) -> Scene {
   scene.parse(text) catch e { fail Failure.bad_scene("line {e.line}: {e.message}") }
 }
 
-fn save_film(scene_file: Path, folder: Path, round: Round) {
-  claim never uses files except [files.read, io.make_folders, io.lock, save_frame, save_points]
+fn plan_show(drawn: Scene, round: Round, hold: Hold) -> Show {
+  fitted = Layout(drawn.grid) catch e { fail Failure.refused(e.message) }
+  Show { layout: fitted, rate: round.fps, prize: round.points, answer: drawn.answer, hold }
+}
+
+// A show has a hold, even of 0, and a film with no board has none.
+fn save_film(scene_file: Path, folder: Path, round: Round, hold: Hold?) {
+  claim never uses files except [
+    files.read,
+    io.make_folders,
+    io.lock,
+    save_frame,
+    save_hold,
+    save_points,
+  ]
 
   // The round is planned from the scene's size and regions, and from none of its colors.
   claim before Film.new(grid, ranking, last_frame, seed) {
@@ -50,7 +72,7 @@ fn save_film(scene_file: Path, folder: Path, round: Round) {
   }
 
   // Every frame is saved once and in order, from the scene that was read.
-  claim before save_frame(to, shown, picture) {
+  claim before save_frame(to, shown, picture, _) {
     to == folder
       and shown.frame == save_frame.calls.size
       and shown.schedule.last_frame == round.seconds * round.fps
@@ -68,18 +90,20 @@ fn save_film(scene_file: Path, folder: Path, round: Round) {
       and whole.is_over()
       and save_frame.calls.size == whole.frame + 1
       and save_frame never failed
-      and every save_frame(_, shown, _) returned _ { whole.has_played(shown) }
+      and every save_frame(_, shown, _, _) returned _ { whole.has_played(shown) }
   }
 
   // So are the release times.
   claim before io.write_stdout(text) {
     last save_points(_, whole, _, _) returned _
-      and text == sheets.host_summary(whole, round.fps).bytes
+      and last save_frame(_, _, _, showing) returned _
+      and text == sheets.host_summary(whole, round.fps, showing).bytes
   }
 
   claim if succeeds { io.write_stdout returned _ }
 
   drawn = read_scene(scene_file)
+  showing: Show? = if hold is some(seconds) { plan_show(drawn, round, seconds) } else { none }
   var playing = Film(
     drawn.grid,
     drawn.ranking,
@@ -99,33 +123,55 @@ fn save_film(scene_file: Path, folder: Path, round: Round) {
     invariant playing.frame == save_frame.calls.size
 
     // The film remembers which of the saved frames had grout, and its points go by that.
-    invariant every save_frame(_, shown, _) returned _ { playing.has_played(shown) }
+    invariant every save_frame(_, shown, _, _) returned _ { playing.has_played(shown) }
 
-    save_frame(folder, playing, picture)
+    save_frame(folder, playing, picture, showing)
     if playing.is_over() { break }
     playing.advance()
   }
 
+  if showing is some(held) { save_hold(folder, playing, picture, held) }
+
   // This comes last, so a folder that has it has every frame.
   save_points(folder, playing, round.fps, round.points)
-  io.write_stdout(sheets.host_summary(playing, round.fps))
+  io.write_stdout(sheets.host_summary(playing, round.fps, showing))
 }
 
-fn frame_path(folder: Path, shown: Film) -> Path {
-  "{folder}/{sheets.frame_name(shown.frame, shown.schedule.last_frame)}"
+fn frame_path(folder: Path, frame: Frame, last_frame: Frame) -> Path {
+  "{folder}/{sheets.frame_name(frame, last_frame)}"
 }
 
 fn points_path(folder: Path) -> Path { "{folder}/points.csv" }
 
-fn save_frame(folder: Path, shown: Film, picture: Image) {
+fn save_frame(folder: Path, shown: Film, picture: Image, showing: Show?) {
   claim before io.save(path, bytes, _) {
-    path == frame_path(folder, shown) and bytes == shown.image(picture).to_ppm()
+    if showing is some(framed) {
+      path == frame_path(folder, shown.frame, framed.last_frame(shown))
+        and bytes == framed.image(shown, picture).to_ppm()
+    } else {
+      path == frame_path(folder, shown.frame, shown.schedule.last_frame)
+        and bytes == shown.image(picture).to_ppm()
+    }
   }
 
   claim if succeeds { io.save returned _ }
   claim never uses files except [io.save]
 
-  io.save(frame_path(folder, shown), shown.image(picture).to_ppm())
+  (last_frame, seen) = match showing {
+    some(framed) => (framed.last_frame(shown), framed.image(shown, picture))
+    none => (shown.schedule.last_frame, shown.image(picture))
+  }
+
+  io.save(frame_path(folder, shown.frame, last_frame), seen.to_ppm())
+}
+
+// Saves the film's last frame again, under each of the numbers that come after it.
+fn save_hold(folder: Path, whole: Film, picture: Image, showing: Show) {
+  claim never uses files except [io.save]
+
+  ppm = showing.image(whole, picture).to_ppm()
+  last_frame = showing.last_frame(whole)
+  for frame in whole.frame..last_frame { io.save(frame_path(folder, frame + 1, last_frame), ppm) }
 }
 
 fn save_points(folder: Path, whole: Film, rate: FrameRate, prize: Prize) {
@@ -154,7 +200,10 @@ fn preview(scene_file: Path, image_file: Path) {
 
 fn run(command: Command) {
   match command {
-    :film(scene_file, folder, round) => save_film(scene_file.path(), folder.path(), round)
+    :show(scene_file, folder, round, ending) => {
+      save_film(scene_file.path(), folder.path(), round, ending.hold)
+    }
+    :film(scene_file, folder, round) => save_film(scene_file.path(), folder.path(), round, none)
     :preview(scene_file, image_file) => preview(scene_file.path(), image_file.path())
   } catch io.Error(e) {
     fail Failure.write_failed("{e}")

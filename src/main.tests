@@ -2,6 +2,8 @@
 import server/scenarios {
   CommandResult, check_concurrent, main_host, read_file, read_file_bytes, run_command, write_file,
 }
+import ./audience { Reader, bounds, crop }
+import ./image { Grid, Rect, Rgb }
 
 const flag = "picture 2 1 blue\nrect 1 0 1 1 red\n"
 const broken = flag + "circle 1 1 red\n"
@@ -289,6 +291,169 @@ test "a film that runs out of disk has no points.csv, and prints no release time
     expect result.exit_code == 3 and result.stdout == ""
     expect read_file("out/points.csv") is none
     expect (read_file_bytes("out/frame-0002.ppm") is not none) == (room >= 3 * 1813)
+  })
+}
+
+fn read_image(file: Str) -> Image {
+  ppm = read_file_bytes(file) else panic("a frame is missing")
+  (header, some(body)) = ppm.cut_bytes("\n255\n") else panic("the header is wrong")
+  [across, down] = header.words().filter_map(word => word.to_int()) else panic("it has a size")
+  pixels = body.chunks(3).map(color => Rgb { red: color[0], green: color[1], blue: color[2] })
+  Image { grid: Grid { width: across, height: down }, pixels }
+}
+
+// The part of a saved frame that's below a picture of this height.
+fn read_board(frame: Int, top: Int) -> Image {
+  whole = read_image("out/frame-{frame.zero_pad(4)}.ppm")
+  crop(whole, Rect { left: 0, top, width: whole.grid.width, height: whole.grid.height - top })
+}
+
+fn is_red(shown: Image) -> Bool {
+  shown.pixels.any(pixel => pixel.red > 200 and pixel.green < 100)
+}
+
+fn count_marks(shown: Image) -> Int {
+  audience.patches(shown, pixel => pixel.red > 200 and pixel.green > 150 and pixel.blue < 100).size
+}
+
+const face = """
+  picture 320 240 skyblue
+  circle 160 120 70 wheat
+  circle 135 105 8 black
+  circle 185 105 8 black
+  circle 160 125 6 red
+  line 4 135 150 160 158 185 150 brown
+  protect 1 eyes rect 120 95 80 20
+  protect 2 nose circle 160 125 8
+  protect 3 mouth rect 130 145 60 16
+  answer a face
+  """
+
+test "show puts the points under the picture, and holds on the answer" with scenarios {
+  set_time_limit(120s)
+  with_tool(() => {
+    write_file("face", face)
+    expect run_command("show face out --seconds 4 --fps 1") == CommandResult {
+      stdout: """
+        frame-0000.ppm to frame-0007.ppm, 320 by 280, at 1 a second
+        mouth (rank 3) is hidden until 2.000 s, frame 2
+        nose (rank 2) is hidden until 3.000 s, frame 3
+        eyes (rank 1) is hidden until 4.000 s, frame 4
+        the answer is hidden until 4.000 s, frame 4
+        grout: 14197331 units spread = 0 on the picture + 0 in the sponge + 14197331 rinsed away
+
+        """,
+    }
+
+    reader = Reader()
+    boards = List.filled_by(8, frame => read_board(frame, 240))
+    expect boards.map(each => reader.text_in(each)).join(" ")
+      == "1000 875 583 291 AFACE AFACE AFACE AFACE"
+    expect boards[..4].all(each => is_red(each) and count_marks(each) == 3)
+    for frame in 5..=7 {
+      expect read_file_bytes("out/frame-000{frame}.ppm") == read_file_bytes("out/frame-0004.ppm")
+    }
+
+    expect read_file_bytes("out/frame-0008.ppm") is none
+  })
+}
+
+test "a free release has no mark or warning, and no answer ends on 0" with scenarios {
+  set_time_limit(120s)
+  with_tool(() => {
+    write_file("full", plain + "protect 1 subject rect 0 0 30 30\n")
+    expect run_command("show full out --seconds 10 --hold 0") == CommandResult {
+      stdout: """
+        frame-0000.ppm to frame-0200.ppm, 320 by 70, at 20 a second
+        subject (rank 1) is hidden until 0.100 s, frame 2
+        grout: 165949 units spread = 0 on the picture + 0 in the sponge + 165949 rinsed away
+
+        """,
+    }
+
+    for frame in 0..=200 {
+      shown = read_board(frame, 30)
+      expect not is_red(shown) and count_marks(shown) == 0
+    }
+
+    expect Reader().text_in(read_board(200, 30)) == "0"
+    expect bounds(read_image("out/frame-0200.ppm"), pixel => pixel.green == 0)
+      == Rect { left: 145, top: 0, width: 30, height: 30 }
+    expect read_file_bytes("out/frame-0201.ppm") is none
+  })
+}
+
+test "the largest prize and the longest answer both fit" with scenarios {
+  set_time_limit(120s)
+  with_tool(() => {
+    write_file(
+      "moon",
+      """
+        picture 481 360 navy
+        answer Who's   M-1 & W.W.0, mum?! Wow W
+        circle 240 180 60 gold
+        protect 1 moon circle 240 180 70
+        """,
+    )
+    result = run_command("show moon out --seconds 1 --fps 2 --points 1000000000 --hold 2")
+    expect result == CommandResult {
+      stdout: """
+        frame-0000.ppm to frame-0006.ppm, 482 by 422, at 2 a second
+        moon (rank 1) is hidden until 1.000 s, frame 2
+        the answer is hidden until 1.000 s, frame 2
+        grout: 32008856 units spread = 0 on the picture + 0 in the sponge + 32008856 rinsed away
+
+        """,
+    }
+
+    reader = Reader()
+    expect reader.text_in(read_board(0, 360)) == "1000000000"
+    expect reader.text_in(read_board(6, 360)) == "WHO'SM-1&W.W.0,MUM?!WOWW"
+    navy = Rgb { red: 0, green: 0, blue: 128 }
+    expect bounds(read_image("out/frame-0006.ppm"), pixel => pixel == navy)
+      == Rect { left: 0, top: 0, width: 481, height: 360 }
+  })
+}
+
+test "show refuses a bad answer, frame or hold, and writes nothing" with scenarios {
+  with_tool(() => {
+    write_file("twice", plain + "answer red\nanswer crimson\n")
+    write_file("accent", plain + "\nanswer a caf\u{e9}\n")
+    write_file("large", "picture 6000 6000 red\n")
+    write_file("tall", "picture 1 65535 red\n")
+    expect run_command("show twice out") == failure(1, "line 3: there's already an `answer` line")
+    expect run_command("show accent out") == failure(1, "line 3: {bad_answer}")
+    expect run_command("show large out")
+      == failure(2, "a frame would be 6000 by 6750, over the limit of 36000000 pixels")
+    expect run_command("show tall out")
+      == failure(2, "a frame would be 320 by 65576, over the limit of 65535 pixels a side")
+    expect run_command("show door out --seconds 1 --fps 1")
+      == failure(2, "these ranks need --seconds times --fps to be at least 2")
+    for hold in ["61", "-1", "1.5"] {
+      expect run_command("show door out --hold {hold}").exit_code == 2
+    }
+
+    expect run_command("film door out --hold 3").exit_code == 2
+    expect run_command("preview out out.ppm") == failure(2, "\"out\": no such file or folder")
+  })
+}
+
+test "a show and a film are never mixed in one folder" with scenarios {
+  with_tool(() => {
+    check_concurrent(
+      "show flag out --seconds 1 --fps 1 --hold 1",
+      "film door out --seconds 2 --fps 1",
+    )
+  })
+}
+
+test "a show that runs out of disk in its hold has no points.csv" with scenarios {
+  with_tool(() => {
+    // A frame is 57,614 bytes, so there's room for the round's three, and one more.
+    main_host().edit_disk((edit disk) => disk.free_bytes = 4 * 57_614 + 1000)
+    result = run_command("show door out --seconds 2 --fps 1")
+    expect result.exit_code == 3 and result.stdout == ""
+    expect read_file_bytes("out/frame-0003.ppm") is not none and read_file("out/points.csv") is none
   })
 }
 

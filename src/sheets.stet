@@ -3,6 +3,7 @@ import printf
 import ./film { Film }
 import ./regions { Region }
 import ./schedule { Frame, FrameRate, Step }
+import ./show { Show }
 import ./wall { Wall }
 
 // Every name has as many digits as the last, so the frames sort in order.
@@ -56,11 +57,19 @@ fn release_lines(film: Film, rate: FrameRate) -> List<Text> {
   film.ranking.regions.sorted_by(each => -each.rank).map(region => release_line(film, region, rate))
 }
 
-pub fn host_summary(film: Film, rate: FrameRate) -> Text {
+// The line that tells the host when the board gives the answer, if it ever does.
+fn answer_lines(film: Film, rate: FrameRate, showing: Show?) -> List<Text> {
+  if showing?.answer is none { return [] }
+  frame = film.clean_frame
+  ["the answer is hidden until {seconds(frame, rate)} s, frame {frame}\n"]
+}
+
+// `showing` is none for a film with no board.
+pub fn host_summary(film: Film, rate: FrameRate, showing: Show?) -> Text {
   claim every line in release_lines(film, rate) { result.contains(line) }
 
-  lines = release_lines(film, rate)
-  var summary = frames_line(film, rate)
+  lines = release_lines(film, rate) + answer_lines(film, rate, showing)
+  var summary = frames_line(film, rate, showing)
   for at, line in lines {
     invariant every earlier in lines[..at] { summary.contains(earlier) }
 
@@ -71,9 +80,10 @@ pub fn host_summary(film: Film, rate: FrameRate) -> Text {
   summary + grout_line(film.wall)
 }
 
-fn frames_line(film: Film, rate: FrameRate) -> Text {
-  last = film.schedule.last_frame
-  "{frame_name(0, last)} to {frame_name(last, last)}, at {rate} a second\n"
+fn frames_line(film: Film, rate: FrameRate, showing: Show?) -> Text {
+  last = showing?.last_frame(film) else film.schedule.last_frame
+  size = (showing?.layout.frame).map(grid => " {grid.width} by {grid.height},") else ""
+  "{frame_name(0, last)} to {frame_name(last, last)},{size} at {rate} a second\n"
 }
 
 fn grout_line(wall: Wall) -> Text {

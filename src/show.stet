@@ -4,11 +4,17 @@ import ./film { Film }
 import ./image { Image }
 import ./layout { Layout }
 import ./scene { Answer }
-import ./schedule { FrameRate, Prize }
+import ./schedule { Frame, FrameRate, Prize }
 
 const warning_seconds = 3
 
-pub data Show { layout: Layout, rate: FrameRate, prize: Prize, answer: Answer? }
+// For how many more seconds the last frame is repeated.
+pub type Hold = Int where 0 <= it <= 60
+
+pub data Show { layout: Layout, rate: FrameRate, prize: Prize, answer: Answer?, hold: Hold }
+
+// The last frame that's saved, counting the hold.
+pub fn Show.last_frame(self, film: Film) -> Frame { film.schedule.last_frame + @hold * @rate }
 
 pub fn Show.board(self, film: Film) -> Board {
   points = film.points(@rate, @prize)

@@ -10,7 +10,7 @@ fn watch<T: Owned>(
   look: fn(Show, Film, Image) -> T,
 ) -> List<T> {
   drawn = scene.parse(text)
-  show = Show { layout: Layout(drawn.grid), rate, prize: 1000, answer: drawn.answer }
+  show = Show { layout: Layout(drawn.grid), rate, prize: 1000, answer: drawn.answer, hold: 0 }
   picture = drawn.picture()
   var film = Film(drawn.grid, drawn.ranking, last_frame, 1)
   var seen: List<T> = [look(show, film, picture)]
