@@ -44,7 +44,7 @@ pub fn Board.image(self, grid: Grid) -> Image {
 fn Score.bar(self, grid: Grid) -> List<Layer> {
   bar = band(grid, 32, 36)
   filled = Rect { ..bar, width: @distance_to(@frame, bar) }
-  mark = Rect { ..band(grid, 30, 38), width: 2 * (grid.height / 40) }
+  mark = Rect { ..band(grid, 30, 38), width: 2 * (grid.height / 30) }
   var layers: List<Layer> = [block(bar, empty_bar), block(filled, filled_bar)]
   for frame in @marks {
     left = bar.left + @distance_to(frame, bar) - mark.width / 2
