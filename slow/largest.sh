@@ -1,5 +1,6 @@
 #!/bin/sh
-# Films the largest pictures, each with a narrow margin. It takes about four minutes and 4 GB.
+# Films the largest pictures, each with a narrow margin, and shows the largest frame. It takes about
+# six minutes and 4 GB.
 #
 #     stet build && slow/largest.sh tmp/main
 set -eu
@@ -23,3 +24,14 @@ check_film() {
 
 check_film '6000 6000' '300 300 5400 5400'
 check_film '65535 549' '0 0 65535 490'
+
+printf 'picture 6000 5250 red\nprotect 1 subject rect 300 300 5400 4650\nanswer red\n' > "$folder/scene"
+"$program" show "$folder/scene" "$folder/round" --seconds 2 --fps 1 --hold 1
+[ "$(wc -c < "$folder/round/frame-0002.ppm")" -eq 108000017 ]
+cmp "$folder/round/frame-0002.ppm" "$folder/round/frame-0003.ppm"
+rm -r "$folder/round"
+
+# A hold that takes the count past 9,999 gives every name a fifth digit.
+echo 'picture 1 1 red' > "$folder/scene"
+"$program" show "$folder/scene" "$folder/round" --seconds 1 --fps 1000 --hold 9
+[ "$(ls "$folder/round" | grep -c '^frame-.....\.ppm$')" -eq 10001 ]

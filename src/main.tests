@@ -458,7 +458,7 @@ test "a show that runs out of disk in its hold has no points.csv" with scenarios
 }
 
 // The rest of this file judges a round as a host could, from its files and what it prints. It uses
-// none of the program's own code.
+// none of the program's own code, except to learn what the board's characters look like.
 const width = 24
 const height = 16
 
@@ -582,4 +582,51 @@ test "so they do with three ranks that overlap, listed out of order" with scenar
     Patch { rank: 1, left: 8, top: 6, across: 16, down: 3 },
   ]
   with_tool(() => check_files(patches, 4, each(1, 7), 1000, 1))
+}
+
+// The points in the last row that begins by this frame.
+fn listed_points(csv: Str, frame: Int) -> Text {
+  rows = csv.lines()[1..].map(row => row.split(',').list())
+  row = rows.last_where(each => each[1].to_int() is some(from) and from <= frame)
+    else panic("the first row is for frame 0")
+
+  "{row[2]}"
+}
+
+type ShortHold = Int where 0 <= it <= 2
+
+test "any show is its film, over a board that reads as points.csv does" (
+  patch: Patch,
+  extra_seconds: Few,
+  fps: Few,
+  prize: Prize,
+  hold: ShortHold,
+  seed: u32,
+) with scenarios {
+  set_time_limit(120s)
+  with_tool(() => {
+    write_file("blue", "picture {width} {height} blue\nprotect 1 it {patch.shape()}\nanswer Blue")
+    seconds = 1 + extra_seconds
+    options = "--seconds {seconds} --fps {fps} --points {prize} --seed {seed}"
+    expect run_command("film blue film {options}").exit_code == 0
+    result = run_command("show blue out {options} --hold {hold}")
+    csv = read_file("film/points.csv") else panic("the film is finished")
+    expect result.exit_code == 0 and read_file("out/points.csv") == csv
+    end = end_of_points(csv, prize, fps)
+    expect result.stdout.lines()[2]
+      == "the answer is hidden until {time_text(end, fps)} s, frame {end}"
+
+    reader = Reader()
+    last = (seconds + hold) * fps
+    for frame in 0..=last {
+      whole = read_image("out/frame-{frame.zero_pad(4)}.ppm")
+      expect crop(whole, Rect { left: 148, top: 0, width, height })
+        == read_image("film/frame-{min(frame, seconds * fps).zero_pad(4)}.ppm")
+      points = listed_points(csv, frame)
+      expect reader.text_in(read_board(frame, height))
+        == if points == "0" { "BLUE" } else { points }
+    }
+
+    expect read_file_bytes("out/frame-{(last + 1).zero_pad(4)}.ppm") is none
+  })
 }

@@ -23,6 +23,15 @@ check_film() {
 check_film "$examples/cat.scene" cat
 check_film "$examples/lighthouse.scene" lighthouse
 
+# Each example's show has the film's points, and ends on its answer.
+for name in cat lighthouse; do
+  "$PROGRAM" show "$examples/$name.scene" "$name-show" --seconds 10 --fps 2 > show.summary
+  grep -qx 'the answer is hidden until 10.000 s, frame 20' show.summary
+  cmp "$name/points.csv" "$name-show/points.csv"
+  cmp "$name-show/frame-0020.ppm" "$name-show/frame-0026.ppm"
+  [ "$(ls "$name-show" | wc -l)" -eq 28 ]
+done
+
 # Painting over the whole lantern changes no file before the frame that the host is told.
 { cat "$examples/lighthouse.scene"; echo 'circle 312 68 44 magenta'; } > repainted.scene
 check_film repainted.scene repainted
@@ -57,6 +66,11 @@ eyes (rank 1) is hidden until 4.000 s, frame 4
 grout: 14197331 units spread = 0 on the picture + 0 in the sponge + 14197331 rinsed away
 END
 
+# An answer changes nothing in a film.
+{ cat face.scene; echo 'answer a face'; } > answered.scene
+"$PROGRAM" film answered.scene answered --seconds 4 --fps 1 | cmp face.summary -
+diff -r face answered
+
 cat > gap.scene <<END
 picture 320 240 white
 rect 156 100 8 40 red
@@ -77,6 +91,14 @@ for size in '1920 1080' '65535 1' '1 65535'; do
   printf 'picture %s teal\ncircle 0 0 500 red\nprotect 1 sun circle 0 0 500\n' "$size" > large.scene
   echo 'protect 2 halo circle 0 0 510' >> large.scene
   check_film large.scene large
+  rm -r large
+done
+
+# The widest and the tallest frames of a show.
+for size in '16964 1' '1 65494'; do
+  printf 'picture %s teal\nanswer The Hanging Gardens of Babylon\n' "$size" > large.scene
+  "$PROGRAM" show large.scene large --seconds 1 --fps 1 --hold 0 --points 1000000000 > show.summary
+  grep -Eq ' (16964 by 2122|320 by 65534), ' show.summary
   rm -r large
 done
 
