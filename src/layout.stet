@@ -44,6 +44,9 @@ pub fn Layout.left(self) -> Size { (@frame.width - @picture.width) / 2 }
 pub fn Layout.compose(self, picture: Image, below: Image) -> Image {
   require picture.grid == @picture, below.grid == @board
   claim result.grid == @frame
+  claim every y in 0..@frame.height {
+    every x in 0..@frame.width { result.at(x, y) == @color_at(x, y, picture, below) }
+  }
 
   pixels = parallel.filled_by(@frame.area(), pixel => {
     @color_at(pixel % @frame.width, pixel / @frame.width, picture, below)

@@ -51,6 +51,15 @@ fn plan_show(drawn: Scene, round: Round, hold: Hold) -> Show {
   Show { layout: fitted, rate: round.fps, prize: round.points, answer: drawn.answer, hold }
 }
 
+spec fn is_as_asked(showing: Show?, drawn: Scene, round: Round, hold: Hold?) -> Bool {
+  planned = showing else return hold is none
+  planned.layout.picture == drawn.grid
+    and planned.rate == round.fps
+    and planned.prize == round.points
+    and planned.answer == drawn.answer
+    and planned.hold == hold
+}
+
 // A show has a hold, even of 0, and a film with no board has none.
 fn save_film(scene_file: Path, folder: Path, round: Round, hold: Hold?) {
   claim never uses files except [
@@ -81,6 +90,24 @@ fn save_film(scene_file: Path, folder: Path, round: Round, hold: Hold?) {
       and picture == drawn.picture()
       and identical(shown.ranking, drawn.ranking)
   }
+
+  // It has a board just if one was asked for, with the round's points and the scene's answer.
+  claim before save_frame(_, _, _, showing) {
+    last read_scene returned drawn and is_as_asked(showing, drawn, round, hold)
+  }
+
+  // The hold repeats the last of them.
+  claim before save_hold(to, whole, picture, held) {
+    to == folder
+      and whole.is_over()
+      and save_hold never called
+      and last save_frame(_, shown, painted, showing) returned _
+      and identical(whole, shown)
+      and picture == painted
+      and showing == held
+  }
+
+  claim before save_points { hold is none or save_hold returned _ }
 
   // The points come after them all, and are for those same frames.
   claim before save_points(to, whole, rate, prize) {
@@ -167,6 +194,17 @@ fn save_frame(folder: Path, shown: Film, picture: Image, showing: Show?) {
 
 // Saves the film's last frame again, under each of the numbers that come after it.
 fn save_hold(folder: Path, whole: Film, picture: Image, showing: Show) {
+  require whole.is_over()
+
+  claim before io.save(path, bytes, _) {
+    path == frame_path(folder, whole.frame + 1 + io.save.calls.size, showing.last_frame(whole))
+      and bytes == showing.image(whole, picture).to_ppm()
+  }
+
+  claim if succeeds {
+    io.save.calls.size == showing.hold * showing.rate and io.save never failed
+  }
+
   claim never uses files except [io.save]
 
   ppm = showing.image(whole, picture).to_ppm()

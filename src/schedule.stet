@@ -128,11 +128,17 @@ pub fn Schedule.steps(self, rate: FrameRate, prize: Prize, clean_frame: Frame) -
     if frame < clean_frame { earned(result, frame) >= 1 } else { earned(result, frame) == 0 }
   }
 
-  claim every frame in 0..clean_frame { earned(result, frame) == @points_in(frame, rate, prize) }
+  claim every frame in 0..clean_frame { earned(result, frame) == @worth_in(frame, rate, prize) }
   claim every step in result { step.points == 0 or @spares_early_guesses(step, rate, prize) }
 
   var steps: List<Step> = [Step { frame: 0, points: prize }]
   for frame in 1..clean_frame {
+    invariant steps.size > 0 and steps[steps.size - 1].frame < frame
+    invariant steps[steps.size - 1].points == @worth_in(frame - 1, rate, prize)
+    invariant every past in 0..frame { earned(steps, past) == @worth_in(past, rate, prize) }
+
+    proof looks_come_each_second_and_release(self, frame, rate)
+    proof worth_never_rises(self, @last_look(frame - 1, rate), frame, prize)
     if frame % rate != 0 and not @costly_releases().has(frame) { continue }
     points = @points_at(frame, prize)
     if points < steps[steps.size - 1].points { steps.push(Step { frame, points }) }
@@ -145,18 +151,53 @@ pub fn Schedule.steps(self, rate: FrameRate, prize: Prize, clean_frame: Frame) -
 // What the steps give for a frame that has grout, without listing them all.
 pub fn Schedule.points_in(self, frame: Frame, rate: FrameRate, prize: Prize) -> Int {
   require frame < @last_frame
-  claim result >= 1
+  claim result >= 1 and result == @worth_in(frame, rate, prize)
 
+  @points_at(@last_look(frame, rate), prize)
+}
+
+// The latest frame so far at which the points were looked at.
+fn Schedule.last_look(self, frame: Frame, rate: FrameRate) -> Frame {
   stage = @stage_at(frame)
-  latest_release = if stage > @first_wiping { @starts[stage] } else { 0 }
-  @points_at(max(frame - frame % rate, latest_release), prize)
+  max(frame - frame % rate, if stage > @first_wiping { @starts[stage] } else { 0 })
+}
+
+// These are `points_in` and `points_at` in arithmetic that can't overflow.
+pub spec fn Schedule.worth_in(self, frame: Frame, rate: FrameRate, prize: Prize) -> Int {
+  @worth_at(@last_look(frame, rate), prize)
+}
+
+spec fn Schedule.worth_at(self, frame: Frame, prize: Prize) -> Int {
+  ranks = @starts.size - 1 - @first_wiping
+  hidden = @starts.size - 1 - max(@stage_at(frame), @first_wiping)
+  for_ranks = if ranks == 0 { 0 } else { prize / 2 }
+  for_hidden = if ranks == 0 { 0 } else { for_ranks * hidden / ranks }
+  for_hidden + ((prize - for_ranks) * (@last_frame - frame)).ceil_div(@last_frame)
+}
+
+proof fn worth_never_rises(schedule: Schedule, early: Frame, late: Frame, prize: Prize) {
+  require early <= late < schedule.last_frame
+  claim schedule.worth_at(late, prize) <= schedule.worth_at(early, prize)
+
+  prove schedule.stage_at(early) <= schedule.stage_at(late)
+}
+
+proof fn looks_come_each_second_and_release(schedule: Schedule, frame: Frame, rate: FrameRate) {
+  require frame >= 1
+  claim schedule.last_look(frame - 1, rate) < frame
+  claim schedule.last_look(frame, rate)
+    == if frame % rate == 0 or schedule.costly_releases().has(frame) {
+      frame
+    } else {
+      schedule.last_look(frame - 1, rate)
+    }
 }
 
 // Half of the prize drains away with time, and half is lost in equal parts at the releases that
 // come after the wiping has begun.
 fn Schedule.points_at(self, frame: Frame, prize: Prize) -> Int {
   require frame < @last_frame
-  claim result >= 1
+  claim result >= 1 and result == @worth_at(frame, prize)
   claim if frame <= @starts[@first_wiping] { @is_by_time(Step { frame, points: result }, prize) }
 
   ranks = @starts.size - 1 - @first_wiping

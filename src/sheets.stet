@@ -59,6 +59,14 @@ fn release_lines(film: Film, rate: FrameRate) -> List<Text> {
 
 // The line that tells the host when the board gives the answer, if it ever does.
 fn answer_lines(film: Film, rate: FrameRate, showing: Show?) -> List<Text> {
+  claim result.size == if showing?.answer is none { 0 } else { 1 }
+  claim every line in result {
+    line
+      == "the answer is hidden until ".bytes
+        + time_of(film.clean_frame, rate)
+        + " s, frame {film.clean_frame}\n".bytes
+  }
+
   if showing?.answer is none { return [] }
   frame = film.clean_frame
   ["the answer is hidden until {seconds(frame, rate)} s, frame {frame}\n"]
@@ -67,6 +75,7 @@ fn answer_lines(film: Film, rate: FrameRate, showing: Show?) -> List<Text> {
 // `showing` is none for a film with no board.
 pub fn host_summary(film: Film, rate: FrameRate, showing: Show?) -> Text {
   claim every line in release_lines(film, rate) { result.contains(line) }
+  claim every line in answer_lines(film, rate, showing) { result.contains(line) }
 
   lines = release_lines(film, rate) + answer_lines(film, rate, showing)
   var summary = frames_line(film, rate, showing)
