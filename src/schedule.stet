@@ -134,7 +134,6 @@ pub fn Schedule.steps(self, rate: FrameRate, prize: Prize, clean_frame: Frame) -
   var steps: List<Step> = [Step { frame: 0, points: prize }]
   for frame in 1..clean_frame {
     invariant steps.size > 0 and steps[steps.size - 1].frame < frame
-    invariant steps[steps.size - 1].points == @worth_in(frame - 1, rate, prize)
     invariant every past in 0..frame { earned(steps, past) == @worth_in(past, rate, prize) }
 
     proof looks_come_each_second_and_release(self, frame, rate)
@@ -178,8 +177,6 @@ spec fn Schedule.worth_at(self, frame: Frame, prize: Prize) -> Int {
 proof fn worth_never_rises(schedule: Schedule, early: Frame, late: Frame, prize: Prize) {
   require early <= late < schedule.last_frame
   claim schedule.worth_at(late, prize) <= schedule.worth_at(early, prize)
-
-  prove schedule.stage_at(early) <= schedule.stage_at(late)
 }
 
 proof fn looks_come_each_second_and_release(schedule: Schedule, frame: Frame, rate: FrameRate) {

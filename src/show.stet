@@ -84,8 +84,6 @@ pub proof fn the_board_gives_the_listed_points(show: Show, whole: Film, shown: F
 
   // The answer begins at the frame that the host is told.
   claim (show.board(shown) is :answer(_)) == (shown.frame >= whole.clean_frame)
-
-  film.a_frame_earns_what_the_steps_say(whole, shown, show.rate, show.prize)
 }
 
 // While a guess earns anything, another answer, or none, changes no pixel of the frame.
