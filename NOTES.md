@@ -9,7 +9,7 @@ None.
    half of each less telling region's own pixels have no grout on them. The margin, which is all the
    pixels in no region, counts as the least telling region if it's at least a tenth of the picture.
 3. No grout appears or vanishes: each unit is on the picture, in the sponge or rinsed away.
-4. The last frame is exactly the clean picture.
+4. The last frame is exactly the clean picture. In `show`, that's the picture's part of it.
 5. Waiting never earns a guesser more points. A frame with no grout on the picture earns none, and
    any other earns at least 1. A release never costs points while the picture is untouched.
 6. Every stroke is a curve that a wrist could make, and the sponge is only rinsed out of frame.

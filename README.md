@@ -3,46 +3,60 @@
 `wipe` makes a picture round for a quiz. You draw a picture from colored shapes, and rank the regions
 that would give the answer away. It hides the picture under grout, and films a sponge wiping it off
 in curved strokes, the most telling parts last. The sponge fills up, smears, and leaves the frame to
-be rinsed.
+be rinsed. A board under the picture says what a guess earns, and ends on the answer.
 
 ## Running it
 
     stet build
-    tmp/main preview examples/lighthouse.scene tmp/lighthouse.ppm
-    tmp/main film examples/lighthouse.scene tmp/round
+    tmp/main show examples/lighthouse.scene tmp/round
 
-`preview` saves the clean picture. `film` fills a new or empty folder with PPM frames, and with
-points.csv, which tells the guessers what a right answer earns from each moment on. That's nothing
-once the last grout is off. It prints the release times, which are for the host's eyes:
+`show` fills a new or empty folder with PPM frames, and with points.csv, which lists what a right
+answer earns from each moment on. That's nothing once the last grout is off. It prints the release
+times, which are for the host's eyes:
 
-    frame-0000.ppm to frame-0800.ppm, at 20 a second
+    frame-0000.ppm to frame-0860.ppm, 480 by 420, at 20 a second
     island (rank 3) is hidden until 17.000 s, frame 340
     stripes (rank 2) is hidden until 25.600 s, frame 512
     beam (rank 2) is hidden until 25.600 s, frame 512
     lantern (rank 1) is hidden until 33.650 s, frame 673
+    the answer is hidden until 39.050 s, frame 781
     grout: 31942871 units spread = 0 on the picture + 0 in the sponge + 31942871 rinsed away
 
-| Option of `film` | Default | Meaning |
+The board has each frame's points, over a bar that fills as the round goes on. The bar has a mark at
+each release that costs points, and the digits are red for the three seconds before one. From the
+first frame that earns nothing, the board has only the answer, or 0 if the scene has none.
+
+A frame is as wide as the picture and at least 320, and the board adds an eighth of that below. Both
+sides are rounded up to even. A frame may have 36,000,000 pixels, and 65,535 on a side.
+
+    tmp/main film examples/lighthouse.scene tmp/bare-round
+    tmp/main preview examples/lighthouse.scene tmp/lighthouse.ppm
+
+`film` makes the same round and points.csv with no board or hold. `preview` saves the clean picture.
+
+| Option of `show` and `film` | Default | Meaning |
 |-|-|-|
 | `--seconds` | 40 | how long the round lasts, up to a day |
 | `--fps` | 20 | frames a second, up to 1,000 |
 | `--points` | 1000 | what a right guess earns at the start, up to a billion |
 | `--seed` | 1 | another seed gives other strokes, and slightly different release times |
+| `--hold` | 3 | only for `show`: how many seconds the last frame is repeated for, up to 60 |
 
 A very slow round repeats frames, because the hand has a fixed number of positions. For the
 examples, that begins at about 3,000 frames, which is 150 seconds at 20 a second, or 50 seconds at
 60. At 7,200 frames, about a quarter are repeats.
 
-PPM isn't compressed, so that round takes about 400 MB. Filming needs 20 to 40 bytes of memory for
+PPM isn't compressed, so that round takes about 500 MB. Filming needs 20 to 40 bytes of memory for
 each pixel of the picture, or about 60 to wipe a narrow margin, and more if the picture is a long
 strip. The largest pictures take about two minutes, and 0.6 to 3.7 GB. The exit code is 1 for a
-mistake in the scene, 2 for a wrong command or a scene that can't be read, and 3 if something
-couldn't be written.
+mistake in the scene, 2 for a wrong command, a scene that can't be read or a frame that's too large,
+and 3 if something couldn't be written.
 
 ## A scene
 
     # The first line gives the width, the height and the background.
     picture 320 240 skyblue
+    answer a house
     rect 0 180 320 60 #4a9c48
     rect 110 110 100 80 wheat
     polygon 100 110 160 60 220 110 firebrick
@@ -59,6 +73,10 @@ couldn't be written.
 
 A shape and a color paint over what came before. A color is a CSS name or a hex code. A picture may
 have up to 36,000,000 pixels, which leaves room for 8K.
+
+`answer TEXT` is optional, and may come once, anywhere after `picture`. Its words are joined by
+single spaces, and then have 1 to 30 characters: A to Z in either case, digits, spaces and
+`' - . , & ! ?`. `show` ends on it, in capitals. The other commands only check it.
 
 `protect RANK NAME SHAPE` paints nothing, and keeps that region hidden until its release. Rank 1 is
 the most telling, and goes last. The name is one word. The grout that's left takes roughly the
@@ -102,6 +120,17 @@ The proofs hold for every scene, size and seed.
 - `film` saves each frame once and in order, as a PPM of that frame's image. Only then does it save
   points.csv, whose rows are that film's points, and print a line with each region's release frame.
   Times are rounded down, so nothing shows before the time that's written for it.
+- So does `show`, which also saves the last frame again for each frame of the hold, before
+  points.csv. If there's an answer, it prints the first frame whose board has it.
+- A frame of `show` has the size given above, and is refused just if that's over a limit. The
+  picture's part is `film`'s frame, pixel for pixel. Beside it is plain background, and below it is
+  the board, which is drawn without the picture's colors.
+- The number that the board is given to draw is what points.csv lists for that frame. Once that's 0,
+  it's given only the answer. Drawing them so that they can be read is only tested.
+- While points.csv gives a frame any points, another answer, or none, changes no pixel of it. That
+  reading the `answer` line leaves the rest of the scene alone is only tested.
+- The board is told to warn in just the three seconds before each mark. Apart from whole seconds and
+  the end, the points only fall at a mark, with a warning in the frame before.
 
 **Where the proofs stop**
 - They begin at the scene as it was read, and take as given which pixels a shape covers and how the
@@ -130,5 +159,10 @@ The proofs hold for every scene, size and seed.
 - How time is shared among the stages, how fast the points fall, and what the other releases cost.
 - Reading scenes, painting shapes without cracks, and that a region holds just the pixels that its
   shape would tint.
+- How the board looks: the digits' size and color, the bar and its marks, and that any prize or
+  answer fits and is centered. Tests read the text back from the pixels, and tell every character
+  from the rest.
+- A release is marked just if something was wiped before it. The regions' names change nothing
+  outside the picture.
 - The files' names, the rest of what's printed, and the exit codes. Random rounds are also judged
   from their files and printed times alone.
