@@ -1,7 +1,10 @@
 # Notes
 
 ## Open questions about the spec
-None.
+- What should a teaser do where it overlaps a protected region? Its ticket has the whole spot wiped
+  in frame 0, but SPEC.md and rule 1 let no protected pixel show that early. Rule 1 wins: those
+  pixels keep their grout, and the rest of the spot shows. A spot that's all protected would show
+  nothing, so it's a mistake in the scene. The owner may prefer to refuse any overlap.
 
 ## What must always hold
 1. Nobody sees any pixel of a protected region before its release time, even under the sponge.
@@ -11,18 +14,26 @@ None.
 3. No grout appears or vanishes: each unit is on the picture, in the sponge or rinsed away.
 4. The last frame is exactly the clean picture. In `show`, that's the picture's part of it.
 5. Waiting never earns a guesser more points. A frame with no grout on the picture earns none, and
-   any other earns at least 1. A release never costs points while the picture is untouched.
+   any other earns at least 1. A release never costs points before the sponge has wiped anything.
 6. Every stroke is a curve that a wrist could make, and the sponge is only rinsed out of frame.
 7. While a guess earns any points, no pixel of a frame depends on the answer, its length, or whether
    there is one.
 8. The board shows exactly the points that points.csv gives for that frame.
 9. The picture's part of each frame of `show` is exactly `film`'s frame, and nothing outside it
    depends on the picture's colors or the regions' names.
+10. A round with a teaser opens with it showing, at the full prize, apart from what rule 1 hides.
+11. A scene with no teaser gives the same files and printed lines as before there were teasers.
 
 ## Other rules
 - The program works out the release times, from the ranks and the length of the round. There's no
   sound.
-- Frame 0 is all grout. The round then has a stage for the margin, and one for each rank.
+- Frame 0 is all grout, apart from any teaser. The round then has a stage for the margin, and one
+  for each rank.
+- A teaser's limit of a tenth counts all of its spot that's in the picture, protected or not.
+- A teaser's spot has a sharp edge, and the grout along it catches the light as at any wiped place.
+- The spot counts toward the margin's bare half, so the margin's stage may have nothing to wipe.
+  The strokes are planned with the spot bare, so a teaser can move the release times.
+- A spot that's all protected is reported after any mistake within a line.
 - The margin has no name, printed line or release. Under a tenth of the picture, it has no turn
   either, and is only wiped as any other grout is.
 - Regions of one rank are released together. A pixel in several regions waits for the most telling.
@@ -47,8 +58,8 @@ None.
   as fast as that takes, so a very short round looks hurried. A round needs a frame for each stage.
 - Half of the points drain away with time, and half are lost in equal parts at the releases that
   count. With none that count, they all go with time. They change each second and at those releases.
-- A release counts unless no grout has been wiped by the frame before it, which can only be so for
-  the first. That one still has its stage, its time and its printed line.
+- A release counts unless the sponge has wiped nothing by the frame before it, which can only be so
+  for the first. That one still has its stage, its time and its printed line.
 - The points fall as if they had the whole round, but points.csv ends with 0 at the first frame that
   has no grout, even if the sponge is still in view.
 - Once the whole picture is clean it stays so: even a loaded sponge leaves no smear on it.
