@@ -25,12 +25,20 @@ check_film "$examples/lighthouse.scene" lighthouse
 
 # Each example's show has the film's points, and ends on its answer.
 for name in cat lighthouse; do
-  "$PROGRAM" show "$examples/$name.scene" "$name-show" --seconds 10 --fps 2 > show.summary
-  grep -qx 'the answer is hidden until 10.000 s, frame 20' show.summary
+  "$PROGRAM" show "$examples/$name.scene" "$name-show" --seconds 10 --fps 2 > "$name-show.summary"
+  grep -qx 'the answer is hidden until 10.000 s, frame 20' "$name-show.summary"
   cmp "$name/points.csv" "$name-show/points.csv"
   cmp "$name-show/frame-0020.ppm" "$name-show/frame-0026.ppm"
   [ "$(ls "$name-show" | wc -l)" -eq 28 ]
 done
+
+# A scene with no teaser gives the files and lines that it did before there were teasers.
+check_sum() { [ "$(cat "$1.summary" "$1"/* | cksum)" = "$2" ]; }
+
+check_sum cat '2288256311 10080826'
+check_sum cat-show '3800987954 14580974'
+check_sum lighthouse '3445470402 10887209'
+check_sum lighthouse-show '736627023 16330557'
 
 # Painting over the whole lantern changes no file before the frame that the host is told.
 { cat "$examples/lighthouse.scene"; echo 'circle 312 68 44 magenta'; } > repainted.scene
