@@ -161,6 +161,32 @@ test "film and preview ignore an answer, unless it's a mistake" with scenarios {
   })
 }
 
+test "preview ignores a teaser" with scenarios {
+  with_tool(() => {
+    write_file("teased", plain + "teaser line 2 5 5 15 10\n")
+    expect run_command("preview teased a.ppm") == CommandResult {}
+    expect count_shown("a.ppm", [255, 0, 0]) == 900
+  })
+}
+
+test "every command refuses a bad teaser, and writes nothing" with scenarios {
+  with_tool(() => {
+    write_file("large", plain + "teaser rect 0 0 13 7\n")
+    write_file("outside", plain + "\nteaser rect 30 0 5 5\n")
+    write_file("twice", plain + "teaser circle 5 5 2\nanswer red\nteaser circle 20 20 2\n")
+    write_file("colored", plain + "teaser circle 5 5 2 blue\n")
+    command = each("show", "film", "preview")
+    expect run_command("{command} large out")
+      == failure(1, "line 2: the teaser covers over a tenth of the picture: 91 of 900 pixels")
+    expect run_command("{command} outside out")
+      == failure(1, "line 3: the teaser covers no pixel of the picture")
+    expect run_command("{command} twice out")
+      == failure(1, "line 4: there's already a `teaser` line")
+    expect run_command("{command} colored out") == failure(1, "line 2: `circle` takes X Y RADIUS")
+    expect run_command("preview out out.ppm") == failure(2, "\"out\": no such file or folder")
+  })
+}
+
 test "regions of one rank may cover each other" with scenarios {
   with_tool(() => {
     expect run_command("film cheek out --seconds 3 --fps 1") == CommandResult {

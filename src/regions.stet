@@ -14,7 +14,7 @@ pub fn Region.holds(self, grid: Grid, pixel: Size) -> Bool {
   claim never panics
   claim terminates
 
-  @shape.coverage(pixel % grid.width, pixel / grid.width) > 0
+  @shape.tints(grid, pixel)
 }
 
 pub type Ranking {

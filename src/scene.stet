@@ -24,6 +24,7 @@ pub data Scene {
   layers: List<Layer>,
   ranking: Ranking,
   answer: Answer?,
+  teaser: Shape?,  // Its spot is every pixel that it would tint.
 }
 
 pub fn Scene.picture(self) -> Image { shapes.paint(@grid, @background, @layers) }
@@ -78,7 +79,14 @@ fn begin(words: [Str]) -> Scene {
     fail Problem { message: "the picture has {grid.area()} pixels, and the limit is {max_pixels}" }
   }
 
-  Scene { grid, background: color(background), layers: [], ranking: Ranking(), answer: none }
+  Scene {
+    grid,
+    background: color(background),
+    layers: [],
+    ranking: Ranking(),
+    answer: none,
+    teaser: none,
+  }
 }
 
 fn Scene.add(edit self, words: [Str]) {
@@ -89,6 +97,8 @@ fn Scene.add(edit self, words: [Str]) {
     "protect" => @ranking.add(region(words, @grid))
     "answer" if @answer is not none => fail Problem { message: "there's already an `answer` line" }
     "answer" => @answer = answer(words[1..])
+    "teaser" if @teaser is not none => fail Problem { message: "there's already a `teaser` line" }
+    "teaser" => @teaser = teaser(words, @grid)
     else => @layers.push(layer(words))
   }
 }
@@ -97,6 +107,23 @@ fn answer(words: [Str]) -> Answer {
   Answer.of(words.join(" ").upper_ascii()) else fail Problem {
     message: "an answer has 1 to 30 characters: A to Z, digits, spaces and ' - . , & ! ?",
   }
+}
+
+fn teaser(words: [Str], grid: Grid) -> Shape {
+  [_, kind, ..] = words else fail Problem { message: "expected `teaser SHAPE`" }
+  spot = shape(shape_kind(kind), words[2..])
+  size = spot.count_tinted(grid)
+  if size == 0 {
+    fail Problem { message: "the teaser covers no pixel of the picture" }
+  }
+
+  if 10 * size > grid.area() {
+    fail Problem {
+      message: "the teaser covers over a tenth of the picture: {size} of {grid.area()} pixels",
+    }
+  }
+
+  spot
 }
 
 fn region(words: [Str], grid: Grid) -> Region {

@@ -138,8 +138,38 @@ test "it may have just letters, digits, spaces and seven signs" {
   }
 }
 
+test "a teaser has a shape and no color, and is neither painted nor protected" {
+  expect parse(header).teaser is none
+  scene = parse(header + "teaser rect 1 2 3 4")
+  expect scene.teaser == Shape.rectangle(vec2(1, 2), vec2(3, 4))
+  expect scene.layers.is_empty() and scene.ranking.regions.is_empty()
+  expect mistake_in(header + "teaser") == "2: expected `teaser SHAPE`"
+  expect mistake_in(header + "teaser circle 5 5 2 blue") == "2: `circle` takes X Y RADIUS"
+  expect mistake_in(header + "teaser polygon 1 2 3 4 5 red")
+    == "2: `red` isn't a number from -1000000 to 1000000"
+}
+
+test "a scene has at most one teaser, after its size" {
+  line = "teaser circle 5 5 2\n"
+  expect mistake_in(line + header) == "1: a scene begins with `picture WIDTH HEIGHT COLOR`"
+  expect mistake_in(header + line + line) == "3: there's already a `teaser` line"
+}
+
+test "a teaser may cover from one pixel to a tenth of the picture, counting only what's in it" {
+  for numbers in ["39 29 1 1", "0 0 40 3", "-100 -100 500 103"] {
+    expect mistake_in(header + "teaser rect {numbers}") == "no mistake"
+  }
+
+  expect mistake_in(header + "teaser rect 40 0 5 5")
+    == "2: the teaser covers no pixel of the picture"
+  expect mistake_in(header + "teaser rect 0 0 11 {each("11", "10.1")}")
+    == "2: the teaser covers over a tenth of the picture: 121 of 1200 pixels"
+  expect mistake_in("picture 3 3 red\nteaser rect 0 0 1 1")
+    == "2: the teaser covers over a tenth of the picture: 1 of 9 pixels"
+}
+
 const vocabulary: List<Text> =
-  "answer protect rect circle ellipse polygon line red 0 0.001 7 -1e6 1e6".split(' ')
+  "answer protect teaser rect circle ellipse polygon line red 0 0.001 7 -1e6 1e6".split(' ')
     .map(word => "{word}")
 
 test "any line is painted or refused" (choices: List<u8>) {
@@ -184,4 +214,21 @@ test "a region protects just the pixels that its shape would tint" (
 
   scene = parse(text + "protect 1 it {drawn}")
   expect scene.ranking.release_stages(scene.grid).map(stage => stage == 1) == tinted
+}
+
+test "a teaser's spot is just those pixels too, and is refused by their number" (
+  places: [Place; 6],
+  lengths: [Length; 2],
+) {
+  drawn = shape_text(each(Kind.all), places, lengths)
+  text = "picture 16 12 black\n{drawn} white\n"
+  tinted = parse(text).picture().pixels.map(pixel => pixel.red > 0)
+  if not (1 <= tinted.count(is_tinted => is_tinted) <= 19) {
+    expect parse(text + "teaser {drawn}") fails Mistake { line: 3, .. }
+    return
+  }
+
+  scene = parse(text + "teaser {drawn}")
+  spot = scene.teaser else panic("it has one")
+  expect List.filled_by(16 * 12, pixel => spot.tints(scene.grid, pixel)) == tinted
 }

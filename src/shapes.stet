@@ -59,6 +59,22 @@ pub fn Shape.coverage(self, x: Int, y: Int) -> Opacity {
   image.opacity(0.5 - distance)
 }
 
+pub fn Shape.tints(self, grid: Grid, pixel: Size) -> Bool {
+  claim never panics
+  claim terminates
+
+  @coverage(pixel % grid.width, pixel / grid.width) > 0
+}
+
+pub fn Shape.count_tinted(self, grid: Grid) -> Size {
+  var count = 0
+  for pixel in 0..grid.area() {
+    if @tints(grid, pixel) { count += 1 }
+  }
+
+  count
+}
+
 pub fn Shape.shows_in(self, grid: Grid) -> Bool { @tints_any(grid, _ => true) }
 
 // Returns whether the shape tints any pixel that's wanted.
