@@ -9,6 +9,7 @@ import ./planner { Plan }
 import ./regions { Ranking, Region }
 import ./render
 import ./schedule { Frame, FrameRate, Prize, Schedule, Step }
+import ./shapes { Shape }
 import ./sponge { Sponge }
 import ./wall { Wall }
 
@@ -67,8 +68,14 @@ pub type Film {
 // Each stage needs a frame of its own.
 pub data TooShort { least_frames: Int }
 
-// Returns the film at frame 0.
-pub fn Film.new(grid: Grid, ranking: Ranking, last_frame: Frame, seed: Int) -> Film {
+// Returns the film at frame 0, where all of the teaser's spot that isn't protected is already bare.
+pub fn Film.new(
+  grid: Grid,
+  ranking: Ranking,
+  teaser: Shape?,
+  last_frame: Frame,
+  seed: Int,
+) -> Film {
   claim terminates
   claim fails == (last_frame <= ranking.last_stage())
   claim if succeeds {
@@ -82,7 +89,8 @@ pub fn Film.new(grid: Grid, ranking: Ranking, last_frame: Frame, seed: Int) -> F
   if last_frame <= ranking.last_stage() { fail TooShort { least_frames: ranking.last_stage() + 1 } }
   sponge = Sponge.for_picture(grid)
   coat = render.troweled_coat(grid, sponge)
-  wall = Wall(grid, coat, ranking.release_stages(grid), sponge.capacity())
+  var wall = Wall(grid, coat, ranking.release_stages(grid), sponge.capacity())
+  if teaser is some(spot) { wall.rinse_spot(pixel => spot.tints(grid, pixel)) }
   var turns = clues.of_regions(ranking, wall)
   if clues.of_margin(wall) is some(margin) { turns.push(margin) }
   prove ranking.margin(grid)

@@ -27,7 +27,7 @@ fn scene_with(width: Int, height: Int, secrets: [Secret], colors: [Str]) -> Scen
 }
 
 fn film_of(drawn: Scene, last_frame: Frame, seed: Int) -> Film {
-  Film(drawn.grid, drawn.ranking, last_frame, seed)
+  Film(drawn.grid, drawn.ranking, drawn.teaser, last_frame, seed)
 }
 
 test "repainting a region changes no frame before its release" (
@@ -72,6 +72,32 @@ const apart: List<Secret> = [
 test "the first frame shows nothing of the picture" {
   (drawn, other) = (scene_with(80, 60, apart, palette), scene_with(80, 60, [], ["white"]))
   expect film_of(drawn, 9, 1).image(drawn.picture()) == film_of(other, 9, 1).image(other.picture())
+}
+
+test "a teaser's spot opens bare, and all other pixels have their usual grout" {
+  drawn = scene.parse("picture 80 60 green\ncircle 20 20 5 gold\nteaser circle 20 20 9.3")
+  tinted = scene.parse("picture 80 60 black\ncircle 20 20 9.3 white").picture().pixels
+  (film, usual) = (film_of(drawn, 9, 1), film_of(Scene { ..drawn, teaser: none }, 9, 1))
+  picture = drawn.picture()
+  for pixel, shown in film.image(picture).pixels {
+    is_in_spot = tinted[pixel].red > 0
+    expect film.wall.grout[pixel] == if is_in_spot { 0 } else { usual.wall.grout[pixel] }
+    expect (shown == picture.pixels[pixel]) == is_in_spot
+  }
+
+  expect film.wall.spread == usual.wall.spread and film.wall.carried == 0
+  expect film.wall.rinsed == usual.wall.spread - film.wall.grout.sum(units => Int(units))
+}
+
+test "a loaded sponge may smear the spot" {
+  drawn = scene.parse("picture 80 60 green\nteaser rect 0 28 80 4")
+  var film = film_of(drawn, 200, 1), was_smeared = false
+  while not film.is_over() {
+    film.advance()
+    if film.wall.grout[28 * 80..32 * 80].any(units => units > 0) { was_smeared = true }
+  }
+
+  expect was_smeared and film.wall.is_clean()
 }
 
 test "a region is in plain view before the next one is released" {
@@ -220,7 +246,8 @@ test "however closely its regions fit, a round is not much more work than a plai
   }
 
   grid = Grid { width: 160, height: 160 }
-  expect 2 * Film(grid, ranking, 3, seed).work() < 3 * Film(grid, Ranking(), 3, seed).work()
+  expect 2 * Film(grid, ranking, none, 3, seed).work()
+    < 3 * Film(grid, Ranking(), none, 3, seed).work()
 }
 
 type Span = Int where 1 <= it <= 20

@@ -71,13 +71,14 @@ fn save_film(scene_file: Path, folder: Path, round: Round, hold: Hold?) {
     save_points,
   ]
 
-  // The round is planned from the scene's size and regions, and from none of its colors.
-  claim before Film.new(grid, ranking, last_frame, seed) {
+  // The round is planned from the scene's size, regions and teaser, and from none of its colors.
+  claim before Film.new(grid, ranking, teaser, last_frame, seed) {
     last_frame == round.seconds * round.fps
       and seed == round.seed
       and last read_scene returned drawn
       and grid == drawn.grid
       and identical(ranking, drawn.ranking)
+      and identical(teaser, drawn.teaser)
   }
 
   // Every frame is saved once and in order, from the scene that was read.
@@ -134,6 +135,7 @@ fn save_film(scene_file: Path, folder: Path, round: Round, hold: Hold?) {
   var playing = Film(
     drawn.grid,
     drawn.ranking,
+    drawn.teaser,
     round.seconds * round.fps,
     round.seed,
   ) catch film.TooShort(e) {

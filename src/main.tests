@@ -409,6 +409,85 @@ test "a free release has no mark or warning, and no answer ends on 0" with scena
   })
 }
 
+test "a teaser shows the sun in frame 0, and costs no points" with scenarios {
+  set_time_limit(120s)
+  with_tool(() => {
+    write_file("sunny", face + "\ncircle 40 40 15 gold\nteaser circle 40 40 25\n")
+    expect run_command("show sunny out --seconds 4 --fps 1") == CommandResult {
+      stdout: """
+        frame-0000.ppm to frame-0007.ppm, 320 by 280, at 1 a second
+        mouth (rank 3) is hidden until 2.000 s, frame 2
+        nose (rank 2) is hidden until 3.000 s, frame 3
+        eyes (rank 1) is hidden until 4.000 s, frame 4
+        the answer is hidden until 4.000 s, frame 4
+        grout: 14197331 units spread = 0 on the picture + 0 in the sponge + 14197331 rinsed away
+
+        """,
+    }
+
+    first = read_image("out/frame-0000.ppm")
+    expect bounds(first, pixel => pixel == Rgb { red: 135, green: 206, blue: 235 })
+      == Rect { left: 15, top: 15, width: 50, height: 50 }
+    sun = Rect { left: 24, top: 24, width: 32, height: 32 }
+    expect crop(first, sun) == crop(read_image("out/frame-0004.ppm"), sun)
+    reader = Reader()
+    expect List.filled_by(4, frame => reader.text_in(read_board(frame, 240))).join(" ")
+      == "1000 875 583 291"
+  })
+}
+
+test "a teaser may be exactly a tenth of the picture" with scenarios {
+  with_tool(() => {
+    write_file("tenth", plain + "teaser rect 0 0 10 9\n")
+    expect run_command("film tenth out --seconds 1 --fps 1") == CommandResult {
+      stdout: """
+        frame-0000.ppm to frame-0001.ppm, at 1 a second
+        grout: 165949 units spread = 0 on the picture + 0 in the sponge + 165949 rinsed away
+
+        """,
+    }
+
+    expect count_shown("out/frame-0000.ppm", [255, 0, 0]) == 90
+    expect bounds(read_image("out/frame-0000.ppm"), pixel => pixel.green == 0)
+      == Rect { left: 0, top: 0, width: 10, height: 9 }
+  })
+}
+
+test "a release is still free and unmarked if only the teaser came before it" with scenarios {
+  set_time_limit(120s)
+  with_tool(() => {
+    write_file("strip", plain + "teaser rect 0 28 30 2\nprotect 1 subject rect 0 0 30 28\n")
+    expect run_command("show strip out --seconds 10 --hold 0") == CommandResult {
+      stdout: """
+        frame-0000.ppm to frame-0200.ppm, 320 by 70, at 20 a second
+        subject (rank 1) is hidden until 0.100 s, frame 2
+        grout: 165949 units spread = 0 on the picture + 0 in the sponge + 165949 rinsed away
+
+        """,
+    }
+
+    expect bounds(read_image("out/frame-0000.ppm"), pixel => pixel.green == 0)
+      == Rect { left: 145, top: 28, width: 30, height: 2 }
+    for frame in 0..3 {
+      shown = read_board(frame, 30)
+      expect not is_red(shown) and count_marks(shown) == 0
+    }
+
+    points = read_file("out/points.csv") else panic("the film is finished")
+    expect points.lines()[1..3] == ["0.000,0,1000", "1.000,20,900"]
+  })
+}
+
+test "a teaser shows nothing of a region that it overlaps" with scenarios {
+  with_tool(() => {
+    write_file("ajar", door + "teaser rect 16 5 6 5\n")
+    expect run_command("film ajar out --seconds 2 --fps 1").exit_code == 0
+    expect bounds(read_image("out/frame-0000.ppm"), pixel => pixel.green == 0)
+      == Rect { left: 16, top: 5, width: 4, height: 5 }
+    expect count_shown("out/frame-0001.ppm", [255, 0, 0]) == 0
+  })
+}
+
 test "the largest prize and the longest answer both fit" with scenarios {
   set_time_limit(120s)
   with_tool(() => {

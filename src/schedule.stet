@@ -1,6 +1,6 @@
 // When each stage of a round begins, and what a right guess is worth as time passes.
 //
-// Frame 0 shows the untouched grout, and the stages share the frames after it.
+// Frame 0 comes before the sponge has moved, and the stages share the frames after it.
 import ./regions { Stage }
 
 pub type Frame = Size

@@ -3,7 +3,7 @@ import ./schedule { Prize }
 
 fn film_of(text: Str, last_frame: Frame, seed: Int) -> Film {
   drawn = scene.parse(text)
-  Film(drawn.grid, drawn.ranking, last_frame, seed)
+  Film(drawn.grid, drawn.ranking, drawn.teaser, last_frame, seed)
 }
 
 // Plays the film to its end, and returns the first frame that had no grout on the picture.

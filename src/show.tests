@@ -12,7 +12,7 @@ fn watch<T: Owned>(
   drawn = scene.parse(text)
   show = Show { layout: Layout(drawn.grid), rate, prize: 1000, answer: drawn.answer, hold: 0 }
   picture = drawn.picture()
-  var film = Film(drawn.grid, drawn.ranking, last_frame, 1)
+  var film = Film(drawn.grid, drawn.ranking, drawn.teaser, last_frame, 1)
   var seen: List<T> = [look(show, film, picture)]
   while not film.is_over() {
     film.advance()

@@ -92,6 +92,15 @@ pub fn Wall.exchange(edit self, pixel: Size, wanted: u8) {
   @carried += lifted
 }
 
+// Rinses the wanted pixels bare, without the sponge. A protected one is left alone here too.
+pub fn Wall.rinse_spot(edit self, is_wanted: fn(Size) -> Bool) {
+  for pixel in 0..@grout.size {
+    if @stage < @releases[pixel] or not is_wanted(pixel) { continue }
+    @rinsed += @grout[pixel]
+    @grout[pixel] = 0
+  }
+}
+
 pub fn Wall.rinse(edit self) {
   claim @carried == 0 and @grout == old @grout and @stage == old @stage
   claim @rinsed == old @rinsed + old @carried

@@ -28,6 +28,13 @@ test "a pixel can be wiped once it's released, and not before" {
   expect wall.grout[2] == 0
 }
 
+test "a spot's grout is rinsed away without the sponge, unless it's protected" {
+  var wall = small_wall()
+  wall.rinse_spot(pixel => pixel > 0)
+  expect wall.grout == [120, 0, 150]
+  expect wall.spread == 470 and wall.carried == 0 and wall.rinsed == 200
+}
+
 test "a clean wall's grout has all been rinsed away" {
   var wall = small_wall()
   wall.begin_stage(1)
