@@ -175,6 +175,7 @@ test "every command refuses a bad teaser, and writes nothing" with scenarios {
     write_file("outside", plain + "\nteaser rect 30 0 5 5\n")
     write_file("twice", plain + "teaser circle 5 5 2\nanswer red\nteaser circle 20 20 2\n")
     write_file("colored", plain + "teaser circle 5 5 2 blue\n")
+    write_file("hidden", door + "teaser rect 21 6 2 2\n")
     command = each("show", "film", "preview")
     expect run_command("{command} large out")
       == failure(1, "line 2: the teaser covers over a tenth of the picture: 91 of 900 pixels")
@@ -183,6 +184,8 @@ test "every command refuses a bad teaser, and writes nothing" with scenarios {
     expect run_command("{command} twice out")
       == failure(1, "line 4: there's already a `teaser` line")
     expect run_command("{command} colored out") == failure(1, "line 2: `circle` takes X Y RADIUS")
+    expect run_command("{command} hidden out")
+      == failure(1, "line 4: protected regions cover all of the teaser")
     expect run_command("preview out out.ppm") == failure(2, "\"out\": no such file or folder")
   })
 }

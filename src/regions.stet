@@ -76,6 +76,11 @@ pub fn Ranking.has_own_pixels(self, region: Region, grid: Grid) -> Bool {
   })
 }
 
+// Returns whether the shape tints any pixel that's in no region.
+pub fn Ranking.reaches_margin(self, shape: Shape, grid: Grid) -> Bool {
+  shape.tints_any(grid, pixel => not @regions.any(region => region.holds(grid, pixel)))
+}
+
 // Each pixel waits for the most telling region that holds it, and no longer.
 pub spec fn Ranking.are_releases(self, grid: Grid, releases: [Stage]) -> Bool {
   releases.size == grid.area() and every pixel in 0..releases.size {

@@ -44,7 +44,7 @@ pub fn parse(text: Str) -> Scene {
   }
 
   var scene: Scene? = none
-  var region_lines = List<Int>()
+  var region_lines = List<Int>(), teaser_line = 0
   for index, line in text.trim_prefix("\u{feff}").lines() {
     invariant if scene is some(started) { started.grid.area() <= max_pixels }
 
@@ -57,9 +57,14 @@ pub fn parse(text: Str) -> Scene {
     }
 
     if words[0] == "protect" { region_lines.push(index + 1) }
+    if words[0] == "teaser" { teaser_line = index + 1 }
   }
 
   whole = scene else fail Mistake { line: 1, message: must_begin }
+  if whole.teaser is some(spot) and not whole.ranking.reaches_margin(spot, whole.grid) {
+    fail Mistake { line: teaser_line, message: "protected regions cover all of the teaser" }
+  }
+
   for at, each in whole.ranking.regions {
     if not whole.ranking.has_own_pixels(each, whole.grid) {
       message = "more telling regions cover all of `{each.name}`"

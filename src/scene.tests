@@ -168,6 +168,17 @@ test "a teaser may cover from one pixel to a tenth of the picture, counting only
     == "2: the teaser covers over a tenth of the picture: 1 of 9 pixels"
 }
 
+test "a teaser needs a pixel that isn't protected, whichever line comes first" {
+  (teaser, left) = ("teaser rect 0 0 10 2\n", "protect 1 left rect 0 0 5 5\n")
+  right = "protect 2 right rect 5 0 5 5\n"
+  message = "protected regions cover all of the teaser"
+  expect mistake_in(header + teaser + left + right) == "2: {message}"
+  expect mistake_in(header + left + right + teaser) == "4: {message}"
+  expect mistake_in(header + left + "protect 2 right rect 6 0 5 5\n" + teaser) == "no mistake"
+  expect mistake_in(header + "protect 3 speck rect 1 1 1 1\n" + left + right + teaser)
+    == "5: {message}"
+}
+
 const vocabulary: List<Text> =
   "answer protect teaser rect circle ellipse polygon line red 0 0.001 7 -1e6 1e6".split(' ')
     .map(word => "{word}")
