@@ -1,6 +1,6 @@
 #!/bin/sh
 # Films the largest pictures, each with a narrow margin, and shows the largest frame. It takes about
-# six minutes and 4 GB.
+# seven minutes and 4 GB.
 #
 #     stet build && slow/largest.sh tmp/main
 set -eu
@@ -29,6 +29,13 @@ printf 'picture 6000 5250 red\nprotect 1 subject rect 300 300 5400 4650\nanswer 
 "$program" show "$folder/scene" "$folder/round" --seconds 2 --fps 1 --hold 1
 [ "$(wc -c < "$folder/round/frame-0002.ppm")" -eq 108000017 ]
 cmp "$folder/round/frame-0002.ppm" "$folder/round/frame-0003.ppm"
+rm -r "$folder/round"
+
+# The largest teaser, which overlaps the subject. Its first 300 rows are all in the margin.
+printf 'picture 6000 5250 red\nprotect 1 subject rect 300 300 5400 4650\n' > "$folder/scene"
+echo 'teaser rect 0 0 6000 525' >> "$folder/scene"
+"$program" show "$folder/scene" "$folder/round" --seconds 2 --fps 1 --hold 0
+cmp -n $((3 * 6000 * 300)) "$folder/round/frame-0000.ppm" "$folder/round/frame-0002.ppm"
 rm -r "$folder/round"
 
 # A hold that takes the count past 9,999 gives every name a fifth digit.

@@ -311,3 +311,29 @@ test "however narrow a margin is, it has its turn if it's a tenth of the picture
     """)
   check_turns(drawn, 2 + spare_frames, seed)
 }
+
+// The teaser is a strip along the top, which is a tenth of the picture at most. It may be any part
+// of the margin, and may run on into either region.
+test "with any teaser, each has its turn, and only the sponge's wiping makes a release cost points" (
+  margin: Gap,
+  across: SmallSide,
+  down: FewRanks,
+  spare_frames: Span,
+  seed: Int,
+) {
+  set_time_limit(120s)
+  drawn = scene.parse("""
+    picture 30 30 red
+    teaser rect 0 0 {across} {down}
+    protect 2 subject rect 0 {margin + 1} 30 30
+    protect 1 eye rect 20 1 4 4
+    """)
+  check_turns(drawn, 2 + spare_frames, seed)
+
+  var film = film_of(drawn, 2 + spare_frames, seed)
+  opening = copy film.wall.grout
+  for release in copy film.schedule.starts[1..] {
+    while film.frame + 1 < release { film.advance() }
+    expect film.schedule.costly_releases().has(release) == (film.wall.grout != opening)
+  }
+}

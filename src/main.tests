@@ -692,6 +692,40 @@ test "so they do with three ranks that overlap, listed out of order" with scenar
   with_tool(() => check_files(patches, 4, each(1, 7), 1000, 1))
 }
 
+test "any teaser shows just what isn't protected, at the full prize, or is refused" (
+  spot: Patch,
+  patch: Patch,
+  fps: Few,
+  prize: Prize,
+  seed: u32,
+) with scenarios {
+  set_time_limit(120s)
+  with_tool(() => {
+    text = "picture {width} {height} blue\nteaser {spot.shape()}\nprotect 1 it {patch.shape()}\n"
+    write_file("blue", text)
+    write_file("red", text + "{patch.shape()} red\n")
+    options = "--seconds 3 --fps {fps} --points {prize} --seed {seed}"
+    result = run_command("film blue a {options}")
+    pixels = List.filled_by(width * height, pixel => pixel)
+    opening = pixels.filter(pixel => spot.holds(pixel) and not patch.holds(pixel))
+    if opening.is_empty() or 10 * pixels.count(pixel => spot.holds(pixel)) > pixels.size {
+      expect result.exit_code == 1 and result.stderr.starts_with("wipe: line 2: ")
+      return
+    }
+
+    (first, last) = (read_frame("a", 0), read_frame("a", 3 * fps))
+    blue: List<u8> = [0, 0, 255]
+    expect pixels.filter(pixel => first[pixel] == blue) == opening
+    expect last.all(color => color == blue)
+    _ = end_of_points(read_file("a/points.csv") else panic("the film is finished"), prize, fps)
+
+    expect run_command("film red b {options}") == result
+    for frame in 0..printed_release(result.stdout, "it", 1, fps) {
+      expect read_frame("a", frame) == read_frame("b", frame)
+    }
+  })
+}
+
 // The points in the last row that begins by this frame.
 fn listed_points(csv: Str, frame: Int) -> Text {
   rows = csv.lines()[1..].map(row => row.split(',').list())

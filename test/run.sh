@@ -79,6 +79,15 @@ END
 "$PROGRAM" film answered.scene answered --seconds 4 --fps 1 | cmp face.summary -
 diff -r face answered
 
+# A teaser changes frame 0, but not the totals or the last frame.
+{ cat "$examples/lighthouse.scene"; echo 'teaser circle 70 62 45'; } > teased.scene
+check_film teased.scene teased
+[ "$(tail -n 1 teased.summary)" = "$(tail -n 1 lighthouse.summary)" ]
+if cmp -s lighthouse/frame-0000.ppm teased/frame-0000.ppm; then
+  echo 'the teaser never showed'
+  exit 1
+fi
+
 cat > gap.scene <<END
 picture 320 240 white
 rect 156 100 8 40 red
@@ -110,8 +119,8 @@ for size in '16964 1' '1 65494'; do
   rm -r large
 done
 
-# The largest picture. slow/largest.sh films it.
-echo 'picture 6000 6000 red' > largest.scene
+# The largest picture, with the largest teaser. slow/largest.sh films it.
+printf 'picture 6000 6000 red\nteaser rect 0 0 6000 600\n' > largest.scene
 "$PROGRAM" preview largest.scene largest.ppm
 [ "$(wc -c < largest.ppm)" -eq 108000017 ]
 rm largest.ppm
