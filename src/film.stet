@@ -45,6 +45,8 @@ pub type Film {
   claim if @played > 0 {
     identical(@pose, @plan.stages[@wall.stage][@played - 1].pose)
   }
+  claim @plan.starts[0].carried == 0 and @plan.starts[0].spread == @wall.spread
+  claim if @frame == 0 { @wall.on_picture() == @opening_grout() }
   // Releases only cost points once a stage has had something to wipe.
   claim every stage in 0..@schedule.first_wiping { @plan.stages[stage].is_empty() }
   claim @schedule.first_wiping == @ranking.last_stage()
@@ -65,6 +67,9 @@ pub type Film {
     every end in @plan.ends { clues.is_half_bare(@ranking.margin(@wall.grid), end.grout) }
   }
 
+// The units that are on the picture in frame 0, which leaves out those of a teaser's spot.
+pub spec fn Film.opening_grout(self) -> Int { @plan.starts[0].on_picture() }
+
 // Each stage needs a frame of its own.
 pub data TooShort { least_frames: Int }
 
@@ -76,6 +81,9 @@ pub fn Film.new(
   last_frame: Frame,
   seed: Int,
 ) -> Film {
+  // Frame 0 earns the prize, so it must have some grout.
+  proved require if teaser is some(spot) { spot.tinted(grid).size < grid.area() }
+
   claim terminates
   claim fails == (last_frame <= ranking.last_stage())
   claim if succeeds {
@@ -166,7 +174,7 @@ pub fn Film.advance(edit self) {
   require not @is_over()
   claim @frame == old @frame + 1 and @wall.spread == old @wall.spread
   claim @wall.grid == old @wall.grid and @schedule == old @schedule
-  claim identical(@ranking, old @ranking)
+  claim identical(@ranking, old @ranking) and @opening_grout() == (old self).opening_grout()
   claim @was_clean == old @was_clean + [@wall.is_clean()]
   claim @clean_frame <= old @clean_frame  // Points that have ended never come back.
 
@@ -240,8 +248,9 @@ pub proof fn a_frame_earns_what_the_steps_say(
   claim earlier.points(rate, prize) == schedule.earned(film.steps(rate, prize), earlier.frame)
 }
 
-// If the picture is untouched in the frame before a release, only time has cost any points by that
-// release. Time takes all of the prize, or half of it if there's a later release to take the rest.
+// If the sponge has wiped nothing by the frame before a release, only time has cost any points by
+// that release. Time takes all of the prize, or half of it if there's a later release to take the
+// rest.
 pub proof fn a_release_is_free_until_something_is_wiped(
   film: Film,
   earlier: Film,
@@ -256,7 +265,7 @@ pub proof fn a_release_is_free_until_something_is_wiped(
 
   require released < all.size, release == film.release_of(all[released])
   require film.ranking.own_pixels(all[released], earlier.wall.grid).size > 0  // as in any scene
-  require film.has_played(earlier), earlier.wall.on_picture() == earlier.wall.spread
+  require film.has_played(earlier), earlier.wall.on_picture() == earlier.opening_grout()
 
   claim every step in film.steps(rate, prize) {
     if step.frame <= release and step.points > 0 {
@@ -274,7 +283,7 @@ proof fn wiping_begins_at_the_release(film: Film, released: Size) {
 
   require released < all.size, film.frame + 1 == film.release_of(all[released])
   require film.ranking.own_pixels(all[released], film.wall.grid).size > 0
-  require film.wall.on_picture() == film.wall.spread
+  require film.wall.on_picture() == film.opening_grout()
 
   claim film.schedule.first_wiping == film.ranking.stage_of(all[released].rank)
 

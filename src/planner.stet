@@ -32,7 +32,9 @@ pub type Plan {
   claim @ends.last() is some(end) and end.is_clean() and end.carried == 0
   claim every moves in @stages { motion.are_natural(moves, @sponge, @starts[0].grid) }
   // The hand only moves to some effect.
-  claim every stage, end in @ends { end.rinsed > 0 or are_idle(@stages, stage + 1) }
+  claim every stage, end in @ends {
+    end.rinsed > @starts[0].rinsed or are_idle(@stages, stage + 1)
+  }
 
 // The first `count` stages have no moves.
 spec fn are_idle(stages: [List<Move>], count: Int) -> Bool {
@@ -90,6 +92,8 @@ pub fn plan(take wall: Wall, sponge: Sponge, clues: [Clue], last_stage: Stage, s
       rehearsal.wall == ends[stage - 1] and starts[0] == fresh
     }
 
+    invariant rehearsal.wall.rinsed >= fresh.rinsed
+    invariant every done, end in ends { end.rinsed > fresh.rinsed or are_idle(stages, done + 1) }
     invariant if stage > last_stage { rehearsal.wall.is_clean() and rehearsal.wall.carried == 0 }
 
     rehearsal.wall.begin_stage(stage)
@@ -138,7 +142,7 @@ fn Rehearsal.finish_stage(edit self, terrain: Terrain, clues: [Clue]) {
   claim terminates
   claim @wall.carried == 0 and have_had_turns(clues, @wall.stage, @wall)
   claim @wall.rinsed >= old @wall.rinsed
-  claim @moves.size == old @moves.size or @wall.rinsed > 0
+  claim @moves.size == old @moves.size or @wall.rinsed > old @wall.rinsed
   claim if terrain.has_no_fringe(@wall.grid) {
     every pixel in 0..@wall.grid.area() { survey.is_done(@wall, pixel) }
   }

@@ -29,6 +29,11 @@ pub data Scene {
 
 pub fn Scene.picture(self) -> Image { shapes.paint(@grid, @background, @layers) }
 
+pub spec fn Scene.has_a_small_teaser_or_none(self) -> Bool {
+  spot = @teaser else return true
+  10 * spot.tinted(@grid).size <= @grid.area()
+}
+
 // Lines are counted from 1.
 pub data Mistake { line: Int, message: Text }
 
@@ -43,10 +48,13 @@ pub fn parse(text: Str) -> Scene {
     every each in result.ranking.regions { result.ranking.own_pixels(each, result.grid).size > 0 }
   }
 
+  claim if succeeds { result.has_a_small_teaser_or_none() }
+
   var scene: Scene? = none
   var region_lines = List<Int>(), teaser_line = 0
   for index, line in text.trim_prefix("\u{feff}").lines() {
     invariant if scene is some(started) { started.grid.area() <= max_pixels }
+    invariant if scene is some(started) { started.has_a_small_teaser_or_none() }
 
     words = line.words().list()
     if words.is_empty() or words[0].starts_with("#") { continue }

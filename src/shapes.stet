@@ -66,7 +66,13 @@ pub fn Shape.tints(self, grid: Grid, pixel: Size) -> Bool {
   @coverage(pixel % grid.width, pixel / grid.width) > 0
 }
 
+pub spec fn Shape.tinted(self, grid: Grid) -> List<Int> {
+  range_list(0, grid.area()).filter(pixel => pixel >= 0 and @tints(grid, pixel))
+}
+
 pub fn Shape.count_tinted(self, grid: Grid) -> Size {
+  claim result == @tinted(grid).size
+
   var count = 0
   for pixel in 0..grid.area() {
     if @tints(grid, pixel) { count += 1 }

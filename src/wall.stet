@@ -94,6 +94,12 @@ pub fn Wall.exchange(edit self, pixel: Size, wanted: u8) {
 
 // Rinses the wanted pixels bare, without the sponge. A protected one is left alone here too.
 pub fn Wall.rinse_spot(edit self, is_wanted: fn(Size) -> Bool) {
+  claim @stage == old @stage and @carried == old @carried
+  claim every pixel in 0..@grout.size {
+    @grout[pixel]
+      == if is_wanted(pixel) and not @is_protected(pixel) { 0 } else { old @grout[pixel] }
+  }
+
   for pixel in 0..@grout.size {
     if @stage < @releases[pixel] or not is_wanted(pixel) { continue }
     @rinsed += @grout[pixel]
