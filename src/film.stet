@@ -42,6 +42,9 @@ pub type Film {
     @plan.sponge,
     @plan.stages[@wall.stage][..@played],
   )
+  claim if @frame == 0 {
+    identical(@pose, motion.resting_pose(@plan.sponge, @wall.grid))
+  }
   claim if @played > 0 {
     identical(@pose, @plan.stages[@wall.stage][@played - 1].pose)
   }
@@ -70,6 +73,24 @@ pub type Film {
 // The units that are on the picture in frame 0, which leaves out those of a teaser's spot.
 pub spec fn Film.opening_grout(self) -> Int { @plan.starts[0].on_picture() }
 
+// What a teaser shows is the pixels of its spot that are in no region.
+pub spec fn Film.teases(self, teaser: Shape?, pixel: Size) -> Bool {
+  teaser is some(spot)
+    and spot.tints(@wall.grid, pixel)
+    and @ranking.is_in_margin(@wall.grid, pixel)
+}
+
+// Those are bare, all others have their usual grout, and the rest of it counts as rinsed away.
+pub spec fn Film.opens_on(self, teaser: Shape?) -> Bool {
+  coat = render.troweled_coat(@wall.grid, Sponge.for_picture(@wall.grid))
+  @frame == 0
+    and @wall.spread == coat.sum()
+    and @wall.carried == 0
+    and every pixel in 0..@wall.grid.area() {
+      @wall.grout[pixel] == if @teases(teaser, pixel) { 0 } else { coat[pixel] }
+    }
+}
+
 // Each stage needs a frame of its own.
 pub data TooShort { least_frames: Int }
 
@@ -93,6 +114,8 @@ pub fn Film.new(
   claim if succeeds {
     result.frame == 0 and result.schedule.last_frame == last_frame
   }
+
+  claim if succeeds { result.opens_on(teaser) }
 
   if last_frame <= ranking.last_stage() { fail TooShort { least_frames: ranking.last_stage() + 1 } }
   sponge = Sponge.for_picture(grid)
@@ -332,4 +355,29 @@ pub proof fn what_is_hidden_changes_nothing(film: Film, picture: Image, repainte
   }
 
   claim film.image(picture) == film.image(repainted)
+}
+
+// The teaser looks just as it does in the clean picture, and a guess still earns the whole prize.
+pub proof fn the_round_opens_on_its_teaser(
+  film: Film,
+  teaser: Shape?,
+  picture: Image,
+  rate: FrameRate,
+  prize: Prize,
+) {
+  require film.opens_on(teaser), picture.grid == film.wall.grid
+
+  claim film.points(rate, prize) == prize
+  claim every pixel in 0..picture.pixels.size {
+    if film.teases(teaser, pixel) { film.image(picture).pixels[pixel] == picture.pixels[pixel] }
+  } by {
+    if film.teases(teaser, pixel) {
+      render.a_resting_sponge_hides_nothing(
+        picture.pixels[pixel],
+        film.wall,
+        film.plan.sponge,
+        pixel,
+      )
+    }
+  }
 }

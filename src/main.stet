@@ -92,6 +92,11 @@ fn save_film(scene_file: Path, folder: Path, round: Round, hold: Hold?) {
       and identical(shown.ranking, drawn.ranking)
   }
 
+  // The first of them shows that scene's teaser.
+  claim before save_frame(_, shown, _, _) {
+    shown.frame > 0 or (last read_scene returned drawn and shown.opens_on(drawn.teaser))
+  }
+
   // It has a board just if one was asked for, with the round's points and the scene's answer.
   claim before save_frame(_, _, _, showing) {
     last read_scene returned drawn and is_as_asked(showing, drawn, round, hold)

@@ -78,6 +78,10 @@ pub fn Ranking.has_own_pixels(self, region: Region, grid: Grid) -> Bool {
 
 // Returns whether the shape tints any pixel that's in no region.
 pub fn Ranking.reaches_margin(self, shape: Shape, grid: Grid) -> Bool {
+  claim if result {
+    any pixel in 0..grid.area() { shape.tints(grid, pixel) and @is_in_margin(grid, pixel) }
+  }
+
   shape.tints_any(grid, pixel => not @regions.any(region => region.holds(grid, pixel)))
 }
 

@@ -91,6 +91,25 @@ fn with_sponge(below: Rgb, wall: Wall, sponge: Sponge, pose: Pose?, pixel: Size)
   shaded.under(foam_color(spot, scaled, inside, wall.sponge_fill()), cover)
 }
 
+// Neither the sponge nor its shadow falls on a pixel while it waits for the round.
+pub proof fn a_resting_sponge_hides_nothing(painted: Rgb, wall: Wall, sponge: Sponge, pixel: Size) {
+  spec pose = motion.resting_pose(sponge, wall.grid)
+
+  require pixel < wall.grid.area(), wall.grout[pixel] == 0
+
+  claim shown_color(painted, wall, sponge, pose, pixel) == painted
+
+  spec point = shapes.center_of(pixel % wall.grid.width, pixel / wall.grid.width)
+  prove pixel / wall.grid.width <= wall.grid.height - 1
+  prove point.y - pose.at.y <= -2.0 * sponge.radius - 0.25
+  prove (point.y - pose.at.y) / sponge.radius <= -2.0
+  spec offset = (point - pose.at) / sponge.radius
+  prove offset.y <= -2.0
+  prove -1e6 <= point.x - pose.at.x <= 1e6
+  prove -1e6 <= offset.x <= 1e6
+  prove offset.max_abs_component() >= 2.0
+}
+
 // `spot` turns with the sponge, and `offset` doesn't. Grout soaks in from the rim as it fills.
 fn foam_color(spot: Point, offset: Point, inside: F64, fill: F64) -> Rgb {
   soil = 2.2 * fill - 1.3 * inside - 0.9 * noise(spot * 3.7 + 20.0)

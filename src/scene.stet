@@ -48,7 +48,13 @@ pub fn parse(text: Str) -> Scene {
     every each in result.ranking.regions { result.ranking.own_pixels(each, result.grid).size > 0 }
   }
 
+  // A teaser is at most a tenth of the picture, and has something to show.
   claim if succeeds { result.has_a_small_teaser_or_none() }
+  claim if succeeds and result.teaser is some(spot) {
+    any pixel in 0..result.grid.area() {
+      spot.tints(result.grid, pixel) and result.ranking.is_in_margin(result.grid, pixel)
+    }
+  }
 
   var scene: Scene? = none
   var region_lines = List<Int>(), teaser_line = 0
