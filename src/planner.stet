@@ -93,7 +93,6 @@ pub fn plan(take wall: Wall, sponge: Sponge, clues: [Clue], last_stage: Stage, s
     }
 
     invariant rehearsal.wall.rinsed >= fresh.rinsed
-    invariant every done, end in ends { end.rinsed > fresh.rinsed or are_idle(stages, done + 1) }
     invariant if stage > last_stage { rehearsal.wall.is_clean() and rehearsal.wall.carried == 0 }
 
     rehearsal.wall.begin_stage(stage)

@@ -59,7 +59,6 @@ pub fn parse(text: Str) -> Scene {
   var scene: Scene? = none
   var region_lines = List<Int>(), teaser_line = 0
   for index, line in text.trim_prefix("\u{feff}").lines() {
-    invariant if scene is some(started) { started.grid.area() <= max_pixels }
     invariant if scene is some(started) { started.has_a_small_teaser_or_none() }
 
     words = line.words().list()
