@@ -62,6 +62,7 @@ and 3 if something couldn't be written.
     polygon 100 110 160 60 220 110 firebrick
     protect 2 walls rect 110 110 100 80
     protect 1 roof rect 100 60 120 50
+    teaser circle 50 180 25
 
 | Shape | Its numbers, in pixels from the top left |
 |-|-|
@@ -89,8 +90,17 @@ that's still protected, that one stays wholly hidden. A region with no own pixel
 the scene. Regions of one rank may cover each other.
 
 The margin is the pixels that are in no region. If it's at least a tenth of the picture, it has its
-turn in the same way, before any region. If it's less, the first release may come before anything
-has been wiped, and then that release costs the guessers no points.
+turn in the same way, before any region. If it's less, the first release may come before the sponge
+has wiped anything, and then that release costs the guessers no points.
+
+`teaser SHAPE` is optional, and may come once, anywhere after `picture`. It paints nothing. Its spot
+is every pixel that the shape would tint, and is already wiped in frame 0 of `show` and `film`, so
+there's a glimpse of the picture while you introduce the round. It costs no points, its grout counts
+as rinsed away, and a loaded sponge may smear it later. `preview` only checks it.
+
+Any part of the spot that's in a protected region stays hidden until that region's release, which
+shows the region's outline there. A spot is a mistake in the scene if it has no pixels, if it has
+more than a tenth of the picture's, or if all of it is protected.
 
 ## How sure it is
 
@@ -105,7 +115,11 @@ The proofs hold for every scene, size and seed.
   every region has some.
 - In the frame before each release, at least half of the margin has no grout, if the margin is a
   tenth of the picture or more.
-- No scene with more than 36,000,000 pixels is accepted.
+- No scene with more than 36,000,000 pixels is accepted. Nor is one whose teaser has more than a
+  tenth of them, or none that's unprotected.
+- In frame 0, the pixels of a teaser's spot that are in no region have no grout, and look just as
+  they do in the clean picture. All others have their usual grout, the units spread are the same as
+  with no teaser, and the sponge is empty.
 - The whole units of grout on the picture, in the sponge and rinsed away always add up to what was
   spread, and the sponge never holds more than its capacity.
 - By the last frame all of it has been rinsed away, and that frame is the clean picture.
@@ -114,9 +128,9 @@ The proofs hold for every scene, size and seed.
   carried from one to the next. It's only rinsed at least 1.9 radii outside the frame.
 - The points start at the prize and never rise. A frame earns at least 1 if it has any grout, and
   otherwise nothing.
-- If the picture is untouched in the frame before a release, then up to and at that release the
-  points only fall on whole seconds, and by no more than time's share. They still end at the
-  release if its own frame is clean.
+- If the frame before a release still has all the grout of frame 0, teaser or no teaser, then up to
+  and at that release the points only fall on whole seconds, and by no more than time's share. They
+  still end at the release if its own frame is clean.
 - `film` saves each frame once and in order, as a PPM of that frame's image. Only then does it save
   points.csv, whose rows are that film's points, and print a line with each region's release frame.
   Times are rounded down, so nothing shows before the time that's written for it.
@@ -157,12 +171,14 @@ The proofs hold for every scene, size and seed.
   gradually. It can't be seen while it's rinsed, or in the frame before a release.
 - Thin regions around more telling ones don't make a round much more work for the hand.
 - How time is shared among the stages, how fast the points fall, and what the other releases cost.
-- Reading scenes, painting shapes without cracks, and that a region holds just the pixels that its
-  shape would tint.
+- Reading scenes, painting shapes without cracks, and that a region or a teaser's spot holds just
+  the pixels that its shape would tint. A teaser is only refused for the reasons given above.
+- A scene with no teaser gives the same files and printed lines as before there were teasers. The
+  test has the examples' checksums.
 - How the board looks: the digits' size and color, the bar and its marks, and that any prize or
   answer fits and is centered. Tests read the text back from the pixels, and tell every character
   from the rest.
-- A release is marked just if something was wiped before it. The regions' names change nothing
-  outside the picture.
+- A release is marked just if the sponge wiped something before it. The regions' names change
+  nothing outside the picture.
 - The files' names, the rest of what's printed, and the exit codes. Random rounds are also judged
   from their files and printed times alone.
