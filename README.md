@@ -23,8 +23,9 @@ times, which are for the host's eyes:
     grout: 31942871 units spread = 0 on the picture + 0 in the sponge + 31942871 rinsed away
 
 The board has each frame's points, over a bar that fills as the round goes on. The bar has a mark at
-each release that costs points, and the digits are red for the three seconds before one. From the
-first frame that earns nothing, the board has only the answer, or 0 if the scene has none.
+each release but a free first one, and the digits are red for the three seconds before a mark. The
+points fall there, unless the prize is too small to share among the marks. From the first frame that
+earns nothing, the board has only the answer, or 0 if the scene has none.
 
 A frame is as wide as the picture and at least 320, and the board adds an eighth of that below. Both
 sides are rounded up to even. A frame may have 36,000,000 pixels, and 65,535 on a side.
@@ -115,27 +116,28 @@ The proofs hold for every scene, size and seed.
   every region has some.
 - In the frame before each release, at least half of the margin has no grout, if the margin is a
   tenth of the picture or more.
-- No scene with more than 36,000,000 pixels is accepted. Nor is one whose teaser has more than a
-  tenth of them, or none that's unprotected.
-- In frame 0, the pixels of a teaser's spot that are in no region have no grout, and look just as
-  they do in the clean picture. All others have their usual grout, the units spread are the same as
-  with no teaser, and the sponge is empty.
+- No picture with more than 36,000,000 pixels is accepted. Nor is a teaser that covers more than a
+  tenth of its picture, or that has no unprotected pixel to show.
+- In frame 0, the unprotected part of a teaser's spot looks just as it does in the clean picture,
+  and a guess earns the full prize. All other pixels have their usual grout, the units spread are
+  the same as with no teaser, and the sponge is empty.
 - The whole units of grout on the picture, in the sponge and rinsed away always add up to what was
   spread, and the sponge never holds more than its capacity.
 - By the last frame all of it has been rinsed away, and that frame is the clean picture.
-- Planning can't loop for ever, and the film goes just as it was planned.
+- The film goes just as it was planned. Planning can't loop for ever, but that rests on two checks
+  that are made on every run. See below.
 - The sponge is only pressed on arcs that are within a wrist's reach, turn and length, and is
   carried from one to the next. It's only rinsed at least 1.9 radii outside the frame.
 - The points start at the prize and never rise. A frame earns at least 1 if it has any grout, and
   otherwise nothing.
-- If the frame before a release still has all the grout of frame 0, teaser or no teaser, then up to
-  and at that release the points only fall on whole seconds, and by no more than time's share. They
-  still end at the release if its own frame is clean.
-- `film` saves each frame once and in order, as a PPM of that frame's image. Only then does it save
-  points.csv, whose rows are that film's points, and print a line with each region's release frame.
-  Times are rounded down, so nothing shows before the time that's written for it.
-- So does `show`, which also saves the last frame again for each frame of the hold, before
-  points.csv. If there's an answer, it prints the first frame whose board has it.
+- A release is free if the sponge has wiped nothing before it, teaser or no teaser. Up to and at
+  that release, the points only fall on whole seconds, and by no more than time alone takes. They
+  still drop to 0 if the release's own frame is clean.
+- `film` and `show` save each frame once and in order, as a PPM. Only then do they save that round's
+  points.csv, and print each region's release frame. Times are rounded down, so nothing shows before
+  the time that's written for it.
+- `show` also repeats the last frame for the hold, before it saves points.csv. If there's an answer,
+  it prints the first frame whose board has it.
 - A frame of `show` has the size given above, and is refused just if that's over a limit. The
   picture's part is `film`'s frame, pixel for pixel. Beside it is plain background, and below it is
   the board, which is drawn without the picture's colors.
@@ -149,6 +151,11 @@ The proofs hold for every scene, size and seed.
 **Where the proofs stop**
 - They begin at the scene as it was read, and take as given which pixels a shape covers and how the
   clean picture is painted.
+- They hide a region's colors, but not its outline. The grout can take its exact shape, and does so
+  from frame 0 wherever a teaser overlaps it.
+- They don't compare the points with and without a teaser. It can bring a release forward, so a
+  later guess may earn less than it would have.
+- They don't say that the points fall at every mark. With a very small prize, they may not.
 - They speak of an arc's radius and angles, and can't follow sines and cosines. That the sponge's
   path is that arc, traveled once, is only tested, at sizes up to the largest.
 - They allow any number of strokes, at any speed, and a stroke so short that it's a dab.
@@ -171,8 +178,8 @@ The proofs hold for every scene, size and seed.
   gradually. It can't be seen while it's rinsed, or in the frame before a release.
 - Thin regions around more telling ones don't make a round much more work for the hand.
 - How time is shared among the stages, how fast the points fall, and what the other releases cost.
-- Reading scenes, painting shapes without cracks, and that a region or a teaser's spot holds just
-  the pixels that its shape would tint. A teaser is only refused for the reasons given above.
+- Reading scenes, painting each shape without cracks, and that a region or a teaser's spot holds
+  just the pixels that its shape would tint. A teaser is only refused for the reasons given above.
 - A scene with no teaser gives the same files and printed lines as before there were teasers. The
   test has the examples' checksums.
 - How the board looks: the digits' size and color, the bar and its marks, and that any prize or
