@@ -1,4 +1,5 @@
 // These tests run the real main on a simulated machine.
+import sim
 import server/scenarios {
   CommandResult, check_concurrent, main_host, read_file, read_file_bytes, run_command, write_file,
 }
@@ -95,6 +96,35 @@ test "film leaves a folder that's in use alone" with scenarios {
 test "two films are never mixed in one folder" with scenarios {
   with_tool(() => {
     check_concurrent("film flag out --seconds 1 --fps 1", "film door out --seconds 2 --fps 1")
+  })
+}
+
+// The name and the bytes of each file in a folder, which may be missing.
+fn files_in(folder: Path) -> List<(Text, List<u8>)> {
+  main_host().run_function(() => {
+    names = io.list_names(folder) catch io.Error { reason: :missing, .. } { [] }
+    names.map(name => (copy name, io.read("{folder}/{name}")))
+  })
+}
+
+test "a show doesn't write into a round that takes its folder's name" with scenarios {
+  with_tool(() => {
+    expect run_command("show flag other --seconds 1 --fps 1 --hold 0").exit_code == 0
+    finished = files_in("other")
+    operation = each(1..=60)
+    _ = sim.pause_at_file_operation(
+      operation,
+      1m,
+      () => run_command("show door round --seconds 2 --fps 1 --hold 0"),
+      _ => main_host().run_function(() => {
+        if io.exists("round/frame-0000.ppm") {
+          io.rename("round", "old")
+          io.rename("other", "round")
+        }
+      }),
+    )
+
+    expect files_in("other") == finished or files_in("round") == finished
   })
 }
 
