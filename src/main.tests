@@ -1,4 +1,5 @@
 // These tests run the real main on a simulated machine.
+import file_details
 import sim
 import server/scenarios {
   CommandResult, check_concurrent, main_host, read_file, read_file_bytes, run_command, write_file,
@@ -100,10 +101,11 @@ test "two films are never mixed in one folder" with scenarios {
 }
 
 // The name and the bytes of each file in a folder, which may be missing.
-fn files_in(folder: Path) -> List<(Text, List<u8>)> {
+fn files_in(folder: Str) -> List<(Text, List<u8>)> {
   main_host().run_function(() => {
-    names = io.list_names(folder) catch io.Error { reason: :missing, .. } { [] }
-    names.map(name => (copy name, io.read("{folder}/{name}")))
+    here = io.Folder.open_to_read(".")
+    names = here.list_names(folder) catch io.Error { reason: :missing, .. } { [] }
+    names.map(name => (copy name, here.read("{folder}/{name}")))
   })
 }
 
@@ -125,6 +127,97 @@ test "a show doesn't write into a round that takes its folder's name" with scena
     )
 
     expect files_in("other") == finished or files_in("round") == finished
+  })
+}
+
+// What a host might do during a run into `link`, which leads to quiz/round. A finished round is in
+// spare/round.
+table Upset      | moves_ours_to: Text? | moves_theirs_to: Text {
+  move           | "old"                | "spare/round"
+  replace        | "old"                | "quiz/round"
+  replace_parent | "old/round"          | "quiz/round"
+  repoint        | "quiz/round"         | "spare/round"
+  delete         | none                 | "spare/round"
+  overwrite      | none                 | "quiz/round"
+  move_files_in  | none                 | "quiz/round"
+}
+
+fn Upset.happen(self) {
+  match self {
+    :move => io.rename("quiz/round", "old")
+    :replace => {
+      io.rename("quiz/round", "old")
+      io.rename("spare/round", "quiz/round")
+    }
+    :replace_parent => {
+      io.rename("quiz", "old")
+      io.rename("spare", "quiz")
+    }
+    :repoint => {
+      io.remove("link")
+      file_details.make_symlink("spare/round", "link")
+    }
+    :delete => io.remove_tree("quiz/round")
+    :overwrite => {
+      io.remove_tree("quiz/round")
+      io.rename("spare/round", "quiz/round")
+    }
+    :move_files_in => for name in io.list_names("spare/round") {
+      io.rename("spare/round/{name}", "quiz/round/{name}")
+    }
+  }
+}
+
+// Returns false if the run ended before that file operation.
+fn check_upset(command: Str, upset: Upset, operation: Int) -> Bool {
+  main_host().run_function(() => {
+    for folder in ["quiz", "spare", "old", "link", "calm"] { io.remove_tree("./{folder}") }
+    io.make_folders("quiz/round")
+    file_details.make_symlink("quiz/round", "link")
+  })
+
+  calm = run_command("{command} flag calm --seconds 1 --fps 1")
+  expect run_command("film dot spare/round --seconds 2 --fps 1").exit_code == 0
+  theirs = files_in("spare/round")
+  (result, paused) = sim.pause_at_file_operation(
+    operation,
+    1m,
+    () => run_command("{command} flag link --seconds 1 --fps 1"),
+    _ => main_host().run_function(() => {
+      had = io.list_names("quiz/round")
+      upset.happen()
+      had
+    }),
+  )
+
+  had = paused else return false
+  kept = files_in(upset.moves_theirs_to)
+  expect if upset == :move_files_in { theirs.all(file => kept.has(file)) } else { kept == theirs }
+  match result.exit_code {
+    0 => {
+      expect result == calm
+      if upset.moves_ours_to is some(ours) {
+        expect files_in(ours) == files_in("calm")
+      } else {
+        expect had.has("points.csv")
+      }
+    }
+    2 => expect had.is_empty() and result == failure(2, "the folder isn't empty")
+    else => expect result.exit_code == 3 and result.stdout == ""
+  }
+
+  true
+}
+
+test "whatever happens to its folder, a run finishes there or fails, and harms no round"
+    with scenarios {
+  set_time_limit(120s)
+  (command, upset) = (each("film", "show --hold 1"), each(Upset.all))
+  with_tool(() => {
+    write_file("dot", "picture 1 1 green\n")
+    var operation = 1
+    while check_upset(command, upset, operation) { operation += 1 }
+    expect operation > 20
   })
 }
 
