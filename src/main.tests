@@ -221,6 +221,25 @@ test "whatever happens to its folder, a run finishes there or fails, and harms n
   })
 }
 
+test "a folder's path may end in /." with scenarios {
+  with_tool(() => {
+    if each(true, false) { main_host().run_function(() => io.make_folders("out")) }
+    expect run_command("film plain out/. --seconds 1 --fps 1") == CommandResult {
+      stdout: """
+        frame-0000.ppm to frame-0001.ppm, at 1 a second
+        grout: 165949 units spread = 0 on the picture + 0 in the sponge + 165949 rinsed away
+
+        """,
+    }
+
+    saved = files_in("out")
+    expect saved.map(file => copy file.0) == ["frame-0000.ppm", "frame-0001.ppm", "points.csv"]
+    expect run_command("show plain out/. --seconds 1 --fps 1")
+      == failure(2, "the folder isn't empty")
+    expect files_in("out") == saved
+  })
+}
+
 test "film refuses a round that's too short, and options that are out of range" with scenarios {
   with_tool(() => {
     expect run_command("film door out --seconds 1 --fps 1")
