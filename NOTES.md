@@ -1,10 +1,7 @@
 # Notes
 
 ## Open questions about the spec
-- What should a teaser do where it overlaps a protected region? Its ticket has the whole spot wiped
-  in frame 0, but SPEC.md and rule 1 let no protected pixel show that early. Rule 1 wins: those
-  pixels keep their grout, and the rest of the spot shows. A spot that's all protected would show
-  nothing, so it's a mistake in the scene. The owner may prefer to refuse any overlap.
+None.
 
 ## What must always hold
 1. Nobody sees any pixel of a protected region before its release time, even under the sponge.
@@ -22,13 +19,16 @@
 9. The picture's part of each frame of `show` is exactly `film`'s frame, and nothing outside it
    depends on the picture's colors or the regions' names.
 10. A round with a teaser opens with it showing, at the full prize, apart from what rule 1 hides.
-11. A scene with no teaser gives the same files and printed lines as before there were teasers.
+11. A round keeps its files and printed lines from one version to the next, except as a fix requires.
+12. A run never changes another round's files.
 
 ## Other rules
 - The program works out the release times, from the ranks and the length of the round. There's no
   sound.
 - Frame 0 is all grout, apart from any teaser. The round then has a stage for the margin, and one
   for each rank.
+- A teaser may overlap a region, whose pixels keep their grout. It may move the releases, and a small
+  prize keeps its marks. The owner has settled all three.
 - A teaser's limit of a tenth counts all of its spot that's in the picture, protected or not.
 - A teaser's spot has a sharp edge, and the grout along it catches the light as at any wiped place.
 - The spot counts toward the margin's bare half, so the margin's stage may have nothing to wipe.
@@ -64,6 +64,8 @@
   has no grout, even if the sponge is still in view.
 - Once the whole picture is clean it stays so: even a loaded sponge leaves no smear on it.
 - points.csv names no region. It's written last, so a folder without it holds an unfinished film.
+- A run never replaces a file in its folder. If one turns up under a name that it needs, it exits
+  with 3. It doesn't notice if frames that it has saved are taken away.
 - The same scene and options give the same files.
 - A picture's sides are 1 to 65,535 pixels, and it has at most 36,000,000 in all. Coordinates are
   within a million of 0, lengths are at least 0.001, and colors are solid. A comment takes a whole

@@ -35,6 +35,9 @@ sides are rounded up to even. A frame may have 36,000,000 pixels, and 65,535 on 
 
 `film` makes the same round and points.csv with no board or hold. `preview` saves the clean picture.
 
+`show` and `film` only write into the folder that they found empty. If it's moved or renamed, or a
+link to it is repointed, the round is finished in that same folder. If it's deleted, the run fails.
+
 | Option of `show` and `film` | Default | Meaning |
 |-|-|-|
 | `--seconds` | 40 | how long the round lasts, up to a day |
@@ -136,6 +139,8 @@ The proofs hold for every scene, size and seed.
 - `film` and `show` save each frame once and in order, as a PPM. Only then do they save that round's
   points.csv, and print each region's release frame. Times are rounded down, so nothing shows before
   the time that's written for it.
+- They open one folder, lock it and find it empty before they save anything. They save only into
+  that open folder, and only by a call that refuses to replace a file.
 - `show` also repeats the last frame for the hold, before it saves points.csv. If there's an answer,
   it prints the first frame whose board has it.
 - A frame of `show` has the size given above, and is refused just if that's over a limit. The
@@ -187,5 +192,7 @@ The proofs hold for every scene, size and seed.
   from the rest.
 - A release is marked just if the sponge wiped something before it. The regions' names change
   nothing outside the picture.
+- A run whose folder is moved, deleted or replaced at any moment finishes there or fails, and leaves
+  other rounds alone.
 - The files' names, the rest of what's printed, and the exit codes. Random rounds are also judged
   from their files and printed times alone.

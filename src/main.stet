@@ -61,15 +61,26 @@ spec fn is_as_asked(showing: Show?, drawn: Scene, round: Round, hold: Hold?) -> 
 }
 
 // A show has a hold, even of 0, and a film with no board has none.
-fn save_film(scene_file: Path, folder: Path, round: Round, hold: Hold?) {
+fn save_film(scene_file: Path, folder_path: Path, round: Round, hold: Hold?) {
   claim never uses files except [
     files.read,
-    io.make_folders,
-    io.lock,
-    save_frame,
-    save_hold,
-    save_points,
+    io.Folder.open_or_create,
+    io.Folder.lock,
+    io.Folder.save_new,
   ]
+
+  claim never uses io.Folder.save_new except [save_frame, save_hold, save_points]
+
+  // One folder is opened, and every file goes into it, once it's locked and was found empty.
+  claim io.Folder.open_or_create.calls.size <= 1
+  claim before io.Folder.open_or_create(path) { path == folder_path }
+  claim before io.Folder.save_new(to, _, _, _, _) {
+    (any io.Folder.open_or_create returned opened { identical(to, opened) })
+      and (any io.Folder.lock(locked, _, _) returned _ { identical(to, locked) })
+      and any io.Folder.list_names(listed, below) returned names {
+        identical(to, listed) and below == "" and names.is_empty()
+      }
+  }
 
   // The round is planned from the scene's size, regions and teaser, and from none of its colors.
   claim before Film.new(grid, ranking, teaser, last_frame, seed) {
@@ -82,9 +93,8 @@ fn save_film(scene_file: Path, folder: Path, round: Round, hold: Hold?) {
   }
 
   // Every frame is saved once and in order, from the scene that was read.
-  claim before save_frame(to, shown, picture, _) {
-    to == folder
-      and shown.frame == save_frame.calls.size
+  claim before save_frame(_, shown, picture, _) {
+    shown.frame == save_frame.calls.size
       and shown.schedule.last_frame == round.seconds * round.fps
       and last read_scene(file) returned drawn
       and file == scene_file
@@ -103,9 +113,8 @@ fn save_film(scene_file: Path, folder: Path, round: Round, hold: Hold?) {
   }
 
   // The hold repeats the last of them.
-  claim before save_hold(to, whole, picture, held) {
-    to == folder
-      and whole.is_over()
+  claim before save_hold(_, whole, picture, held) {
+    whole.is_over()
       and save_hold never called
       and last save_frame(_, shown, painted, showing) returned _
       and identical(whole, shown)
@@ -116,9 +125,8 @@ fn save_film(scene_file: Path, folder: Path, round: Round, hold: Hold?) {
   claim before save_points { hold is none or save_hold returned _ }
 
   // The points come after them all, and are for those same frames.
-  claim before save_points(to, whole, rate, prize) {
-    to == folder
-      and rate == round.fps
+  claim before save_points(_, whole, rate, prize) {
+    rate == round.fps
       and prize == round.points
       and whole.is_over()
       and save_frame.calls.size == whole.frame + 1
@@ -147,10 +155,12 @@ fn save_film(scene_file: Path, folder: Path, round: Round, hold: Hold?) {
     fail Failure.refused("these ranks need --seconds times --fps to be at least {e.least_frames}")
   }
 
+  // The folder is held open, since its path may come to lead to another round.
+  folder = io.Folder.open_or_create(folder_path)
+
   // Frames that another run left or is writing would be mixed in with these.
-  io.make_folders(folder)
-  _lock = io.lock("{folder}/")
-  if not io.list_names(folder).is_empty() { fail Failure.refused("the folder isn't empty") }
+  _lock = folder.lock()
+  if not folder.list_names().is_empty() { fail Failure.refused("the folder isn't empty") }
 
   picture = drawn.picture()
   loop {
@@ -171,63 +181,57 @@ fn save_film(scene_file: Path, folder: Path, round: Round, hold: Hold?) {
   io.write_stdout(sheets.host_summary(playing, round.fps, showing))
 }
 
-fn frame_path(folder: Path, frame: Frame, last_frame: Frame) -> Path {
-  "{folder}/{sheets.frame_name(frame, last_frame)}"
-}
-
-fn points_path(folder: Path) -> Path { "{folder}/points.csv" }
-
-fn save_frame(folder: Path, shown: Film, picture: Image, showing: Show?) {
-  claim before io.save(path, bytes, _) {
+fn save_frame(folder: io.Folder, shown: Film, picture: Image, showing: Show?) {
+  claim before io.Folder.save_new(_, name, bytes, _, _) {
     if showing is some(framed) {
-      path == frame_path(folder, shown.frame, framed.last_frame(shown))
+      name == sheets.frame_name(shown.frame, framed.last_frame(shown))
         and bytes == framed.image(shown, picture).to_ppm()
     } else {
-      path == frame_path(folder, shown.frame, shown.schedule.last_frame)
+      name == sheets.frame_name(shown.frame, shown.schedule.last_frame)
         and bytes == shown.image(picture).to_ppm()
     }
   }
 
-  claim if succeeds { io.save returned _ }
-  claim never uses files except [io.save]
+  claim if succeeds { io.Folder.save_new returned _ }
 
   (last_frame, seen) = match showing {
     some(framed) => (framed.last_frame(shown), framed.image(shown, picture))
     none => (shown.schedule.last_frame, shown.image(picture))
   }
 
-  io.save(frame_path(folder, shown.frame, last_frame), seen.to_ppm())
+  folder.save_new(sheets.frame_name(shown.frame, last_frame), seen.to_ppm())
 }
 
 // Saves the film's last frame again, under each of the numbers that come after it.
-fn save_hold(folder: Path, whole: Film, picture: Image, showing: Show) {
+fn save_hold(folder: io.Folder, whole: Film, picture: Image, showing: Show) {
   require whole.is_over()
 
-  claim before io.save(path, bytes, _) {
-    path == frame_path(folder, whole.frame + 1 + io.save.calls.size, showing.last_frame(whole))
-      and bytes == showing.image(whole, picture).to_ppm()
+  claim before io.Folder.save_new(_, name, bytes, _, _) {
+    name == sheets.frame_name(
+      whole.frame + 1 + io.Folder.save_new.calls.size,
+      showing.last_frame(whole),
+    ) and bytes == showing.image(whole, picture).to_ppm()
   }
 
   claim if succeeds {
-    io.save.calls.size == showing.hold * showing.rate and io.save never failed
+    io.Folder.save_new.calls.size == showing.hold * showing.rate and io.Folder.save_new never failed
   }
-
-  claim never uses files except [io.save]
 
   ppm = showing.image(whole, picture).to_ppm()
   last_frame = showing.last_frame(whole)
-  for frame in whole.frame..last_frame { io.save(frame_path(folder, frame + 1, last_frame), ppm) }
+  for frame in whole.frame..last_frame {
+    folder.save_new(sheets.frame_name(frame + 1, last_frame), ppm)
+  }
 }
 
-fn save_points(folder: Path, whole: Film, rate: FrameRate, prize: Prize) {
-  claim before io.save(path, bytes, _) {
-    path == points_path(folder) and bytes == sheets.points_csv(whole.steps(rate, prize), rate).bytes
+fn save_points(folder: io.Folder, whole: Film, rate: FrameRate, prize: Prize) {
+  claim before io.Folder.save_new(_, name, bytes, _, _) {
+    name == "points.csv" and bytes == sheets.points_csv(whole.steps(rate, prize), rate).bytes
   }
 
-  claim if succeeds { io.save returned _ }
-  claim never uses files except [io.save]
+  claim if succeeds { io.Folder.save_new returned _ }
 
-  io.save(points_path(folder), sheets.points_csv(whole.steps(rate, prize), rate))
+  folder.save_new("points.csv", sheets.points_csv(whole.steps(rate, prize), rate))
 }
 
 fn preview(scene_file: Path, image_file: Path) {
