@@ -240,6 +240,41 @@ test "a folder's path may end in /." with scenarios {
   })
 }
 
+test "any path works just as it does without a final /." with scenarios {
+  set_time_limit(120s)
+  command = each("film SCENE OUT --seconds 1 --fps 1", "preview SCENE OUT")
+  (from, to) = each(
+    ("flag", "new"),
+    ("flag", "no/new"),
+    ("flag", "empty"),
+    ("flag", "link"),
+    ("flag", "full"),
+    ("flag", "flag"),
+    ("absent", "new"),
+  )
+  (scene_end, out_end) = each(("/.", ""), ("", "/."), ("/./.", "/./."))
+  with_tool(() => {
+    for folder in ["a", "b"] {
+      write_file("{folder}/flag", flag)
+      write_file("{folder}/full/notes", "")
+      main_host().run_function(() => io.make_folders("./{folder}/empty"))
+    }
+
+    main_host().run_function(() => {
+      file_details.make_symlink("empty", "a/link")
+      file_details.make_symlink("empty", "b/link")
+    })
+
+    plainly = run_command(command.replace("SCENE", "a/{from}").replace("OUT", "a/{to}"))
+    dotted =
+      run_command(command.replace("SCENE", "b/{from}{scene_end}").replace("OUT", "b/{to}{out_end}"))
+    expect dotted == CommandResult { ..plainly, stderr: plainly.stderr.replace("\"a/", "\"b/") }
+    for name in [to, "{to}/frame-0001.ppm", "{to}/points.csv"] {
+      expect read_file_bytes("b/{name}") == read_file_bytes("a/{name}")
+    }
+  })
+}
+
 test "film refuses a round that's too short, and options that are out of range" with scenarios {
   with_tool(() => {
     expect run_command("film door out --seconds 1 --fps 1")
