@@ -37,6 +37,7 @@ sides are rounded up to even. A frame may have 36,000,000 pixels, and 65,535 on 
 
 `show` and `film` only write into the folder that they found empty. If it's moved or renamed, or a
 link to it is repointed, the round is finished in that same folder. If it's deleted, the run fails.
+A final `/.` on any path is ignored.
 
 | Option of `show` and `film` | Default | Meaning |
 |-|-|-|

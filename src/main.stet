@@ -247,13 +247,22 @@ fn preview(scene_file: Path, image_file: Path) {
   io.save(image_file, picture.to_ppm())
 }
 
+// Leaves off any final `/.`, which the system would refuse after a file's name.
+fn path_of(file: cli.File) -> Path {
+  given = file.setting()
+  var end = given.size
+  while end > 2 and given.bytes[..end].ends_with("/.") { end -= 2 }
+  kept = given.part_at(0, end) else panic("it's cut at a slash or at its end")
+  "{kept}"
+}
+
 fn run(command: Command) {
   match command {
     :show(scene_file, folder, round, ending) => {
-      save_film(scene_file.path(), folder.path(), round, ending.hold)
+      save_film(path_of(scene_file), path_of(folder), round, ending.hold)
     }
-    :film(scene_file, folder, round) => save_film(scene_file.path(), folder.path(), round, none)
-    :preview(scene_file, image_file) => preview(scene_file.path(), image_file.path())
+    :film(scene_file, folder, round) => save_film(path_of(scene_file), path_of(folder), round, none)
+    :preview(scene_file, image_file) => preview(path_of(scene_file), path_of(image_file))
   } catch io.Error(e) {
     fail Failure.write_failed("{e}")
   }
