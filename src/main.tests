@@ -468,6 +468,65 @@ test "a release that comes before any wiping costs nothing, and has no row" with
   })
 }
 
+const teal = "picture 480 360 teal\n"
+
+test "a corner that the sponge could reach doesn't hold up the release" with scenarios {
+  set_time_limit(120s)
+  with_tool(() => {
+    write_file("corner", teal + "protect 1 all polygon 75 0 480 0 480 360 0 360 0 75\n")
+    expect run_command("film corner out --seconds 10 --fps 2") == CommandResult {
+      stdout: """
+        frame-0000.ppm to frame-0020.ppm, at 2 a second
+        all (rank 1) is hidden until 1.000 s, frame 2
+        grout: 31942871 units spread = 0 on the picture + 0 in the sponge + 31942871 rinsed away
+
+        """,
+    }
+
+    expect read_file_bytes("out/frame-0001.ppm") == read_file_bytes("out/frame-0000.ppm")
+    points = read_file("out/points.csv") else panic("the film is finished")
+    rows = List.filled_by(11, second => "{second}.000,{2 * second},{1000 - 100 * second}\n")
+    expect points == "seconds,frame,points\n" + rows.join("")
+  })
+}
+
+test "nor does one that's just under a tenth, and the release has no mark" with scenarios {
+  set_time_limit(120s)
+  with_tool(() => {
+    write_file("under", teal + "protect 1 all polygon 143 0 480 0 480 360 0 360 0 120 143 120\n")
+    expect run_command("show under out --seconds 10 --fps 2 --hold 0") == CommandResult {
+      stdout: """
+        frame-0000.ppm to frame-0020.ppm, 480 by 420, at 2 a second
+        all (rank 1) is hidden until 1.000 s, frame 2
+        grout: 31942871 units spread = 0 on the picture + 0 in the sponge + 31942871 rinsed away
+
+        """,
+    }
+
+    picture = Rect { left: 0, top: 0, width: 480, height: 360 }
+    expect crop(read_image("out/frame-0001.ppm"), picture)
+      == crop(read_image("out/frame-0000.ppm"), picture)
+    expect count_marks(read_board(1, 360)) == 0 and not is_red(read_board(1, 360))
+  })
+}
+
+test "a corner of exactly a tenth keeps its turn" with scenarios {
+  set_time_limit(120s)
+  with_tool(() => {
+    write_file("tenth", teal + "protect 1 all polygon 144 0 480 0 480 360 0 360 0 120 144 120\n")
+    expect run_command("film tenth out --seconds 2 --fps 1") == CommandResult {
+      stdout: """
+        frame-0000.ppm to frame-0002.ppm, at 1 a second
+        all (rank 1) is hidden until 2.000 s, frame 2
+        grout: 31942871 units spread = 0 on the picture + 0 in the sponge + 31942871 rinsed away
+
+        """,
+    }
+
+    expect count_shown("out/frame-0001.ppm", [0, 128, 128]) >= 8640
+  })
+}
+
 test "its share of the prize is lost at the later releases" with scenarios {
   with_tool(() => {
     write_file("face", plain + "protect 2 face rect 0 0 30 30\nprotect 1 eye rect 10 10 4 4\n")
