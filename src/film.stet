@@ -69,6 +69,10 @@ pub type Film {
   claim if 10 * @ranking.margin(@wall.grid).size >= @wall.grid.area() {
     every end in @plan.ends { clues.is_half_bare(@ranking.margin(@wall.grid), end.grout) }
   }
+  // A smaller one waits, so its stage has no moves and only one frame.
+  claim if 10 * @ranking.margin(@wall.grid).size < @wall.grid.area() {
+    @plan.stages[0].is_empty() and @schedule.first_wiping >= 1 and @schedule.starts[1] == 2
+  }
 
 // The units that are on the picture in frame 0, which leaves out those of a teaser's spot.
 pub spec fn Film.opening_grout(self) -> Int { @plan.starts[0].on_picture() }
@@ -181,6 +185,17 @@ pub proof fn the_margin_has_its_turn(film: Film, released: Size) {
   require 10 * margin.size >= film.wall.grid.area()
 
   claim clues.is_half_bare(margin, film.wall.grout)
+}
+
+// With a smaller margin, the first release comes in frame 2, isn't one of those that cost points
+// and are marked, and has had no wiping before it.
+pub proof fn a_small_margin_waits(film: Film) {
+  require 10 * film.ranking.margin(film.wall.grid).size < film.wall.grid.area()
+
+  claim film.schedule.starts[1] == 2
+  claim every release in film.schedule.costly_releases() { release > 2 }
+  claim if film.frame < 2 { film.wall == film.plan.starts[0] }
+  claim if film.frame < 2 { film.wall.on_picture() == film.opening_grout() }
 }
 
 pub proof fn all_is_rinsed_away_in_the_end(film: Film) {

@@ -337,3 +337,35 @@ test "with any teaser, each has its turn, and only the sponge's wiping makes a r
     expect film.schedule.costly_releases().has(release) == (film.wall.grout != opening)
   }
 }
+
+type Nook = Int where 1 <= it <= 12
+
+// The margin is a hole in the least telling rank, and may have a teaser in it. The sponge can reach
+// a smaller one in a corner than in the middle.
+test "a margin under a tenth waits, whatever its shape, and a larger one has its turn" (
+  across: Nook,
+  down: Nook,
+  has_teaser: Bool,
+  has_eye: Bool,
+  spare_frames: Span,
+  seed: Int,
+) {
+  set_time_limit(120s)
+  (left, top) = each((0, 0), (40 - across, 9), (14, 9))
+  (right, bottom) = (left + across, top + down)
+  around = "0 0 40 0 40 30 0 30 0 0"
+  inside = "{left} {top} {left} {bottom} {right} {bottom} {right} {top} {left} {top}"
+  var text = "picture 40 30 red\nprotect 2 all polygon {around} {inside}\n"
+  if has_teaser { text.add("teaser rect {left} {top} 1 1\n") }
+  if has_eye { text.add("protect 1 eye rect 39 29 1 1\n") }
+  drawn = scene.parse(text)
+  if 10 * margin_of(drawn).size >= 40 * 30 { return check_turns(drawn, 2 + spare_frames, seed) }
+
+  picture = drawn.picture()
+  var film = film_of(drawn, 2 + spare_frames, seed)
+  opening = film.image(picture)
+  expect film.wall.grout.has(0) == has_teaser
+  film.advance()
+  expect film.image(picture) == opening and film.release_of(drawn.ranking.regions[0]) == 2
+  expect not film.schedule.costly_releases().has(2)
+}
