@@ -21,6 +21,7 @@ None.
 10. A round with a teaser opens with it showing, at the full prize, apart from what rule 1 hides.
 11. A round keeps its files and printed lines from one version to the next, except as a fix requires.
 12. A run never changes another round's files.
+13. A margin under a tenth of the picture never delays the first release or makes it cost points.
 
 ## Other rules
 - The program works out the release times, from the ranks and the length of the round. There's no
@@ -35,7 +36,7 @@ None.
   The strokes are planned with the spot bare, so a teaser can move the release times.
 - A spot that's all protected is reported after any mistake within a line.
 - The margin has no name, printed line or release. Under a tenth of the picture, it has no turn
-  either, and is only wiped as any other grout is.
+  either, and after the first release it's wiped as any other grout is.
 - Regions of one rank are released together. A pixel in several regions waits for the most telling.
 - A shape is solid wherever it crosses or touches itself. Its edges are smoothed, and a slit in it
   that's under a quarter of a pixel wide may be painted over. A shape that's thinner than a pixel

@@ -95,8 +95,8 @@ that's still protected, that one stays wholly hidden. A region with no own pixel
 the scene. Regions of one rank may cover each other.
 
 The margin is the pixels that are in no region. If it's at least a tenth of the picture, it has its
-turn in the same way, before any region. If it's less, the first release may come before the sponge
-has wiped anything, and then that release costs the guessers no points.
+turn in the same way, before any region. If it's less, it waits, even where the sponge could reach
+it. The first release then comes in frame 2, before any wiping, and costs the guessers no points.
 
 `teaser SHAPE` is optional, and may come once, anywhere after `picture`. It paints nothing. Its spot
 is every pixel that the shape would tint, and is already wiped in frame 0 of `show` and `film`, so
@@ -119,7 +119,8 @@ The proofs hold for every scene, size and seed.
   at least half of each less telling region's own pixels have no grout. A scene is only accepted if
   every region has some.
 - In the frame before each release, at least half of the margin has no grout, if the margin is a
-  tenth of the picture or more.
+  tenth of the picture or more. If it's less, no grout moves before the first release, which comes
+  in frame 2, and is free and unmarked.
 - No picture with more than 36,000,000 pixels is accepted. Nor is a teaser that covers more than a
   tenth of its picture, or that has no unprotected pixel to show.
 - In frame 0, the unprotected part of a teaser's spot looks just as it does in the clean picture,

@@ -62,12 +62,25 @@ spec fn have_had_turns(clues: [Clue], stage: Int, wall: Wall) -> Bool {
   every clue in clues { clue.stage > stage or clue.is_half_bare_on(wall) }
 }
 
-pub fn plan(take wall: Wall, sponge: Sponge, clues: [Clue], last_stage: Stage, seed: Int) -> Plan {
+// If the margin waits, stage 0 is left empty, and the next one wipes the margin as any other grout.
+pub fn plan(
+  take wall: Wall,
+  sponge: Sponge,
+  clues: [Clue],
+  last_stage: Stage,
+  seed: Int,
+  margin_waits: Bool = false,
+) -> Plan {
   proved require wall.stage == 0 and every release in wall.releases { release <= last_stage }
+  proved require if margin_waits {
+    last_stage > 0 and every clue in clues { clue.stage > 0 }
+  }
+
   claim terminates
   claim result.stages.size == last_stage + 1 and result.starts[0] == old wall
   claim identical(result.sponge, sponge)
   claim every stage, end in result.ends { have_had_turns(clues, stage, end) }
+  claim if margin_waits { result.stages[0].is_empty() }
 
   pose = motion.resting_pose(sponge, wall.grid)
   spec fresh = wall
@@ -98,7 +111,10 @@ pub fn plan(take wall: Wall, sponge: Sponge, clues: [Clue], last_stage: Stage, s
     rehearsal.wall.begin_stage(stage)
     rehearsal.start = proof_only(rehearsal.wall)
     starts = proof_only(starts + [rehearsal.wall])
-    rehearsal.finish_stage(Terrain(rehearsal.wall, sponge, last_stage), clues)
+    if stage > 0 or not margin_waits {
+      rehearsal.finish_stage(Terrain(rehearsal.wall, sponge, last_stage), clues)
+    }
+
     ends = proof_only(ends + [rehearsal.wall])
     stages.push(replace(edit rehearsal.moves, []))
     rehearsal.start = proof_only(rehearsal.wall)

@@ -27,6 +27,7 @@ pub fn Schedule.new(ticks: [Size], last_frame: Frame) -> Schedule {
   claim result.starts.size == ticks.size and result.last_frame == last_frame
   claim every stage in 0..result.first_wiping { ticks[stage] == 0 }
   claim result.first_wiping == ticks.size - 1 or ticks[result.first_wiping] > 0
+  claim if ticks.size > 1 and ticks[0] == 0 { result.starts[1] == 2 }
 
   average = ticks.sum() / ticks.size
   weights: List<Size> = ticks.map(work => if work == 0 { 0 } else { work + average })
@@ -39,6 +40,7 @@ pub fn Schedule.new(ticks: [Size], last_frame: Frame) -> Schedule {
     invariant spare >= 0 and start + spare + (ticks.size - stage) == last_frame + 1
 
     invariant if stage == 0 { start == 1 } else { starts[0] == 1 }
+    invariant if stage > 0 and ticks[0] == 0 { (starts.get(1) else start) == 2 }
     invariant every early in 0..stage {
       starts[early] < start and every late in early + 1..stage { starts[early] < starts[late] }
     }
