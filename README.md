@@ -78,7 +78,8 @@ and 3 if something couldn't be written.
 | `line` | `WIDTH X Y X Y ...` |
 
 A shape and a color paint over what came before. A color is a CSS name or a hex code. A picture may
-have up to 36,000,000 pixels, which leaves room for 8K.
+have up to 36,000,000 pixels, which leaves room for 8K. An outline may have any number of corners:
+a 4K map with 5,000 previews in under a second, or a few if it's all long spikes.
 
 `answer TEXT` is optional, and may come once, anywhere after `picture`. Its words are joined by
 single spaces, and then have 1 to 30 characters: A to Z in either case, digits, spaces and
@@ -187,8 +188,8 @@ The proofs hold for every scene, size and seed.
 - How time is shared among the stages, how fast the points fall, and what the other releases cost.
 - Reading scenes, painting each shape without cracks, and that a region or a teaser's spot holds
   just the pixels that its shape would tint. A teaser is only refused for the reasons given above.
-- A scene with no teaser gives the same files and printed lines as before there were teasers. The
-  test has the examples' checksums.
+- Outlines with thousands of corners preview in seconds, and film in about the time of ellipses.
+- The examples' files and printed lines don't change. The test has their checksums.
 - How the board looks: the digits' size and color, the bar and its marks, and that any prize or
   answer fits and is centered. Tests read the text back from the pixels, and tell every character
   from the rest.

@@ -90,11 +90,14 @@ pub fn Clue.new(wall: Wall, stage: Stage, holds: fn(Size) -> Bool) -> Clue {
       == range_list(0, pixel).filter(each => wall.releases[each] == stage and holds(each))
 
     if release != stage or not holds(pixel) { continue }
+    spec before = pixels_in(runs)
     if edit runs.last() is some(run) and run.end == pixel {
       run.end += 1
     } else {
       runs.push(Run { first: pixel, end: pixel + 1 })
     }
+
+    prove pixels_in(runs) == before + [pixel]
   }
 
   Clue { stage, runs }

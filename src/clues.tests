@@ -1,4 +1,5 @@
 import vectors { vec2 }
+import ./footprints { Footprint }
 import ./image { Grid }
 import ./regions { Rank, Region }
 import ./shapes { Shape }
@@ -8,7 +9,8 @@ fn walled(spans: [(Rank, F64, F64)]) -> (Wall, List<Clue>) {
   grid = Grid { width: 6, height: 2 }
   var ranking = Ranking()
   for (rank, left, width) in spans {
-    ranking.add(Region { rank, name: "", shape: Shape.rectangle(vec2(left, 0), vec2(width, 2)) })
+    footprint = Footprint(Shape.rectangle(vec2(left, 0), vec2(width, 2)), grid)
+    ranking.add(Region { rank, name: "", footprint })
   }
 
   wall = Wall(grid, List.filled(grid.area(), 200), ranking.release_stages(grid), 10_000)

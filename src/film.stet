@@ -3,13 +3,13 @@
 // A film is only given the picture to draw a frame, which can't change the film. So no color
 // affects a stroke, the grout, a release time or the points.
 import ./clues
+import ./footprints { Footprint }
 import ./image { Grid, Image }
 import ./motion { Pose }
 import ./planner { Plan }
 import ./regions { Ranking, Region }
 import ./render
 import ./schedule { Frame, FrameRate, Prize, Schedule, Step }
-import ./shapes { Shape }
 import ./sponge { Sponge }
 import ./wall { Wall }
 
@@ -78,14 +78,14 @@ pub type Film {
 pub spec fn Film.opening_grout(self) -> Int { @plan.starts[0].on_picture() }
 
 // What a teaser shows is the pixels of its spot that are in no region.
-pub spec fn Film.teases(self, teaser: Shape?, pixel: Size) -> Bool {
+pub spec fn Film.teases(self, teaser: Footprint?, pixel: Size) -> Bool {
   teaser is some(spot)
     and spot.tints(@wall.grid, pixel)
     and @ranking.is_in_margin(@wall.grid, pixel)
 }
 
 // Those are bare, all others have their usual grout, and the rest of it counts as rinsed away.
-pub spec fn Film.opens_on(self, teaser: Shape?) -> Bool {
+pub spec fn Film.opens_on(self, teaser: Footprint?) -> Bool {
   coat = render.troweled_coat(@wall.grid, Sponge.for_picture(@wall.grid))
   @frame == 0
     and @wall.spread == coat.sum()
@@ -102,7 +102,7 @@ pub data TooShort { least_frames: Int }
 pub fn Film.new(
   grid: Grid,
   ranking: Ranking,
-  teaser: Shape?,
+  teaser: Footprint?,
   last_frame: Frame,
   seed: Int,
 ) -> Film {
@@ -376,7 +376,7 @@ pub proof fn what_is_hidden_changes_nothing(film: Film, picture: Image, repainte
 // The teaser looks just as it does in the clean picture, and a guess still earns the whole prize.
 pub proof fn the_round_opens_on_its_teaser(
   film: Film,
-  teaser: Shape?,
+  teaser: Footprint?,
   picture: Image,
   rate: FrameRate,
   prize: Prize,

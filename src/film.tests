@@ -239,13 +239,14 @@ test "however closely its regions fit, a round is not much more work than a plai
   seed: Int,
 ) {
   set_time_limit(120s)
+  grid = Grid { width: 160, height: 160 }
   var ranking = Ranking()
   for each in [first] + others.first_items(2) {
-    ranking.add(Region { rank: 1, name: "core", shape: each.shape(0.0) })
-    ranking.add(Region { rank: 2, name: "rim", shape: each.shape(F64(each.rim) / 4.0) })
+    ranking.add(Region { rank: 1, name: "core", footprint: Footprint(each.shape(0.0), grid) })
+    rim = Footprint(each.shape(F64(each.rim) / 4.0), grid)
+    ranking.add(Region { rank: 2, name: "rim", footprint: rim })
   }
 
-  grid = Grid { width: 160, height: 160 }
   expect 2 * Film(grid, ranking, none, 3, seed).work()
     < 3 * Film(grid, Ranking(), none, 3, seed).work()
 }
@@ -269,7 +270,11 @@ test "in any scene that's accepted, each region has its turn before a more telli
     (x, y) = (Int(patch.x) % width, Int(patch.y) % height)
     lines.push("protect {patch.rank} patch rect {x} {y} {patch.width} {patch.height}")
     shape = Shape.rectangle(vec2(F64(x), F64(y)), vec2(F64(patch.width), F64(patch.height)))
-    drawn.ranking.add(Region { rank: patch.rank, name: "patch", shape })
+    drawn.ranking.add(Region {
+      rank: patch.rank,
+      name: "patch",
+      footprint: Footprint(shape, drawn.grid),
+    })
   }
 
   // Each region with no pixels of its own is refused in turn, and the host takes it out.

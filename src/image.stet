@@ -37,6 +37,18 @@ pub fn Grid.area(self) -> Size { @width * @height }
 // A box of whole pixels.
 pub data Rect { left: Int, top: Int, width: Int, height: Int }
 
+// Splits the box across its longer side. Returns none if it's small enough to go pixel by pixel.
+pub fn Rect.halves(self) -> [Rect; 2]? {
+  if max(@width, @height) <= 6 { return none }
+  if @width > @height {
+    width = @width / 2
+    [Rect { ..self, width }, Rect { ..self, left: @left + width, width: @width - width }]
+  } else {
+    height = @height / 2
+    [Rect { ..self, height }, Rect { ..self, top: @top + height, height: @height - height }]
+  }
+}
+
 pub data Image { grid: Grid, pixels: List<Rgb> } where pixels.size == grid.area()
 
 pub fn Image.at(self, x: Int, y: Int) -> Rgb { @pixels[y * @grid.width + x] }

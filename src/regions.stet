@@ -1,20 +1,20 @@
 // The regions that would give the answer away, and the stage of the round that releases each.
 //
 // Stage 0 uncovers what isn't protected. Each later stage releases one rank, and rank 1 goes last.
+import ./footprints { Footprint }
 import ./image { Grid }
-import ./shapes { Shape }
 
 pub type Rank = Int where it >= 1
 pub type Stage = Size
 
-pub data Region { rank: Rank, name: Text, shape: Shape }
+pub data Region { rank: Rank, name: Text, footprint: Footprint }
 
 // A region holds every pixel that its shape would tint, so that it hides a smoothed edge too.
 pub fn Region.holds(self, grid: Grid, pixel: Size) -> Bool {
   claim never panics
   claim terminates
 
-  @shape.tints(grid, pixel)
+  @footprint.tints(grid, pixel)
 }
 
 pub type Ranking {
@@ -71,18 +71,18 @@ pub fn Ranking.has_own_pixels(self, region: Region, grid: Grid) -> Bool {
     any pixel in 0..grid.area() { @is_own(region, grid, pixel) }
   }
 
-  region.shape.tints_any(grid, pixel => {
+  region.footprint.tints_any(grid, pixel => {
     not @regions.any(other => other.rank < region.rank and other.holds(grid, pixel))
   })
 }
 
-// Returns whether the shape tints any pixel that's in no region.
-pub fn Ranking.reaches_margin(self, shape: Shape, grid: Grid) -> Bool {
+// Returns whether the spot has any pixel that's in no region.
+pub fn Ranking.reaches_margin(self, spot: Footprint, grid: Grid) -> Bool {
   claim if result {
-    any pixel in 0..grid.area() { shape.tints(grid, pixel) and @is_in_margin(grid, pixel) }
+    any pixel in 0..grid.area() { spot.tints(grid, pixel) and @is_in_margin(grid, pixel) }
   }
 
-  shape.tints_any(grid, pixel => not @regions.any(region => region.holds(grid, pixel)))
+  spot.tints_any(grid, pixel => not @regions.any(region => region.holds(grid, pixel)))
 }
 
 // Each pixel waits for the most telling region that holds it, and no longer.

@@ -1,13 +1,16 @@
 import vectors { vec2 }
+import ./shapes { Shape }
 
 // Each span is a rank, a first column and a width, on a picture that's one pixel high.
 fn stages_of(spans: [(Rank, F64, F64)]) -> List<Stage> {
+  grid = Grid { width: 6, height: 1 }
   var ranking = Ranking()
   for (rank, left, width) in spans {
-    ranking.add(Region { rank, name: "", shape: Shape.rectangle(vec2(left, 0), vec2(width, 1)) })
+    footprint = Footprint(Shape.rectangle(vec2(left, 0), vec2(width, 1)), grid)
+    ranking.add(Region { rank, name: "", footprint })
   }
 
-  ranking.release_stages(Grid { width: 6, height: 1 })
+  ranking.release_stages(grid)
 }
 
 expect stages_of([]) == [0, 0, 0, 0, 0, 0]

@@ -1,7 +1,9 @@
 // The file in which a quiz host describes the picture. README.md gives its format.
 import colors
 import vectors { vec2 }
+import ./footprints { Footprint }
 import ./image { Grid, Image, Rgb, Side }
+import ./painting
 import ./regions { Rank, Ranking, Region }
 import ./shapes { Layer, Point, Shape }
 
@@ -24,10 +26,10 @@ pub data Scene {
   layers: List<Layer>,
   ranking: Ranking,
   answer: Answer?,
-  teaser: Shape?,  // Its spot is every pixel that it would tint.
+  teaser: Footprint?,
 }
 
-pub fn Scene.picture(self) -> Image { shapes.paint(@grid, @background, @layers) }
+pub fn Scene.picture(self) -> Image { painting.paint(@grid, @background, @layers) }
 
 pub spec fn Scene.has_a_small_teaser_or_none(self) -> Bool {
   spot = @teaser else return true
@@ -127,9 +129,9 @@ fn answer(words: [Str]) -> Answer {
   }
 }
 
-fn teaser(words: [Str], grid: Grid) -> Shape {
+fn teaser(words: [Str], grid: Grid) -> Footprint {
   [_, kind, ..] = words else fail Problem { message: "expected `teaser SHAPE`" }
-  spot = shape(shape_kind(kind), words[2..])
+  spot = Footprint(shape(shape_kind(kind), words[2..]), grid)
   size = spot.count_tinted(grid)
   if size == 0 {
     fail Problem { message: "the teaser covers no pixel of the picture" }
@@ -148,12 +150,12 @@ fn region(words: [Str], grid: Grid) -> Region {
   [_, rank_word, name, kind, ..] = words
     else fail Problem { message: "expected `protect RANK NAME SHAPE`" }
 
-  area = shape(shape_kind(kind), words[4..])
-  if not area.shows_in(grid) {
+  footprint = Footprint(shape(shape_kind(kind), words[4..]), grid)
+  if not footprint.shows_in(grid) {
     fail Problem { message: "`{name}` covers no pixel of the picture" }
   }
 
-  Region { rank: rank(rank_word), name, shape: area }
+  Region { rank: rank(rank_word), name, footprint }
 }
 
 fn layer(words: [Str]) -> Layer {

@@ -141,7 +141,7 @@ test "it may have just letters, digits, spaces and seven signs" {
 test "a teaser has a shape and no color, and is neither painted nor protected" {
   expect parse(header).teaser is none
   scene = parse(header + "teaser rect 1 2 3 4")
-  expect scene.teaser == Shape.rectangle(vec2(1, 2), vec2(3, 4))
+  expect scene.teaser == Footprint(Shape.rectangle(vec2(1, 2), vec2(3, 4)), scene.grid)
   expect scene.layers.is_empty() and scene.ranking.regions.is_empty()
   expect mistake_in(header + "teaser") == "2: expected `teaser SHAPE`"
   expect mistake_in(header + "teaser circle 5 5 2 blue") == "2: `circle` takes X Y RADIUS"

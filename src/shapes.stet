@@ -3,7 +3,7 @@
 // Coordinates are in pixels, with y pointing down. Pixel (0, 0) is the square from (0, 0) to (1,
 // 1).
 import vectors { vec2 }
-import ./image { Grid, Image, Opacity, Rgb }
+import ./image { Grid, Image, Opacity, Rect, Rgb }
 
 pub type Point = vectors.Vec2<F64>
 pub type Points = List<Point> where it.size >= 2
@@ -14,7 +14,12 @@ pub type Outline =
   | line(points: Points, width: F64)
 
 // An outline, with the corners of a box around it, which rules most pixels out cheaply.
-pub type Shape { outline: Outline, low: Point, high: Point }
+pub type Shape {
+  outline: Outline,
+  low: Point,
+  high: Point,
+  laps: Int = 0,  // how many more times a polygon wound around its part, before corners were cut
+}
 
 pub fn Shape.new(take outline: Outline) -> Shape {
   (low, high) = match outline {
@@ -52,48 +57,85 @@ pub fn nearest_pixel(grid: Grid, point: Point) -> (Int, Int) {
 pub fn Shape.coverage(self, x: Int, y: Int) -> Opacity {
   point = center_of(x, y)
   if point.x < @low.x or point.x > @high.x or point.y < @low.y or point.y > @high.y { return 0 }
-  distance = @outline.distance(point)
+  distance = @distance(point)
 
   // A shape may cross or touch itself, so an edge that's near can have more of it on its far side.
-  if -0.5 < distance <= hair and @outline.fills_pixel(point) { return image.full_opacity }
+  if -0.5 < distance <= hair and @fills_pixel(point) { return image.full_opacity }
   image.opacity(0.5 - distance)
 }
 
-pub fn Shape.tints(self, grid: Grid, pixel: Size) -> Bool {
-  claim never panics
-  claim terminates
-
-  @coverage(pixel % grid.width, pixel / grid.width) > 0
-}
-
-pub spec fn Shape.tinted(self, grid: Grid) -> List<Int> {
-  range_list(0, grid.area()).filter(pixel => pixel >= 0 and @tints(grid, pixel))
-}
-
-pub fn Shape.count_tinted(self, grid: Grid) -> Size {
-  claim result == @tinted(grid).size
-
-  var count = 0
-  for pixel in 0..grid.area() {
-    if @tints(grid, pixel) { count += 1 }
-  }
-
-  count
-}
-
-pub fn Shape.shows_in(self, grid: Grid) -> Bool { @tints_any(grid, _ => true) }
-
-// Returns whether the shape tints any pixel that's wanted.
-pub fn Shape.tints_any(self, grid: Grid, is_wanted: fn(Size) -> Bool) -> Bool {
+// The pixels that the shape might tint. If it's out of frame, they're the nearest ones.
+pub fn Shape.box_in(self, grid: Grid) -> Rect {
   (left, top) = nearest_pixel(grid, @low)
   (right, bottom) = nearest_pixel(grid, @high)
-  for y in top..=bottom {
-    for x in left..=right {
-      if @coverage(x, y) > 0 and is_wanted(y * grid.width + x) { return true }
+  Rect { left, top, width: right + 1 - left, height: bottom + 1 - top }
+}
+
+// How much of a box of pixels a shape covers. `edge` has a shape that tints those pixels just as
+// the whole one does, and leaves out most of the corners that are far from them.
+pub type Part = clear | solid | edge(Shape)
+
+pub fn Shape.part_in(self, box: Rect) -> Part {
+  half = vec2(F64(box.width), F64(box.height)) / 2.0
+  middle = vec2(F64(box.left), F64(box.top)) + half
+  (low, high) = (middle - half, middle + half)
+  if high.x < @low.x or low.x > @high.x or high.y < @low.y or low.y > @high.y { return :clear }
+
+  near = @cropped(middle, half + crop_margin)
+  distance = near.least_distance(middle)
+  if distance > half.length() + hair { return :clear }
+  if distance < -half.length() - hair { return :solid }
+  :edge(near)
+}
+
+// An edge that's this far outside a box of pixels has no effect on them.
+const crop_margin = 0.25
+
+fn Shape.cropped(self, middle: Point, half: Point) -> Shape {
+  (outline, laps): (Outline, Int) = match @outline {
+    :ellipse(center, radii) => (:ellipse(center, radii), 0)
+    :polygon(corners) => {
+      (kept, cut_laps) = cut_corners(corners, middle, half)
+      (:polygon(kept), @laps + cut_laps)
+    }
+    :line(points, width) => {
+      (:line(cut_corners(points, middle, half + vec2(width, width) / 2.0).0, width), 0)
     }
   }
 
-  false
+  Shape { outline, low: @low, high: @high, laps }
+}
+
+// Cuts each corner of a path where both of its edges miss a box, and so does the shortcut. The box
+// reaches `half` from its middle. Also returns how many times what's cut off winds around the box.
+fn cut_corners(points: Points, middle: Point, half: Point) -> (Points, Int) {
+  if points.size <= 4 { return (points, 0) }
+
+  // The edges between the points from `far_from` on all miss the box.
+  var kept: List<Point> = [points[0]], far_from = 0, laps = 0
+  for next in points[1..] {
+    if not misses_box(kept[kept.size - 1] - middle, next - middle, half) { far_from = kept.size }
+    while kept.size - 2 >= far_from
+        and misses_box(kept[kept.size - 2] - middle, next - middle, half) {
+      laps += turns_around([kept[kept.size - 2], kept[kept.size - 1], next], middle)
+      _ = kept.pop()
+    }
+
+    kept.push(next)
+  }
+
+  (kept, laps)
+}
+
+// An edge misses a box around the origin if it's beyond one side, or has all of the box on one
+// hand.
+fn misses_box(from: Point, to: Point, half: Point) -> Bool {
+  (low, high, across) = (from.min(to), from.max(to), (to - from).perpendicular())
+  low.x > half.x
+    or low.y > half.y
+    or high.x < -half.x
+    or high.y < -half.y
+    or from.dot(across).abs() > half.dot(across.abs())
 }
 
 // Rounding can put a point that's on an edge this far outside it.
@@ -102,24 +144,34 @@ const hair = 0.000_001
 // Where a pixel is sampled, across and down from its center.
 const sample_offsets = [-0.5, -0.25, 0.0, 0.25, 0.5]
 
-// Returns whether the outline holds all of the pixel, apart from any slit between the samples.
-fn Outline.fills_pixel(self, center: Point) -> Bool {
-  sample_offsets.all(down => {
-    sample_offsets.all(across => @distance(center + vec2(across, down)) <= hair)
-  })
+// Returns whether the shape holds all of the pixel, apart from any slit between the samples.
+fn Shape.fills_pixel(self, center: Point) -> Bool {
+  sample_offsets.all(down => sample_offsets.all(across => @holds(center + vec2(across, down))))
+}
+
+// Returns whether the point is inside the shape or on its edge.
+fn Shape.holds(self, point: Point) -> Bool {
+  (@outline is :polygon(corners) and @encloses(corners, point)) or @distance(point) <= hair
 }
 
 // Returns the distance from the point to the nearest edge, which is negative inside the outline.
-fn Outline.distance(self, point: Point) -> F64 {
-  match self {
+fn Shape.distance(self, point: Point) -> F64 {
+  match @outline {
     :ellipse(center, radii) => ellipse_distance(point - center, radii)
     :polygon(corners) => {
       closing = segment_distance(point, corners[corners.size - 1], corners[0])
       distance = min(closing, path_distance(point, corners))
-      if encloses(corners, point) { -distance } else { distance }
+      if @encloses(corners, point) { -distance } else { distance }
     }
     :line(points, width) => path_distance(point, points) - width / 2.0
   }
+}
+
+// This has the sign of `distance`, is no further from 0, and changes no faster than the point
+// moves.
+fn Shape.least_distance(self, point: Point) -> F64 {
+  :ellipse(center, radii) = @outline else return @distance(point)
+  ((point - center).over(radii).length() - 1.0) * min(radii.x, radii.y)
 }
 
 // This is exact for a circle. For other ellipses it's an estimate that's good near the edge.
@@ -147,7 +199,11 @@ fn segment_distance(point: Point, from: Point, to: Point) -> F64 {
 }
 
 // A point is inside if the edges wind around it, so a star drawn in one line has no hole.
-fn encloses(corners: Points, point: Point) -> Bool {
+fn Shape.encloses(self, corners: Points, point: Point) -> Bool {
+  @laps + turns_around(corners, point) != 0
+}
+
+fn turns_around(corners: [Point], point: Point) -> Int {
   var turns = 0, from = corners[corners.size - 1]
   for to in corners {
     side = (to - from).cross(point - from)
@@ -156,12 +212,13 @@ fn encloses(corners: Points, point: Point) -> Bool {
     from = to
   }
 
-  turns != 0
+  turns
 }
 
 pub data Layer { shape: Shape, color: Rgb }
 
-// Paints the layers over the background, the first one lowest.
+// Paints the layers over the background, the first one lowest. It measures from each pixel to each
+// edge, which suits the board's few small shapes. A scene's picture is made by painting.stet.
 pub fn paint(grid: Grid, background: Rgb, layers: [Layer]) -> Image {
   claim result.grid == grid
 

@@ -32,7 +32,7 @@ for name in cat lighthouse; do
   [ "$(ls "$name-show" | wc -l)" -eq 28 ]
 done
 
-# A scene with no teaser gives the files and lines that it did before there were teasers.
+# A round keeps its files and lines, except as a fix requires.
 check_sum() { [ "$(cat "$1.summary" "$1"/* | cksum)" = "$2" ]; }
 
 check_sum cat '2288256311 10080826'
