@@ -1,7 +1,12 @@
 # Notes
 
 ## Open questions about the spec
-None.
+- Shapes that together cover a pixel let nothing through, and a shape changes no pixel that it
+  doesn't tint. These clash where a shape covers just a corner of a pixel, too little to tint it,
+  and others cover the rest. Rule 14 wins: that shape helps to close the seam, but none of its color
+  gets into the pixel.
+- Should the board's letters have their seams closed too, where two strokes join? They're left as
+  they were, since any change there would change the files of every `show`.
 
 ## What must always hold
 1. Nobody sees any pixel of a protected region before its release time, even under the sponge.
@@ -22,6 +27,7 @@ None.
 11. A round keeps its files and printed lines from one version to the next, except as a fix requires.
 12. A run never changes another round's files.
 13. A margin under a tenth of the picture never delays the first release or makes it cost points.
+14. Nothing shows through shapes that together cover a pixel of the picture.
 
 ## Other rules
 - The program works out the release times, from the ranks and the length of the round. There's no
@@ -41,6 +47,8 @@ None.
 - A shape is solid wherever it crosses or touches itself. Its edges are smoothed, and a slit in it
   that's under a quarter of a pixel wide may be painted over. A shape that's thinner than a pixel
   can look as much as a pixel thick.
+- In a pixel that shapes only cover together, the lowest that shows is taken to run on under the
+  others. One that's painted over there adds no color.
 - A region holds every pixel that its shape would tint. One that holds none is a mistake in the scene.
 - A region with no own pixels is reported only if the scene has no other mistake. Of several, it's
   the first in the file.

@@ -77,9 +77,10 @@ and 3 if something couldn't be written.
 | `polygon` | `X Y X Y X Y ...` |
 | `line` | `WIDTH X Y X Y ...` |
 
-A shape and a color paint over what came before. A color is a CSS name or a hex code. A picture may
-have up to 36,000,000 pixels, which leaves room for 8K. An outline may have any number of corners:
-a 4K map with 5,000 previews in under a second, or a few if it's all long spikes.
+A shape and a color paint over what came before, and shapes that meet have no seam. A color is a CSS
+name or a hex code. A picture may have up to 36,000,000 pixels, which leaves room for 8K. An outline
+may have any number of corners: a 4K map with 5,000 previews in under a second, or in a few if it's
+all long spikes.
 
 `answer TEXT` is optional, and may come once, anywhere after `picture`. Its words are joined by
 single spaces, and then have 1 to 30 characters: A to Z in either case, digits, spaces and
@@ -188,6 +189,8 @@ The proofs hold for every scene, size and seed.
 - How time is shared among the stages, how fast the points fall, and what the other releases cost.
 - Reading scenes, painting each shape without cracks, and that a region or a teaser's spot holds
   just the pixels that its shape would tint. A teaser is only refused for the reasons given above.
+- Nothing shows through shapes that together cover a pixel. Pixels with a gap of a quarter keep their
+  blend, and a shape's color reaches no pixel that it doesn't tint.
 - Outlines with thousands of corners preview in seconds, and film in about the time of ellipses.
 - The examples' files and printed lines don't change. The test has their checksums.
 - How the board looks: the digits' size and color, the bar and its marks, and that any prize or

@@ -2,6 +2,7 @@
 // near it, so the work goes by how long the outlines are, and not by their corners times their
 // area.
 import ./image { Grid, Image, Rect, Rgb }
+import ./seams
 import ./shapes { Layer }
 
 // Paints the layers over the background, the first one lowest.
@@ -40,7 +41,20 @@ fn paint_box(edit pixels: [Rgb], grid: Grid, box: Rect, background: Rgb, layers:
 }
 
 fn color_at(x: Int, y: Int, background: Rgb, layers: [Layer]) -> Rgb {
-  var color = background
-  for layer in layers { color = color.under(layer.color, layer.shape.coverage(x, y)) }
-  color
+  // The layers from `first_partial` on are above any that fills the pixel.
+  var color = background, first_partial = 0, is_on_an_edge = false
+  for at, layer in layers {
+    opacity = layer.shape.coverage(x, y)
+    if opacity == 0 { continue }
+    color = color.under(layer.color, opacity)
+    is_on_an_edge = opacity < image.full_opacity
+    if not is_on_an_edge { first_partial = at + 1 }
+  }
+
+  partial = layers[first_partial..]
+  if is_on_an_edge and partial.size > 1 {
+    seams.closed_color(x, y, partial) else color
+  } else {
+    color
+  }
 }

@@ -9,7 +9,15 @@ test "painting by boxes gives what measuring from each pixel to each edge does" 
   drawn: List<(Doodle, Rgb)>,
 ) {
   layers = drawn.first_items(3).map(((doodle, color)) => Layer { shape: doodle.shape(), color })
-  expect paint(grid, background, layers) == shapes.paint(grid, background, layers)
+  blended = shapes.paint(grid, background, layers)
+  for at, pixel in paint(grid, background, layers).pixels {
+    (x, y) = (at % grid.width, at / grid.width)
+    expect pixel == color_at(x, y, background, layers)
+
+    // A seam takes two shapes.
+    is_shared = layers.count(layer => layer.shape.distance(shapes.center_of(x, y)).abs() < 0.71) > 1
+    expect is_shared or pixel == blended.pixels[at]
+  }
 }
 
 const green = Rgb { red: 0, green: 255, blue: 0 }
@@ -53,6 +61,17 @@ test "nothing shows through a mosaic, nor does a tile that was painted over" (
   var repainted = List<Layer>()
   for tile in tiles { repainted.append([Layer { ..tile, color: green }, tile]) }
   expect paint(grid, green, repainted).pixels.all(pixel => pixel.green == 0)
+}
+
+test "a hairline stays in view where it crosses a seam, unless it was painted over" {
+  (red, blue) = (Rgb { red: 255, green: 0, blue: 0 }, Rgb { red: 0, green: 0, blue: 255 })
+  left = Layer { shape: Shape.rectangle(vec2(-1, -1), vec2(1.5, 3)), color: red }
+  right = Layer { shape: Shape.rectangle(vec2(0.5, -1), vec2(2, 3)), color: blue }
+  hairline = Layer { shape: Shape.rectangle(vec2(0.22, -1), vec2(0.02, 3)), color: green }
+  expect color_at(0, 0, green, [left, right, hairline]).green > 0
+  expect color_at(0, 0, green, [left, hairline, right]).green > 0
+  expect color_at(0, 0, green, [right, hairline, left]).green == 0
+  expect color_at(0, 0, green, [hairline, right, left]).green == 0
 }
 
 type Share = Int where 0 <= it <= 64

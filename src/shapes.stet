@@ -139,7 +139,7 @@ fn misses_box(from: Point, to: Point, half: Point) -> Bool {
 }
 
 // Rounding can put a point that's on an edge this far outside it.
-const hair = 0.000_001
+pub const hair = 0.000_001
 
 // Where a pixel is sampled, across and down from its center.
 const sample_offsets = [-0.5, -0.25, 0.0, 0.25, 0.5]
@@ -150,12 +150,32 @@ fn Shape.fills_pixel(self, center: Point) -> Bool {
 }
 
 // Returns whether the point is inside the shape or on its edge.
-fn Shape.holds(self, point: Point) -> Bool {
-  (@outline is :polygon(corners) and @encloses(corners, point)) or @distance(point) <= hair
+pub fn Shape.holds(self, point: Point) -> Bool {
+  // The box has half a pixel to spare.
+  if min(min(point.x - @low.x, @high.x - point.x), min(point.y - @low.y, @high.y - point.y))
+      < 0.4999 {
+    return false
+  }
+
+  :polygon(corners) = @outline else return @distance(point) <= hair
+  @encloses(corners, point) or is_on_an_edge(corners, point)
+}
+
+fn is_on_an_edge(corners: Points, point: Point) -> Bool {
+  var from = corners[corners.size - 1]
+  for to in corners {
+    // This is much quicker than the distance, and rules out nearly every edge.
+    is_in_line =
+      (to - from).cross(point - from).abs() <= 2.0 * hair * (to - from).max_abs_component()
+    if is_in_line and segment_distance(point, from, to) <= hair { return true }
+    from = to
+  }
+
+  false
 }
 
 // Returns the distance from the point to the nearest edge, which is negative inside the outline.
-fn Shape.distance(self, point: Point) -> F64 {
+pub fn Shape.distance(self, point: Point) -> F64 {
   match @outline {
     :ellipse(center, radii) => ellipse_distance(point - center, radii)
     :polygon(corners) => {
@@ -217,8 +237,8 @@ fn turns_around(corners: [Point], point: Point) -> Int {
 
 pub data Layer { shape: Shape, color: Rgb }
 
-// Paints the layers over the background, the first one lowest. It measures from each pixel to each
-// edge, which suits the board's few small shapes. A scene's picture is made by painting.stet.
+// Paints the layers over the background, the first one lowest. This is for the board's few small
+// shapes: it measures from each pixel to each edge, and leaves the seams that painting.stet closes.
 pub fn paint(grid: Grid, background: Rgb, layers: [Layer]) -> Image {
   claim result.grid == grid
 

@@ -35,8 +35,8 @@ done
 # A round keeps its files and lines, except as a fix requires.
 check_sum() { [ "$(cat "$1.summary" "$1"/* | cksum)" = "$2" ]; }
 
-check_sum cat '2288256311 10080826'
-check_sum cat-show '3800987954 14580974'
+check_sum cat '511528049 10080826'
+check_sum cat-show '4032366364 14580974'
 check_sum lighthouse '3445470402 10887209'
 check_sum lighthouse-show '736627023 16330557'
 

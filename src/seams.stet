@@ -1,0 +1,65 @@
+// The color of a pixel that no one shape fills, but that several cover together. Blending each over
+// the last would let some of what's under them all show through, as a seam.
+import math { tau }
+import vectors { vec2 }
+import ./image { Rgb }
+import ./shapes { Layer, Point }
+
+// The samples stop this far from the center, so that a shape that only borders the pixel has none.
+const reach = 0.499
+
+// A shape that comes this near to a pixel's center tints it.
+const tinting_reach = 0.498
+
+// Where a pixel is sampled, from its center. The square of samples is close enough to find any slit
+// of a quarter of a pixel. The ring leaves only the corners to shapes that don't tint the pixel.
+// The outermost come first, since a gap is likeliest there.
+const samples: List<Point> =
+  (square_of_samples(7) + ring_of_samples(32)).sorted_by(offset => -offset.length())
+
+fn square_of_samples(side: Size) -> List<Point> {
+  step = 2.0 * reach / F64(side - 1)
+  List.filled_by(side * side, at => vec2(F64(at % side), F64(at / side)) * step - reach)
+}
+
+fn ring_of_samples(count: Size) -> List<Point> {
+  List.filled_by(count, at => {
+    angle = tau * F64(at) / F64(count)
+    vec2(angle.cos(), angle.sin()) * tinting_reach
+  })
+}
+
+// Returns none unless the layers cover the pixel, and more than one has a part in it. The lowest
+// that shows is then taken to run on under the others, which are blended over it as usual.
+pub fn closed_color(x: Int, y: Int, layers: [Layer]) -> Rgb? {
+  center = shapes.center_of(x, y)
+  var on_top = List<Size>()
+  for offset in samples {
+    on_top.push_unique(try layers.find_last_where(layer => layer.shape.holds(center + offset)))
+  }
+
+  if on_top.size == 1 and layers.count(layer => layer.shape.coverage(x, y) > 0) == 1 { return none }
+
+  var color: Rgb? = none
+  for at in (try on_top.min())..layers.size {
+    layer = layers[at]
+    opacity = layer.shape.coverage(x, y)
+    if opacity == 0 or not (on_top.has(at) or is_in_view(layer, center, layers[at + 1..])) {
+      continue
+    }
+
+    color = if color is some(below) { below.under(layer.color, opacity) } else { layer.color }
+  }
+
+  color
+}
+
+// A layer that's on top at no sample may be painted over, or may only be thin enough to pass
+// between them. In that case it's nearer to one of them than any layer above it is.
+fn is_in_view(layer: Layer, center: Point, above: [Layer]) -> Bool {
+  offset =
+    samples.min_by(each => layer.shape.distance(center + each)) else panic("there are samples")
+  point = center + offset
+  gap = max(layer.shape.distance(point), 0.0) + shapes.hair
+  above.all(other => other.shape.distance(point) > gap)
+}
