@@ -5,17 +5,29 @@ import ./image { Grid, Image, Rect, Rgb }
 import ./seams
 import ./shapes { Layer }
 
+// The cores share this many bands of rows.
+const bands = 16
+
 // Paints the layers over the background, the first one lowest.
 pub fn paint(grid: Grid, background: Rgb, layers: [Layer]) -> Image {
   claim result.grid == grid
 
   var pixels = List.filled(grid.area(), background)
-  whole = Rect { left: 0, top: 0, width: grid.width, height: grid.height }
-  paint_box(edit pixels[..], grid, whole, background, layers)
+  pixels.parallel_chunks(grid.height.ceil_div(bands) * grid.width, (first, edit band) => {
+    box = Rect {
+      left: 0,
+      top: first / grid.width,
+      width: grid.width,
+      height: band.size / grid.width,
+    }
+
+    paint_box(box, background, layers, (x, y, color) => band[y * grid.width + x - first] = color)
+  })
+
   Image { grid, pixels }
 }
 
-fn paint_box(edit pixels: [Rgb], grid: Grid, box: Rect, background: Rgb, layers: [Layer]) {
+fn paint_box(box: Rect, background: Rgb, layers: [Layer], put: fn(Int, Int, Rgb)) {
   var ground = background, near = List<Layer>()
   for layer in layers {
     match layer.shape.part_in(box) {
@@ -29,14 +41,12 @@ fn paint_box(edit pixels: [Rgb], grid: Grid, box: Rect, background: Rgb, layers:
   }
 
   if not near.is_empty() and box.halves() is some(halves) {
-    for half in halves { paint_box(edit pixels, grid, half, ground, near) }
+    for half in halves { paint_box(half, ground, near, put) }
     return
   }
 
   for y in box.top..box.top + box.height {
-    for x in box.left..box.left + box.width {
-      pixels[y * grid.width + x] = color_at(x, y, ground, near)
-    }
+    for x in box.left..box.left + box.width { put(x, y, color_at(x, y, ground, near)) }
   }
 }
 
