@@ -58,6 +58,7 @@ fn of_region(ranking: Ranking, wall: Wall, at: Size) -> Clue {
     ranking.is_own(region, wall.grid, pixel)
       == (wall.releases[pixel] == stage and region.holds(wall.grid, pixel))
   } by {
+    // A more telling region's pixels have a later stage, so the stage tells them apart.
     regions.own_pixels_are_released_with_their_region(
       ranking, wall.grid, wall.releases, region, pixel,
     )

@@ -1,6 +1,5 @@
 // Paints a scene's picture. It's split into ever smaller boxes, each with just the edges that come
-// near it, so the work goes by how long the outlines are, and not by their corners times their
-// area.
+// near it, so the work goes by the outlines' length, and not by their corners times their area.
 import ./image { Grid, Image, Rect, Rgb }
 import ./seams
 import ./shapes { Layer }

@@ -151,11 +151,9 @@ fn Shape.fills_pixel(self, center: Point) -> Bool {
 
 // Returns whether the point is inside the shape or on its edge.
 pub fn Shape.holds(self, point: Point) -> Bool {
-  // The box has half a pixel to spare.
-  if min(min(point.x - @low.x, @high.x - point.x), min(point.y - @low.y, @high.y - point.y))
-      < 0.4999 {
-    return false
-  }
+  // The box has half a pixel to spare all around the outline.
+  room = (point - @low).min(@high - point)
+  if min(room.x, room.y) < 0.4999 { return false }
 
   :polygon(corners) = @outline else return @distance(point) <= hair
   @encloses(corners, point) or is_on_an_edge(corners, point)
