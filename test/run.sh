@@ -32,7 +32,7 @@ for name in cat lighthouse; do
   [ "$(ls "$name-show" | wc -l)" -eq 28 ]
 done
 
-# A round keeps its files and lines, except as a fix requires.
+# These sums cover every file and printed line of the examples, so any change to a round shows here.
 check_sum() { [ "$(cat "$1.summary" "$1"/* | cksum)" = "$2" ]; }
 
 check_sum cat '511528049 10080826'
