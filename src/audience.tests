@@ -4,6 +4,11 @@ import ./lettering
 import ./scene
 import ./shapes
 
+pub const red = Rgb { red: 255, green: 0, blue: 0 }
+pub const blue = Rgb { red: 0, green: 0, blue: 255 }
+
+pub fn count_shown(shown: Image, color: Rgb) -> Int { shown.pixels.count(pixel => pixel == color) }
+
 pub fn crop(whole: Image, box: Rect) -> Image {
   pixels = List.filled_by(box.width * box.height, at => {
     whole.pixels[(box.top + at / box.width) * whole.grid.width + box.left + at % box.width]
@@ -49,6 +54,16 @@ pub fn patches(shown: Image, is_wanted: fn(Rgb) -> Bool) -> List<Rect> {
 
 // White and red ink are both strong in red, and the bar's yellow marks have less blue than green.
 pub fn is_ink(pixel: Rgb) -> Bool { pixel.red >= 128 and pixel.blue > pixel.green / 2 }
+
+// Whether a board has the red digits of a warning.
+pub fn is_red(shown: Image) -> Bool {
+  shown.pixels.any(pixel => pixel.red > 200 and pixel.green < 100)
+}
+
+// Counts the yellow marks on a board's bar.
+pub fn count_marks(shown: Image) -> Int {
+  patches(shown, pixel => pixel.red > 200 and pixel.green > 150 and pixel.blue < 100).size
+}
 
 // White on black, with 10 pixels to spare around the box.
 pub fn written(text: Str, width: Int, height: Int) -> Image {

@@ -4,7 +4,8 @@ import sim
 import server/scenarios {
   CommandResult, check_concurrent, main_host, read_file, read_file_bytes, run_command, write_file,
 }
-import ./audience { Reader, bounds, crop }
+import ./audience { Reader, blue, bounds, count_marks, count_shown, crop, is_red, red }
+import ./commands/saved { exists, files_in, read_board, read_frame, read_image, read_points }
 import ./image { Grid, Rect, Rgb }
 
 const flag = "picture 2 1 blue\nrect 1 0 1 1 red\n"
@@ -124,15 +125,6 @@ test "film leaves a folder that's in use alone" with scenarios {
 test "two films are never mixed in one folder" with scenarios {
   with_tool(() => {
     check_concurrent("film flag out --seconds 1 --fps 1", "film door out --seconds 2 --fps 1")
-  })
-}
-
-// The name and the bytes of each file in a folder, which may be missing.
-fn files_in(folder: Str) -> List<(Text, List<u8>)> {
-  main_host().run_function(() => {
-    here = io.Folder.open_to_read(".")
-    names = here.list_names(folder) catch io.Error { reason: :missing, .. } { [] }
-    names.map(name => (copy name, here.read("{folder}/{name}")))
   })
 }
 
@@ -328,7 +320,7 @@ test "a region that more telling ones cover is refused, and nothing is written" 
       == failure(1, "line 2: more telling regions cover all of `freckle`")
     expect run_command("preview bridge out")
       == failure(1, "line 4: more telling regions cover all of `bridge`")
-    expect run_command("preview out out.ppm") == failure(2, "\"out\": no such file or folder")
+    expect not exists("out")
   })
 }
 
@@ -344,7 +336,7 @@ test "so is a picture that's too large, by both commands" with scenarios {
       == failure(1, "line 1: the picture has 4294836225 pixels, and the limit is 36000000")
     expect run_command("{command} largest out")
       == failure(1, "line 2: `blurple` isn't a solid color, such as tomato or #ff6347")
-    expect run_command("preview out out.ppm") == failure(2, "\"out\": no such file or folder")
+    expect not exists("out")
   })
 }
 
@@ -369,7 +361,7 @@ test "preview ignores a teaser" with scenarios {
   with_tool(() => {
     write_file("teased", plain + "teaser line 2 5 5 15 10\n")
     expect run_command("preview teased a.ppm") == CommandResult {}
-    expect count_shown("a.ppm", [255, 0, 0]) == 900
+    expect count_shown(read_image("a.ppm"), red) == 900
   })
 }
 
@@ -390,7 +382,7 @@ test "every command refuses a bad teaser, and writes nothing" with scenarios {
     expect run_command("{command} colored out") == failure(1, "line 2: `circle` takes X Y RADIUS")
     expect run_command("{command} hidden out")
       == failure(1, "line 4: protected regions cover all of the teaser")
-    expect run_command("preview out out.ppm") == failure(2, "\"out\": no such file or folder")
+    expect not exists("out")
   })
 }
 
@@ -420,20 +412,13 @@ test "no frame that earns points is the clean picture" with scenarios {
         """,
     }
 
-    points = read_file("out/points.csv") else panic("the film is finished")
+    points = read_points("out")
     end = points.lines().last()?.split(',').get(1)?.to_int() else panic("a row has a frame")
     clean = read_file_bytes("out/frame-0200.ppm")
     for frame in 0..end {
       expect read_file_bytes("out/{sheets.frame_name(frame, 200)}") != clean
     }
   })
-}
-
-// Counts the pixels of a saved frame that have this color.
-fn count_shown(file: Str, color: [u8]) -> Int {
-  ppm = read_file_bytes(file) else panic("a frame is missing")
-  pixels = ppm.cut_bytes("\n255\n").1 else panic("the header is wrong")
-  pixels.chunks(3).filter(pixel => pixel == color).size
 }
 
 test "a margin is wiped first, even in the shortest round" with scenarios {
@@ -452,7 +437,7 @@ test "a margin is wiped first, even in the shortest round" with scenarios {
         """,
     }
 
-    expect count_shown("out/frame-0001.ppm", [135, 206, 235]) >= 23_400
+    expect count_shown(read_frame("out", 1), Rgb { red: 135, green: 206, blue: 235 }) >= 23_400
     expect read_file("out/points.csv")
       == "seconds,frame,points\n0.000,0,1000\n1.000,1,750\n2.000,2,0\n"
   })
@@ -470,7 +455,7 @@ test "so is a margin of exactly a tenth" with scenarios {
         """,
     }
 
-    expect count_shown("out/frame-0001.ppm", [255, 0, 0]) >= 45
+    expect count_shown(read_frame("out", 1), red) >= 45
     expect read_file("out/points.csv")
       == "seconds,frame,points\n0.000,0,1000\n1.000,1,750\n2.000,2,0\n"
   })
@@ -490,7 +475,7 @@ test "a release that comes before any wiping costs nothing, and has no row" with
         """,
     }
 
-    points = read_file("out/points.csv") else panic("the film is finished")
+    points = read_points("out")
     expect points.lines()[1..4] == ["0.000,0,1000", "1.000,20,900", "2.000,40,800"]
   })
 }
@@ -511,7 +496,7 @@ test "a corner that the sponge could reach doesn't hold up the release" with sce
     }
 
     expect read_file_bytes("out/frame-0001.ppm") == read_file_bytes("out/frame-0000.ppm")
-    points = read_file("out/points.csv") else panic("the film is finished")
+    points = read_points("out")
     rows = List.filled_by(11, second => "{second}.000,{2 * second},{1000 - 100 * second}\n")
     expect points == "seconds,frame,points\n" + rows.join("")
   })
@@ -531,9 +516,8 @@ test "nor does one that's just under a tenth, and the release has no mark" with 
     }
 
     picture = Rect { left: 0, top: 0, width: 480, height: 360 }
-    expect crop(read_image("out/frame-0001.ppm"), picture)
-      == crop(read_image("out/frame-0000.ppm"), picture)
-    expect count_marks(read_board(1, 360)) == 0 and not is_red(read_board(1, 360))
+    expect crop(read_frame("out", 1), picture) == crop(read_frame("out", 0), picture)
+    expect count_marks(read_board("out", 1, 360)) == 0 and not is_red(read_board("out", 1, 360))
   })
 }
 
@@ -550,7 +534,7 @@ test "a corner of exactly a tenth keeps its turn" with scenarios {
         """,
     }
 
-    expect count_shown("out/frame-0001.ppm", [0, 128, 128]) >= 8640
+    expect count_shown(read_frame("out", 1), Rgb { red: 0, green: 128, blue: 128 }) >= 8640
   })
 }
 
@@ -586,28 +570,6 @@ test "a film that runs out of disk has no points.csv, and prints no release time
   })
 }
 
-fn read_image(file: Str) -> Image {
-  ppm = read_file_bytes(file) else panic("a frame is missing")
-  (header, some(body)) = ppm.cut_bytes("\n255\n") else panic("the header is wrong")
-  [across, down] = header.words().filter_map(word => word.to_int()) else panic("it has a size")
-  pixels = body.chunks(3).map(color => Rgb { red: color[0], green: color[1], blue: color[2] })
-  Image { grid: Grid { width: across, height: down }, pixels }
-}
-
-// The part of a saved frame that's below a picture of this height.
-fn read_board(frame: Int, top: Int) -> Image {
-  whole = read_image("out/frame-{frame.zero_pad(4)}.ppm")
-  crop(whole, Rect { left: 0, top, width: whole.grid.width, height: whole.grid.height - top })
-}
-
-fn is_red(shown: Image) -> Bool {
-  shown.pixels.any(pixel => pixel.red > 200 and pixel.green < 100)
-}
-
-fn count_marks(shown: Image) -> Int {
-  audience.patches(shown, pixel => pixel.red > 200 and pixel.green > 150 and pixel.blue < 100).size
-}
-
 const face = """
   picture 320 240 skyblue
   circle 160 120 70 wheat
@@ -638,7 +600,7 @@ test "show puts the points under the picture, and holds on the answer" with scen
     }
 
     reader = Reader()
-    boards = List.filled_by(8, frame => read_board(frame, 240))
+    boards = List.filled_by(8, frame => read_board("out", frame, 240))
     expect boards.map(each => reader.text_in(each)).join(" ")
       == "1000 875 583 291 AFACE AFACE AFACE AFACE"
     expect boards[..4].all(each => is_red(each) and count_marks(each) == 3)
@@ -664,12 +626,12 @@ test "a free release has no mark or warning, and no answer ends on 0" with scena
     }
 
     for frame in 0..=200 {
-      shown = read_board(frame, 30)
+      shown = read_board("out", frame, 30)
       expect not is_red(shown) and count_marks(shown) == 0
     }
 
-    expect Reader().text_in(read_board(200, 30)) == "0"
-    expect bounds(read_image("out/frame-0200.ppm"), pixel => pixel.green == 0)
+    expect Reader().text_in(read_board("out", 200, 30)) == "0"
+    expect bounds(read_frame("out", 200), pixel => pixel.green == 0)
       == Rect { left: 145, top: 0, width: 30, height: 30 }
     expect read_file_bytes("out/frame-0201.ppm") is none
   })
@@ -691,13 +653,13 @@ test "a teaser shows the sun in frame 0, and costs no points" with scenarios {
         """,
     }
 
-    first = read_image("out/frame-0000.ppm")
+    first = read_frame("out", 0)
     expect bounds(first, pixel => pixel == Rgb { red: 135, green: 206, blue: 235 })
       == Rect { left: 15, top: 15, width: 50, height: 50 }
     sun = Rect { left: 24, top: 24, width: 32, height: 32 }
-    expect crop(first, sun) == crop(read_image("out/frame-0004.ppm"), sun)
+    expect crop(first, sun) == crop(read_frame("out", 4), sun)
     reader = Reader()
-    expect List.filled_by(4, frame => reader.text_in(read_board(frame, 240))).join(" ")
+    expect List.filled_by(4, frame => reader.text_in(read_board("out", frame, 240))).join(" ")
       == "1000 875 583 291"
   })
 }
@@ -713,8 +675,8 @@ test "a teaser may be exactly a tenth of the picture" with scenarios {
         """,
     }
 
-    expect count_shown("out/frame-0000.ppm", [255, 0, 0]) == 90
-    expect bounds(read_image("out/frame-0000.ppm"), pixel => pixel.green == 0)
+    expect count_shown(read_frame("out", 0), red) == 90
+    expect bounds(read_frame("out", 0), pixel => pixel.green == 0)
       == Rect { left: 0, top: 0, width: 10, height: 9 }
   })
 }
@@ -732,14 +694,14 @@ test "a release is still free and unmarked if only the teaser came before it" wi
         """,
     }
 
-    expect bounds(read_image("out/frame-0000.ppm"), pixel => pixel.green == 0)
+    expect bounds(read_frame("out", 0), pixel => pixel.green == 0)
       == Rect { left: 145, top: 28, width: 30, height: 2 }
     for frame in 0..3 {
-      shown = read_board(frame, 30)
+      shown = read_board("out", frame, 30)
       expect not is_red(shown) and count_marks(shown) == 0
     }
 
-    points = read_file("out/points.csv") else panic("the film is finished")
+    points = read_points("out")
     expect points.lines()[1..3] == ["0.000,0,1000", "1.000,20,900"]
   })
 }
@@ -748,9 +710,9 @@ test "a teaser shows nothing of a region that it overlaps" with scenarios {
   with_tool(() => {
     write_file("ajar", door + "teaser rect 16 5 6 5\n")
     expect run_command("film ajar out --seconds 2 --fps 1").exit_code == 0
-    expect bounds(read_image("out/frame-0000.ppm"), pixel => pixel.green == 0)
+    expect bounds(read_frame("out", 0), pixel => pixel.green == 0)
       == Rect { left: 16, top: 5, width: 4, height: 5 }
-    expect count_shown("out/frame-0001.ppm", [255, 0, 0]) == 0
+    expect count_shown(read_frame("out", 1), red) == 0
   })
 }
 
@@ -778,10 +740,10 @@ test "the largest prize and the longest answer both fit" with scenarios {
     }
 
     reader = Reader()
-    expect reader.text_in(read_board(0, 360)) == "1000000000"
-    expect reader.text_in(read_board(6, 360)) == "WHO'SM-1&W.W.0,MUM?!WOWW"
+    expect reader.text_in(read_board("out", 0, 360)) == "1000000000"
+    expect reader.text_in(read_board("out", 6, 360)) == "WHO'SM-1&W.W.0,MUM?!WOWW"
     navy = Rgb { red: 0, green: 0, blue: 128 }
-    expect bounds(read_image("out/frame-0006.ppm"), pixel => pixel == navy)
+    expect bounds(read_frame("out", 6), pixel => pixel == navy)
       == Rect { left: 0, top: 0, width: 481, height: 360 }
   })
 }
@@ -805,7 +767,7 @@ test "show refuses a bad answer, frame or hold, and writes nothing" with scenari
     }
 
     expect run_command("film door out --hold 3").exit_code == 2
-    expect run_command("preview out out.ppm") == failure(2, "\"out\": no such file or folder")
+    expect not exists("out")
   })
 }
 
@@ -852,11 +814,10 @@ fn Patch.own_pixels(self, all: [Patch]) -> List<Int> {
   })
 }
 
-// Returns the color of each pixel.
-fn read_frame(folder: Str, frame: Int) -> List<List<u8>> {
-  ppm = read_file_bytes("{folder}/frame-{frame.zero_pad(4)}.ppm") else panic("a frame is missing")
-  body = ppm.strip_prefix("P6\n{width} {height}\n255\n") else panic("the header is wrong")
-  body.chunks(3).map(color => copy color)
+fn read_pixels(folder: Str, frame: Int) -> List<Rgb> {
+  shown = read_frame(folder, frame)
+  expect shown.grid == Grid { width, height }
+  shown.pixels
 }
 
 fn time_text(frame: Int, fps: Int) -> Text {
@@ -903,15 +864,14 @@ fn check_files(drawn: [Patch], seconds: Int, fps: Int, prize: Int, seed: Int) {
   // The first patch's color changes no time, no points and no frame before its release.
   expect run_command("film red b {options}") == result
   expect read_file("b/points.csv") == read_file("a/points.csv")
-  for frame in 0..releases[0] { expect read_frame("a", frame) == read_frame("b", frame) }
+  for frame in 0..releases[0] { expect read_pixels("a", frame) == read_pixels("b", frame) }
 
   // Each patch has its turn before a more telling one, and the margin before them all.
-  blue: List<u8> = [0, 0, 255]
   margin = List
     .filled_by(width * height, pixel => pixel)
     .filter(pixel => not patches.any(patch => patch.holds(pixel)))
   for late, telling in patches {
-    shown = read_frame("a", releases[late] - 1)
+    shown = read_pixels("a", releases[late] - 1)
     if 10 * margin.size >= width * height {
       expect 2 * margin.count(pixel => shown[pixel] == blue) >= margin.size
     }
@@ -925,11 +885,10 @@ fn check_files(drawn: [Patch], seconds: Int, fps: Int, prize: Int, seed: Int) {
   }
 
   // The points outlast every release, and the clean picture earns none.
-  end = end_of_points(read_file("a/points.csv") else panic("the film is finished"), prize, fps)
+  end = end_of_points(read_points("a"), prize, fps)
   expect releases.all(release => release <= end) and end <= seconds * fps
-  for frame in 0..end { expect read_frame("a", frame).any(color => color != blue) }
-  red: List<u8> = [255, 0, 0]
-  expect read_frame("b", seconds * fps)
+  for frame in 0..end { expect read_pixels("a", frame).any(color => color != blue) }
+  expect read_pixels("b", seconds * fps)
     == List.filled_by(width * height, pixel => if patches[0].holds(pixel) { red } else { blue })
 }
 
@@ -976,15 +935,14 @@ test "any teaser shows just what isn't protected, at the full prize, or is refus
       return
     }
 
-    (first, last) = (read_frame("a", 0), read_frame("a", 3 * fps))
-    blue: List<u8> = [0, 0, 255]
+    (first, last) = (read_pixels("a", 0), read_pixels("a", 3 * fps))
     expect pixels.filter(pixel => first[pixel] == blue) == opening
     expect last.all(color => color == blue)
-    _ = end_of_points(read_file("a/points.csv") else panic("the film is finished"), prize, fps)
+    _ = end_of_points(read_points("a"), prize, fps)
 
     expect run_command("film red b {options}") == result
     for frame in 0..printed_release(result.stdout, "it", 1, fps) {
-      expect read_frame("a", frame) == read_frame("b", frame)
+      expect read_pixels("a", frame) == read_pixels("b", frame)
     }
   })
 }
@@ -1015,7 +973,7 @@ test "any show is its film, over a board that reads as points.csv does" (
     options = "--seconds {seconds} --fps {fps} --points {prize} --seed {seed}"
     expect run_command("film blue film {options}").exit_code == 0
     result = run_command("show blue out {options} --hold {hold}")
-    csv = read_file("film/points.csv") else panic("the film is finished")
+    csv = read_points("film")
     expect result.exit_code == 0 and read_file("out/points.csv") == csv
     end = end_of_points(csv, prize, fps)
     expect result.stdout.lines()[2]
@@ -1024,11 +982,11 @@ test "any show is its film, over a board that reads as points.csv does" (
     reader = Reader()
     last = (seconds + hold) * fps
     for frame in 0..=last {
-      whole = read_image("out/frame-{frame.zero_pad(4)}.ppm")
+      whole = read_frame("out", frame)
       expect crop(whole, Rect { left: 148, top: 0, width, height })
-        == read_image("film/frame-{min(frame, seconds * fps).zero_pad(4)}.ppm")
+        == read_frame("film", min(frame, seconds * fps))
       points = listed_points(csv, frame)
-      expect reader.text_in(read_board(frame, height))
+      expect reader.text_in(read_board("out", frame, height))
         == if points == "0" { "BLUE" } else { points }
     }
 
