@@ -5,6 +5,7 @@ import server/scenarios {
   CommandResult, check_concurrent, main_host, read_file, read_file_bytes, run_command, write_file,
 }
 import ./audience { Reader, blue, bounds, count_marks, count_shown, crop, is_red, red }
+import ./commands/printed { failure, hidden_line, summary, time_text }
 import ./commands/saved { exists, files_in, read_board, read_frame, read_image, read_points }
 import ./image { Grid, Rect, Rgb }
 
@@ -13,6 +14,7 @@ const broken = flag + "circle 1 1 red\n"
 const door = "picture 30 20 blue\nrect 20 5 6 9 red\nprotect 1 door rect 20 5 6 9\n"
 
 const plain = "picture 30 30 red\n"
+const plain_grout = 165_949  // the units that are spread on any picture of its size
 
 const freckle =
   "picture 30 30 red\nprotect 2 freckle rect 10 10 4 4\nprotect 1 face rect 5 5 20 20\n"
@@ -45,10 +47,6 @@ fn with_tool(steps: fn()) {
     ("cheek", cheek),
   ]
   scenarios.run(main, autostart: false, files: files, steps)
-}
-
-fn failure(exit_code: u8, message: Str) -> CommandResult {
-  CommandResult { exit_code, stderr: "wipe: {message}\n" }
 }
 
 test "preview saves the clean picture" with scenarios {
@@ -243,14 +241,8 @@ test "whatever happens to its folder, a run finishes there or fails, and harms n
 test "a folder's path may end in /." with scenarios {
   with_tool(() => {
     if each(true, false) { main_host().run_function(() => io.make_folders("out")) }
-    expect run_command("film plain out/. --seconds 1 --fps 1") == CommandResult {
-      stdout: """
-        frame-0000.ppm to frame-0001.ppm, at 1 a second
-        grout: 165949 units spread = 0 on the picture + 0 in the sponge + 165949 rinsed away
-
-        """,
-    }
-
+    expect run_command("film plain out/. --seconds 1 --fps 1")
+      == summary(last_frame: 1, fps: 1, grout: plain_grout)
     saved = files_in("out")
     expect saved.map(file => copy file.0) == ["frame-0000.ppm", "frame-0001.ppm", "points.csv"]
     expect run_command("show plain out/. --seconds 1 --fps 1")
@@ -388,30 +380,20 @@ test "every command refuses a bad teaser, and writes nothing" with scenarios {
 
 test "regions of one rank may cover each other" with scenarios {
   with_tool(() => {
-    expect run_command("film cheek out --seconds 3 --fps 1") == CommandResult {
-      stdout: """
-        frame-0000.ppm to frame-0003.ppm, at 1 a second
-        face (rank 2) is hidden until 2.000 s, frame 2
-        cheek (rank 2) is hidden until 2.000 s, frame 2
-        eye (rank 1) is hidden until 3.000 s, frame 3
-        grout: 165949 units spread = 0 on the picture + 0 in the sponge + 165949 rinsed away
-
-        """,
-    }
+    expect run_command("film cheek out --seconds 3 --fps 1")
+      == summary(last_frame: 3, fps: 1, grout: plain_grout, hidden: [
+        ("face (rank 2)", 2),
+        ("cheek (rank 2)", 2),
+        ("eye (rank 1)", 3),
+      ])
   })
 }
 
 test "no frame that earns points is the clean picture" with scenarios {
   set_time_limit(120s)
   with_tool(() => {
-    expect run_command("film plain out --seconds 10 --fps 20") == CommandResult {
-      stdout: """
-        frame-0000.ppm to frame-0200.ppm, at 20 a second
-        grout: 165949 units spread = 0 on the picture + 0 in the sponge + 165949 rinsed away
-
-        """,
-    }
-
+    expect run_command("film plain out --seconds 10 --fps 20")
+      == summary(last_frame: 200, fps: 20, grout: plain_grout)
     points = read_points("out")
     end = points.lines().last()?.split(',').get(1)?.to_int() else panic("a row has a frame")
     clean = read_file_bytes("out/frame-0200.ppm")
@@ -428,15 +410,8 @@ test "a margin is wiped first, even in the shortest round" with scenarios {
       "large",
       "picture 480 360 skyblue\ncircle 240 180 120 gold\nprotect 1 subject rect 30 30 420 300\n",
     )
-    expect run_command("film large out --seconds 2 --fps 1") == CommandResult {
-      stdout: """
-        frame-0000.ppm to frame-0002.ppm, at 1 a second
-        subject (rank 1) is hidden until 2.000 s, frame 2
-        grout: 31942871 units spread = 0 on the picture + 0 in the sponge + 31942871 rinsed away
-
-        """,
-    }
-
+    expect run_command("film large out --seconds 2 --fps 1")
+      == summary(last_frame: 2, fps: 1, grout: teal_grout, hidden: [("subject (rank 1)", 2)])
     expect count_shown(read_frame("out", 1), Rgb { red: 135, green: 206, blue: 235 }) >= 23_400
     expect read_file("out/points.csv")
       == "seconds,frame,points\n0.000,0,1000\n1.000,1,750\n2.000,2,0\n"
@@ -446,15 +421,8 @@ test "a margin is wiped first, even in the shortest round" with scenarios {
 test "so is a margin of exactly a tenth" with scenarios {
   with_tool(() => {
     write_file("tenth", plain + "protect 1 subject rect 0 0 30 27\n")
-    expect run_command("film tenth out --seconds 2 --fps 1") == CommandResult {
-      stdout: """
-        frame-0000.ppm to frame-0002.ppm, at 1 a second
-        subject (rank 1) is hidden until 2.000 s, frame 2
-        grout: 165949 units spread = 0 on the picture + 0 in the sponge + 165949 rinsed away
-
-        """,
-    }
-
+    expect run_command("film tenth out --seconds 2 --fps 1")
+      == summary(last_frame: 2, fps: 1, grout: plain_grout, hidden: [("subject (rank 1)", 2)])
     expect count_shown(read_frame("out", 1), red) >= 45
     expect read_file("out/points.csv")
       == "seconds,frame,points\n0.000,0,1000\n1.000,1,750\n2.000,2,0\n"
@@ -466,35 +434,22 @@ test "a release that comes before any wiping costs nothing, and has no row" with
   set_time_limit(120s)
   with_tool(() => {
     write_file("full", plain + "protect 1 subject rect 0 0 30 {each(30, 28)}\n")
-    expect run_command("film full out --seconds 10 --fps 20") == CommandResult {
-      stdout: """
-        frame-0000.ppm to frame-0200.ppm, at 20 a second
-        subject (rank 1) is hidden until 0.100 s, frame 2
-        grout: 165949 units spread = 0 on the picture + 0 in the sponge + 165949 rinsed away
-
-        """,
-    }
-
+    expect run_command("film full out --seconds 10 --fps 20")
+      == summary(last_frame: 200, fps: 20, grout: plain_grout, hidden: [("subject (rank 1)", 2)])
     points = read_points("out")
     expect points.lines()[1..4] == ["0.000,0,1000", "1.000,20,900", "2.000,40,800"]
   })
 }
 
 const teal = "picture 480 360 teal\n"
+const teal_grout = 31_942_871
 
 test "a corner that the sponge could reach doesn't hold up the release" with scenarios {
   set_time_limit(120s)
   with_tool(() => {
     write_file("corner", teal + "protect 1 all polygon 75 0 480 0 480 360 0 360 0 75\n")
-    expect run_command("film corner out --seconds 10 --fps 2") == CommandResult {
-      stdout: """
-        frame-0000.ppm to frame-0020.ppm, at 2 a second
-        all (rank 1) is hidden until 1.000 s, frame 2
-        grout: 31942871 units spread = 0 on the picture + 0 in the sponge + 31942871 rinsed away
-
-        """,
-    }
-
+    expect run_command("film corner out --seconds 10 --fps 2")
+      == summary(last_frame: 20, fps: 2, grout: teal_grout, hidden: [("all (rank 1)", 2)])
     expect read_file_bytes("out/frame-0001.ppm") == read_file_bytes("out/frame-0000.ppm")
     points = read_points("out")
     rows = List.filled_by(11, second => "{second}.000,{2 * second},{1000 - 100 * second}\n")
@@ -506,15 +461,13 @@ test "nor does one that's just under a tenth, and the release has no mark" with 
   set_time_limit(120s)
   with_tool(() => {
     write_file("under", teal + "protect 1 all polygon 143 0 480 0 480 360 0 360 0 120 143 120\n")
-    expect run_command("show under out --seconds 10 --fps 2 --hold 0") == CommandResult {
-      stdout: """
-        frame-0000.ppm to frame-0020.ppm, 480 by 420, at 2 a second
-        all (rank 1) is hidden until 1.000 s, frame 2
-        grout: 31942871 units spread = 0 on the picture + 0 in the sponge + 31942871 rinsed away
-
-        """,
-    }
-
+    expect run_command("show under out --seconds 10 --fps 2 --hold 0") == summary(
+      last_frame: 20,
+      fps: 2,
+      grout: teal_grout,
+      hidden: [("all (rank 1)", 2)],
+      size: "480 by 420",
+    )
     picture = Rect { left: 0, top: 0, width: 480, height: 360 }
     expect crop(read_frame("out", 1), picture) == crop(read_frame("out", 0), picture)
     expect count_marks(read_board("out", 1, 360)) == 0 and not is_red(read_board("out", 1, 360))
@@ -525,15 +478,8 @@ test "a corner of exactly a tenth keeps its turn" with scenarios {
   set_time_limit(120s)
   with_tool(() => {
     write_file("tenth", teal + "protect 1 all polygon 144 0 480 0 480 360 0 360 0 120 144 120\n")
-    expect run_command("film tenth out --seconds 2 --fps 1") == CommandResult {
-      stdout: """
-        frame-0000.ppm to frame-0002.ppm, at 1 a second
-        all (rank 1) is hidden until 2.000 s, frame 2
-        grout: 31942871 units spread = 0 on the picture + 0 in the sponge + 31942871 rinsed away
-
-        """,
-    }
-
+    expect run_command("film tenth out --seconds 2 --fps 1")
+      == summary(last_frame: 2, fps: 1, grout: teal_grout, hidden: [("all (rank 1)", 2)])
     expect count_shown(read_frame("out", 1), Rgb { red: 0, green: 128, blue: 128 }) >= 8640
   })
 }
@@ -543,16 +489,11 @@ test "its share of the prize is lost at the later releases" with scenarios {
     write_file("face", plain + "protect 2 face rect 0 0 30 30\nprotect 1 eye rect 10 10 4 4\n")
     expect run_command("film face out --seconds 2 --fps 1")
       == failure(2, "these ranks need --seconds times --fps to be at least 3")
-    expect run_command("film face out --seconds 3 --fps 1") == CommandResult {
-      stdout: """
-        frame-0000.ppm to frame-0003.ppm, at 1 a second
-        face (rank 2) is hidden until 2.000 s, frame 2
-        eye (rank 1) is hidden until 3.000 s, frame 3
-        grout: 165949 units spread = 0 on the picture + 0 in the sponge + 165949 rinsed away
-
-        """,
-    }
-
+    expect run_command("film face out --seconds 3 --fps 1")
+      == summary(last_frame: 3, fps: 1, grout: plain_grout, hidden: [
+        ("face (rank 2)", 2),
+        ("eye (rank 1)", 3),
+      ])
     expect read_file("out/points.csv")
       == "seconds,frame,points\n0.000,0,1000\n1.000,1,834\n2.000,2,667\n3.000,3,0\n"
   })
@@ -582,6 +523,8 @@ const face = """
   protect 3 mouth rect 130 145 60 16
   answer a face
   """
+
+const face_grout = 14_197_331
 
 test "show puts the points under the picture, and holds on the answer" with scenarios {
   set_time_limit(120s)
@@ -616,15 +559,13 @@ test "a free release has no mark or warning, and no answer ends on 0" with scena
   set_time_limit(120s)
   with_tool(() => {
     write_file("full", plain + "protect 1 subject rect 0 0 30 30\n")
-    expect run_command("show full out --seconds 10 --hold 0") == CommandResult {
-      stdout: """
-        frame-0000.ppm to frame-0200.ppm, 320 by 70, at 20 a second
-        subject (rank 1) is hidden until 0.100 s, frame 2
-        grout: 165949 units spread = 0 on the picture + 0 in the sponge + 165949 rinsed away
-
-        """,
-    }
-
+    expect run_command("show full out --seconds 10 --hold 0") == summary(
+      last_frame: 200,
+      fps: 20,
+      grout: plain_grout,
+      hidden: [("subject (rank 1)", 2)],
+      size: "320 by 70",
+    )
     for frame in 0..=200 {
       shown = read_board("out", frame, 30)
       expect not is_red(shown) and count_marks(shown) == 0
@@ -641,18 +582,18 @@ test "a teaser shows the sun in frame 0, and costs no points" with scenarios {
   set_time_limit(120s)
   with_tool(() => {
     write_file("sunny", face + "\ncircle 40 40 15 gold\nteaser circle 40 40 25\n")
-    expect run_command("show sunny out --seconds 4 --fps 1") == CommandResult {
-      stdout: """
-        frame-0000.ppm to frame-0007.ppm, 320 by 280, at 1 a second
-        mouth (rank 3) is hidden until 2.000 s, frame 2
-        nose (rank 2) is hidden until 3.000 s, frame 3
-        eyes (rank 1) is hidden until 4.000 s, frame 4
-        the answer is hidden until 4.000 s, frame 4
-        grout: 14197331 units spread = 0 on the picture + 0 in the sponge + 14197331 rinsed away
-
-        """,
-    }
-
+    expect run_command("show sunny out --seconds 4 --fps 1") == summary(
+      last_frame: 7,
+      fps: 1,
+      grout: face_grout,
+      hidden: [
+        ("mouth (rank 3)", 2),
+        ("nose (rank 2)", 3),
+        ("eyes (rank 1)", 4),
+        ("the answer", 4),
+      ],
+      size: "320 by 280",
+    )
     first = read_frame("out", 0)
     expect bounds(first, pixel => pixel == Rgb { red: 135, green: 206, blue: 235 })
       == Rect { left: 15, top: 15, width: 50, height: 50 }
@@ -667,14 +608,8 @@ test "a teaser shows the sun in frame 0, and costs no points" with scenarios {
 test "a teaser may be exactly a tenth of the picture" with scenarios {
   with_tool(() => {
     write_file("tenth", plain + "teaser rect 0 0 10 9\n")
-    expect run_command("film tenth out --seconds 1 --fps 1") == CommandResult {
-      stdout: """
-        frame-0000.ppm to frame-0001.ppm, at 1 a second
-        grout: 165949 units spread = 0 on the picture + 0 in the sponge + 165949 rinsed away
-
-        """,
-    }
-
+    expect run_command("film tenth out --seconds 1 --fps 1")
+      == summary(last_frame: 1, fps: 1, grout: plain_grout)
     expect count_shown(read_frame("out", 0), red) == 90
     expect bounds(read_frame("out", 0), pixel => pixel.green == 0)
       == Rect { left: 0, top: 0, width: 10, height: 9 }
@@ -685,15 +620,13 @@ test "a release is still free and unmarked if only the teaser came before it" wi
   set_time_limit(120s)
   with_tool(() => {
     write_file("strip", plain + "teaser rect 0 28 30 2\nprotect 1 subject rect 0 0 30 28\n")
-    expect run_command("show strip out --seconds 10 --hold 0") == CommandResult {
-      stdout: """
-        frame-0000.ppm to frame-0200.ppm, 320 by 70, at 20 a second
-        subject (rank 1) is hidden until 0.100 s, frame 2
-        grout: 165949 units spread = 0 on the picture + 0 in the sponge + 165949 rinsed away
-
-        """,
-    }
-
+    expect run_command("show strip out --seconds 10 --hold 0") == summary(
+      last_frame: 200,
+      fps: 20,
+      grout: plain_grout,
+      hidden: [("subject (rank 1)", 2)],
+      size: "320 by 70",
+    )
     expect bounds(read_frame("out", 0), pixel => pixel.green == 0)
       == Rect { left: 145, top: 28, width: 30, height: 2 }
     for frame in 0..3 {
@@ -729,16 +662,13 @@ test "the largest prize and the longest answer both fit" with scenarios {
         """,
     )
     result = run_command("show moon out --seconds 1 --fps 2 --points 1000000000 --hold 2")
-    expect result == CommandResult {
-      stdout: """
-        frame-0000.ppm to frame-0006.ppm, 482 by 422, at 2 a second
-        moon (rank 1) is hidden until 1.000 s, frame 2
-        the answer is hidden until 1.000 s, frame 2
-        grout: 32008856 units spread = 0 on the picture + 0 in the sponge + 32008856 rinsed away
-
-        """,
-    }
-
+    expect result == summary(
+      last_frame: 6,
+      fps: 2,
+      grout: 32_008_856,
+      hidden: [("moon (rank 1)", 2), ("the answer", 2)],
+      size: "482 by 422",
+    )
     reader = Reader()
     expect reader.text_in(read_board("out", 0, 360)) == "1000000000"
     expect reader.text_in(read_board("out", 6, 360)) == "WHO'SM-1&W.W.0,MUM?!WOWW"
@@ -820,15 +750,10 @@ fn read_pixels(folder: Str, frame: Int) -> List<Rgb> {
   shown.pixels
 }
 
-fn time_text(frame: Int, fps: Int) -> Text {
-  ms = 1000 * frame / fps
-  "{ms / 1000}.{(ms % 1000).zero_pad(3)}"
-}
-
-fn printed_release(summary: Str, name: Str, rank: Int, fps: Int) -> Int {
-  line = summary.lines().first_where(each => each.starts_with("{name} ")) else panic("no line")
+fn printed_release(stdout: Str, name: Str, rank: Int, fps: Int) -> Int {
+  line = stdout.lines().first_where(each => each.starts_with("{name} ")) else panic("no line")
   frame = line.cut_last(' ').1?.to_int() else panic("a line ends with a frame")
-  expect line == "{name} (rank {rank}) is hidden until {time_text(frame, fps)} s, frame {frame}"
+  expect line == hidden_line("{name} (rank {rank})", frame, fps)
   frame
 }
 
@@ -976,8 +901,7 @@ test "any show is its film, over a board that reads as points.csv does" (
     csv = read_points("film")
     expect result.exit_code == 0 and read_file("out/points.csv") == csv
     end = end_of_points(csv, prize, fps)
-    expect result.stdout.lines()[2]
-      == "the answer is hidden until {time_text(end, fps)} s, frame {end}"
+    expect result.stdout.lines()[2] == hidden_line("the answer", end, fps)
 
     reader = Reader()
     last = (seconds + hold) * fps
