@@ -1,18 +1,11 @@
-import vectors { vec2 }
-import ./footprints { Footprint }
 import ./image { Grid }
-import ./regions { Rank, Region }
-import ./shapes { Shape }
+import ./regions { Rank }
+import ./samples { ranking_of }
 
-// Each span is a rank, a first column and a width, on a picture of two rows of six pixels.
+// A fresh wall of two rows of six pixels, and its regions' clues.
 fn walled(spans: [(Rank, F64, F64)]) -> (Wall, List<Clue>) {
   grid = Grid { width: 6, height: 2 }
-  var ranking = Ranking()
-  for (rank, left, width) in spans {
-    footprint = Footprint(Shape.rectangle(vec2(left, 0), vec2(width, 2)), grid)
-    ranking.add(Region { rank, name: "", footprint })
-  }
-
+  ranking = ranking_of(grid, spans)
   wall = Wall(grid, List.filled(grid.area(), 200), ranking.release_stages(grid), 10_000)
   (wall, of_regions(ranking, wall))
 }

@@ -1,4 +1,5 @@
 import vectors { vec2 }
+import ./samples { film_of }
 import ./scene { Scene }
 import ./shapes { Shape }
 
@@ -24,10 +25,6 @@ fn scene_with(width: Int, height: Int, secrets: [Secret], colors: [Str]) -> Scen
       continue
     }
   }
-}
-
-fn film_of(drawn: Scene, last_frame: Frame, seed: Int) -> Film {
-  Film(drawn.grid, drawn.ranking, drawn.teaser, last_frame, seed)
 }
 
 test "repainting a region changes no frame before its release" (
@@ -165,18 +162,7 @@ fn check_turns(drawn: Scene, last_frame: Frame, seed: Int) {
 
 test "a nose that's close below the eyes has its turn before them" {
   set_time_limit(120s)
-  face = scene.parse("""
-    picture 320 240 skyblue
-    circle 160 120 70 wheat
-    circle 135 105 8 black
-    circle 185 105 8 black
-    circle 160 125 6 red
-    line 4 135 150 160 158 185 150 brown
-    protect 1 eyes rect 120 95 80 20
-    protect 2 nose circle 160 125 8
-    protect 3 mouth rect 130 145 60 16
-    """)
-  check_turns(face, each(4, 800), 1)
+  check_turns(scene.parse(samples.face), each(4, 800), 1)
 }
 
 test "so does a gap that's too narrow for the sponge" {

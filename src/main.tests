@@ -8,13 +8,11 @@ import ./audience { Reader, blue, bounds, count_marks, count_shown, crop, is_red
 import ./commands/printed { failure, hidden_line, summary, time_text }
 import ./commands/saved { exists, files_in, read_board, read_frame, read_image, read_points }
 import ./image { Grid, Rect, Rgb }
+import ./samples { face, face_grout, plain, plain_grout }
 
 const flag = "picture 2 1 blue\nrect 1 0 1 1 red\n"
 const broken = flag + "circle 1 1 red\n"
 const door = "picture 30 20 blue\nrect 20 5 6 9 red\nprotect 1 door rect 20 5 6 9\n"
-
-const plain = "picture 30 30 red\n"
-const plain_grout = 165_949  // the units that are spread on any picture of its size
 
 const freckle =
   "picture 30 30 red\nprotect 2 freckle rect 10 10 4 4\nprotect 1 face rect 5 5 20 20\n"
@@ -510,21 +508,6 @@ test "a film that runs out of disk has no points.csv, and prints no release time
     expect (read_file_bytes("out/frame-0002.ppm") is not none) == (room >= 3 * 1813)
   })
 }
-
-const face = """
-  picture 320 240 skyblue
-  circle 160 120 70 wheat
-  circle 135 105 8 black
-  circle 185 105 8 black
-  circle 160 125 6 red
-  line 4 135 150 160 158 185 150 brown
-  protect 1 eyes rect 120 95 80 20
-  protect 2 nose circle 160 125 8
-  protect 3 mouth rect 130 145 60 16
-  answer a face
-  """
-
-const face_grout = 14_197_331
 
 test "show puts the points under the picture, and holds on the answer" with scenarios {
   set_time_limit(120s)

@@ -1,16 +1,9 @@
-import vectors { vec2 }
-import ./shapes { Shape }
+import ./samples { ranking_of }
 
-// Each span is a rank, a first column and a width, on a picture that's one pixel high.
+// The stage that releases each pixel of one row of six.
 fn stages_of(spans: [(Rank, F64, F64)]) -> List<Stage> {
   grid = Grid { width: 6, height: 1 }
-  var ranking = Ranking()
-  for (rank, left, width) in spans {
-    footprint = Footprint(Shape.rectangle(vec2(left, 0), vec2(width, 1)), grid)
-    ranking.add(Region { rank, name: "", footprint })
-  }
-
-  ranking.release_stages(grid)
+  ranking_of(grid, spans).release_stages(grid)
 }
 
 expect stages_of([]) == [0, 0, 0, 0, 0, 0]

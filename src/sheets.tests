@@ -1,10 +1,6 @@
+import ./samples { film_of, spotted, spotted_subject }
 import ./scene
 import ./schedule { Prize }
-
-fn film_of(text: Str, last_frame: Frame, seed: Int) -> Film {
-  drawn = scene.parse(text)
-  Film(drawn.grid, drawn.ranking, drawn.teaser, last_frame, seed)
-}
 
 // Plays the film to its end, and returns the first frame that had no grout on the picture.
 fn play_out(edit round: Film) -> Frame {
@@ -23,7 +19,7 @@ const lighthouse: [u8] = embed "../examples/lighthouse.scene"
 
 test "a logo or the lighthouse earns nothing once the last grout is off" {
   set_time_limit(120s)
-  var round = film_of(each(logo, "{lighthouse.utf8_lossy()}"), 800, 1)
+  var round = film_of(scene.parse(each(logo, "{lighthouse.utf8_lossy()}")), 800, 1)
   clean = play_out(edit round)
   expect clean < 800
   csv = points_csv(round.steps(20, 1000), 20)
@@ -36,7 +32,7 @@ test "grout never comes back once the points have ended" {
     "picture 11 13 red\nprotect 3 a rect 4 0 3 13",
     "picture 15 14 red\nprotect 2 a rect 11 4 13 1\nprotect 2 b rect 8 0 5 14",
   )
-  var round = film_of(text, 800, 1)
+  var round = film_of(scene.parse(text), 800, 1)
   clean = play_out(edit round)
   expect round.steps(20, 1000).last() == Step { frame: clean, points: 0 }
 }
@@ -53,9 +49,8 @@ test "in any round, a frame earns points until the first with no grout, and then
   seed: Int,
 ) {
   set_time_limit(120s)
-  var text = "picture 30 {height} red\n"
-  for rank in 1..=ranks { text.add("protect {rank} spot circle {8 * rank} 0 3\n") }
-  var round = film_of(text, ranks + 1 + spare_frames, seed)
+  text = spotted(height, ranks)
+  var round = film_of(scene.parse(text), ranks + 1 + spare_frames, seed)
   clean = play_out(edit round)
   steps = round.steps(rate, prize)
   expect steps.last() == Step { frame: clean, points: 0 }
@@ -87,9 +82,8 @@ test "in any round, a release costs its share just if something was wiped before
   seed: Int,
 ) {
   set_time_limit(120s)
-  var text = "picture 30 {height} red\nprotect 4 subject rect 0 0 {each(30, 28, 27, 2)} 30\n"
-  for rank in 1..=spots { text.add("protect {rank} spot circle {8 * rank} 0 3\n") }
-  var round = film_of(text, spots + 2 + spare_frames, seed)
+  text = spotted_subject(height, spots, columns: each(30, 28, 27, 2))
+  var round = film_of(scene.parse(text), spots + 2 + spare_frames, seed)
   fresh = copy round.wall.grout
   var costly = List<Frame>()
   for release in copy round.schedule.starts[1..] {
@@ -111,9 +105,8 @@ test "in any round, each frame knows the points that its row will give" (
   seed: Int,
 ) {
   set_time_limit(120s)
-  var text = "picture 30 {height} red\nprotect 4 subject rect 0 0 {each(30, 2)} 30\n"
-  for rank in 1..=spots { text.add("protect {rank} spot circle {8 * rank} 0 3\n") }
-  var round = film_of(text, spots + 2 + spare_frames, seed)
+  text = spotted_subject(height, spots, columns: each(30, 2))
+  var round = film_of(scene.parse(text), spots + 2 + spare_frames, seed)
   var earned: List<Int> = [round.points(rate, prize)]
   while not round.is_over() {
     round.advance()

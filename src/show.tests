@@ -1,5 +1,6 @@
 import ./audience { crop }
 import ./image { Rect }
+import ./samples { film_of, plain, spotted_subject }
 import ./scene
 
 // Plays a round, and returns what `look` saw in each frame.
@@ -12,7 +13,7 @@ fn watch<T: Owned>(
   drawn = scene.parse(text)
   show = Show { layout: Layout(drawn.grid), rate, prize: 1000, answer: drawn.answer, hold: 0 }
   picture = drawn.picture()
-  var film = Film(drawn.grid, drawn.ranking, drawn.teaser, last_frame, 1)
+  var film = film_of(drawn, last_frame, 1)
   var seen: List<T> = [look(show, film, picture)]
   while not film.is_over() {
     film.advance()
@@ -26,7 +27,6 @@ fn boards_of(text: Str, last_frame: Int, rate: FrameRate) -> List<Board> {
   watch(text, last_frame, rate, (show, film, _) => show.board(film))
 }
 
-const plain = "picture 30 30 red\n"
 const spots = plain + "protect 2 left circle 6 6 3\nprotect 1 right circle 22 22 3\n"
 
 test "the digits are red for three seconds before each release, but not in its own frame" {
@@ -59,8 +59,7 @@ test "in any round, a release is marked and warned of just if something was wipe
   rate: Rate,
 ) {
   set_time_limit(120s)
-  var text = plain + "protect 4 subject rect 0 0 {each(30, 28, 27, 2)} 30\n"
-  for rank in 1..=ranks { text.add("protect {rank} spot circle {8 * rank} 0 3\n") }
+  text = spotted_subject(30, ranks, columns: each(30, 28, 27, 2))
   last_frame = ranks + 2 + spare_frames
   seen = watch(text, last_frame, rate, (show, film, _) => {
     is_next = film.ranking.regions.any(region => film.release_of(region) == film.frame + 1)
