@@ -1,6 +1,9 @@
+// What a guess earns in a film that's really played. schedule.tests has the arithmetic alone.
+import ./film { Film }
 import ./samples { film_of, spotted, spotted_subject }
 import ./scene
-import ./schedule { Prize }
+import ./schedule { Frame, Prize, Step }
+import ./sheets
 
 // Plays the film to its end, and returns the first frame that had no grout on the picture.
 fn play_out(edit round: Film) -> Frame {
@@ -22,8 +25,8 @@ test "a logo or the lighthouse earns nothing once the last grout is off" {
   var round = film_of(scene.parse(each(logo, "{lighthouse.utf8_lossy()}")), 800, 1)
   clean = play_out(edit round)
   expect clean < 800
-  csv = points_csv(round.steps(20, 1000), 20)
-  expect csv.lines().last() == "{seconds(clean, 20)},{clean},0"
+  csv = sheets.points_csv(round.steps(20, 1000), 20)
+  expect csv.lines().last() == "{clean / 20}.{(clean % 20 * 50).zero_pad(3)},{clean},0"
 }
 
 // In these, a loaded sponge lifts the last grout partway through a stroke.
