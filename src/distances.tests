@@ -1,6 +1,10 @@
 type SmallSide = Int where 1 <= it <= 12
 
-test "matches a search of every mark" (width: SmallSide, height: SmallSide, spots: List<(u8, u8)>) {
+test "the distances match a search of every mark" (
+  width: SmallSide,
+  height: SmallSide,
+  spots: List<(u8, u8)>,
+) {
   marks = spots.map(((x, y)) => (Int(x) % width, Int(y) % height))
   found = squared_to_nearest(width, height, pixel => marks.has((pixel % width, pixel / width)))
 

@@ -86,7 +86,7 @@ test "a teaser's spot opens bare, and all other pixels have their usual grout" {
   expect film.wall.rinsed == usual.wall.spread - film.wall.grout.sum(units => Int(units))
 }
 
-test "a loaded sponge may smear the spot" {
+test "a loaded sponge may smear a teaser's spot" {
   drawn = scene.parse("picture 80 60 green\nteaser rect 0 28 80 4")
   var film = film_of(drawn, 200, 1), was_smeared = false
   while not film.is_over() {
@@ -165,7 +165,7 @@ test "a nose that's close below the eyes has its turn before them" {
   check_turns(scene.parse(samples.face), each(4, 800), 1)
 }
 
-test "so does a gap that's too narrow for the sponge" {
+test "a region in a gap that's too narrow for the sponge has its turn" {
   set_time_limit(120s)
   gap = scene.parse("""
     picture 320 240 white
@@ -305,7 +305,7 @@ test "however narrow a margin is, it has its turn if it's a tenth of the picture
 
 // The teaser is a strip along the top, which is a tenth of the picture at most. It may be any part
 // of the margin, and may run on into either region.
-test "with any teaser, each has its turn, and only the sponge's wiping makes a release cost points" (
+test "with any teaser, each region has its turn, and only wiping makes a release cost points" (
   margin: Gap,
   across: SmallSide,
   down: FewRanks,

@@ -77,7 +77,7 @@ test "a hairline stays in view where it crosses a seam, unless it was painted ov
 type Share = Int where 0 <= it <= 64
 
 // The wedges are as thin as you like, so some cover a corner of a pixel that they don't tint.
-test "nor through wedges that meet at a point" (x: Share, y: Share, turns: List<u8>) {
+test "nothing shows through wedges that meet at a point" (x: Share, y: Share, turns: List<u8>) {
   hub = vec2(3.0 + F64(x) / 64.0, 3.0 + F64(y) / 64.0)
   angles =
     (turns.first_items(9).map(turn => F64(turn)) + [0.0, 90.0, 180.0, 256.0]).sorted_by(a => a)

@@ -145,7 +145,7 @@ test "any round steers around what's protected wherever it can, and ends clean" 
   _ = check_round(Grid { width, height }, blocks.first_items(4), seed)
 }
 
-test "so does a round on a larger picture, or a very thin one" {
+test "a round on a larger or a very thin picture steers around what's protected, and ends clean" {
   (width, height) = each((160, 120), (900, 1), (2, 500))
   blocks = [
     Block { stage: 3, left: 70, top: 50, width: 10, height: 10 },
@@ -168,7 +168,7 @@ test "a strip beside a protected block is wiped without touching it, unless it's
 }
 
 // Both margins are over a tenth of the picture, and all of them is fringe.
-test "a margin is wiped from outside too, unless it's too thin" {
+test "a margin is wiped without touching the subject, unless it's too thin" {
   set_time_limit(120s)
   gap: u8 = each(4, 10)
   subject = Block { stage: 1, left: gap, top: gap, width: 159 - 2 * gap, height: 119 - 2 * gap }
@@ -239,7 +239,7 @@ test "strokes suit a wrist, and rinses are out of frame, on a picture of any siz
   check_stroke_and_rinse(grid, x, y, seed)
 }
 
-test "so they are in the corners and the middle of the largest pictures" {
+test "strokes suit a wrist, and rinses are out of frame, all over the largest pictures" {
   grid = Grid { width: each(1, 3840, 65_535), height: each(1, 65_535) }
   check_stroke_and_rinse(grid, each(0, 32_767, 65_534), each(0, 32_767, 65_534), each(1, 2))
 }

@@ -26,7 +26,7 @@ test "each kind of shape is painted where its numbers say" {
   expect pixels[25 * 40 + 30] == color("cyan")
 }
 
-test "a file from Windows is read too" {
+test "a scene may have a byte order mark and Windows line endings" {
   expect parse("\u{feff}picture 4 3 white\r\nrect 0 0 1 1 red\r\n").layers.size == 1
 }
 
@@ -49,7 +49,7 @@ test "a picture may have 36 million pixels, and not a row more" {
 // These widths can reach the limit with a height that's allowed.
 type WideSide = Int where 550 <= it <= 65_535
 
-test "the limit is the same for a picture of any shape" (width: WideSide) {
+test "the limit on pixels is the same for a picture of any shape" (width: WideSide) {
   most = 36_000_000 / width
   expect mistake_in("picture {width} {most} red") == "no mistake"
   expect mistake_in("picture {width} {most + 1} red")
@@ -99,7 +99,7 @@ test "a region needs a pixel of its own, inside the picture" {
   expect mistake_in(covered + "protect {each(2, 3)} wall rect 20 0 20 2") == "no mistake"
 }
 
-test "any other mistake is reported ahead of a covered region" {
+test "a mistake within a line is reported ahead of a covered region" {
   covered = header + "protect 2 door circle 5 5 2\nprotect 1 wall circle 5 5 4\n"
   expect mistake_in(covered + "circle 1 2 red") == "4: `circle` takes X Y RADIUS"
   expect mistake_in(covered + "protect 1 moon circle 500 5 5")
@@ -127,7 +127,7 @@ test "an answer can't be empty, too long, or in other letters" {
   expect mistake_in(header + "answer {text}") == bad_answer
 }
 
-test "it may have just letters, digits, spaces and seven signs" {
+test "an answer may have just letters, digits, spaces and seven signs" {
   for code in 0..256 {
     character = Char(u8(code))
     if character == '\n' { continue }
@@ -227,7 +227,7 @@ test "a region protects just the pixels that its shape would tint" (
   expect scene.ranking.release_stages(scene.grid).map(stage => stage == 1) == tinted
 }
 
-test "a teaser's spot is just those pixels too, and is refused by their number" (
+test "a teaser's spot is just the pixels that its shape would tint, and is refused by their number" (
   places: [Place; 6],
   lengths: [Length; 2],
 ) {

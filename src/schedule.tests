@@ -21,11 +21,11 @@ test "with nothing protected, points fall evenly" {
   expect Schedule([10], 4).steps(1, 100, 4).map(step => step.points) == [100, 75, 50, 25, 0]
 }
 
-test "so they do if the only release comes before any wiping" {
+test "points fall evenly if the only release comes before any wiping" {
   expect Schedule([0, 10], 12).steps(3, 120, 12) == Schedule([10], 12).steps(3, 120, 12)
 }
 
-test "the later releases share what such a one would have cost" {
+test "the later releases share what a free release would have cost" {
   steps = Schedule([0, 10, 10, 10], 13).steps(100, 260, 13)
   expect steps.map(step => (step.frame, step.points)) == [(0, 260), (6, 135), (10, 30), (13, 0)]
 }

@@ -37,7 +37,7 @@ test "a star drawn in one line has no hole" {
   expect star.coverage(50, 85) == 0
 }
 
-test "nor has it cracks where its edges cross its body" {
+test "a star drawn in one line has no cracks where its edges cross its body" {
   star = Shape(:polygon([at(50, 0), at(80, 90), at(2, 35), at(98, 35), at(20, 90)]))
   expect star.coverage(each(25..75), 45) == image.full_opacity
   expect star.coverage(each(36..64), 60) == image.full_opacity

@@ -24,7 +24,7 @@ test "a fresh sponge clears a band with a soft edge, and nothing else" {
   expect units(wall, 15, 5) == 200 and units(wall, 5, 10) == 200 and units(wall, 25, 10) == 200
 }
 
-test "a firm touch clears the same band up to its edge" {
+test "a firm touch clears a band right up to the sponge's edge" {
   var wall = fresh_wall()
   drag(edit wall, 10, 20, :firm)
   expect units(wall, each(10..=20), each(6..=14)) == 0
