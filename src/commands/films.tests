@@ -4,7 +4,7 @@ import /src/main { with_tool }
 import /src/samples { plain_grout }
 import /src/sheets
 import ./printed { summary }
-import ./saved { read_points }
+import ./saved { files_in, read_points }
 
 test "film saves the frames and the points, and tells the host the release times" with scenarios {
   with_tool(() => {
@@ -43,6 +43,25 @@ test "regions of one rank may cover each other" with scenarios {
         ("cheek (rank 2)", 2),
         ("eye (rank 1)", 3),
       ])
+  })
+}
+
+test "film takes a scene from Windows with ranks far apart, and makes the folders that it needs"
+    with scenarios {
+  with_tool(() => {
+    write_file(
+      "a.scene",
+      "\u{feff}# From Windows\r\npicture 30 30 #f00\r\n\r\nprotect 7 west rect 2 2 4 4\r\n"
+        + "protect 900 east rect 22 2 4 4\r\nprotect 7 south rect 2 22 4 4\r\n",
+    )
+    expect run_command("film a.scene/. quiz/one --seconds 1 --fps 3 --seed 7")
+      == summary(last_frame: 3, fps: 3, grout: plain_grout, hidden: [
+        ("east (rank 900)", 2),
+        ("west (rank 7)", 3),
+        ("south (rank 7)", 3),
+      ])
+    expect files_in("quiz/one").count(file => file.0.ends_with(".ppm")) == 4
+    expect read_points("quiz/one") == "seconds,frame,points\n0.000,0,1000\n0.666,2,417\n1.000,3,0\n"
   })
 }
 

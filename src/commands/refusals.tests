@@ -10,6 +10,7 @@ test "each kind of failure has its exit code" with scenarios {
     expect run_command("preview broken out") == failure(1, "line 3: `circle` takes X Y RADIUS")
     expect run_command("preview absent out") == failure(2, "\"absent\": no such file or folder")
     expect run_command("preview flag no/out") == failure(3, "\"no/out\": no such file or folder")
+    expect not exists("out") and not exists("no")
   })
 }
 

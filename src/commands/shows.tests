@@ -3,7 +3,7 @@ import server/scenarios { CommandResult, read_file_bytes, run_command, write_fil
 import /src/audience { Reader, bounds, count_marks, is_red }
 import /src/image { Rect, Rgb }
 import /src/main { door, with_tool }
-import /src/samples { face, plain }
+import /src/samples { face, plain, plain_grout }
 import ./printed { failure, summary }
 import ./saved { exists, read_board, read_frame }
 
@@ -65,6 +65,28 @@ test "the largest prize and the longest answer both fit" with scenarios {
   })
 }
 
+test "a prize of one point keeps its marks, though it only falls at the end" with scenarios {
+  with_tool(() => {
+    regions = "protect 1 a rect 2 2 4 4\nprotect 2 b rect 22 2 4 4\nprotect 3 c rect 2 22 4 4\n"
+    write_file("three", plain + regions)
+    expect run_command("film three out --seconds 3 --fps 1")
+      == failure(2, "these ranks need --seconds times --fps to be at least 4")
+    expect not exists("out")
+
+    expect run_command("show three out --seconds 4 --fps 1 --points 1 --hold 0") == summary(
+      last_frame: 4,
+      fps: 1,
+      grout: plain_grout,
+      hidden: [("c (rank 3)", 2), ("b (rank 2)", 3), ("a (rank 1)", 4)],
+      size: "320 by 70",
+    )
+    reader = Reader()
+    boards = List.filled_by(5, frame => read_board("out", frame, 30))
+    expect boards.map(each => reader.text_in(each)).join(" ") == "1 1 1 1 0"
+    expect boards[..4].all(each => count_marks(each) == 3)
+  })
+}
+
 const bad_answer = "an answer has 1 to 30 characters: A to Z, digits, spaces and ' - . , & ! ?"
 
 test "film and preview ignore an answer, unless it's a mistake" with scenarios {
@@ -90,12 +112,15 @@ test "show refuses a bad answer, frame or hold, and writes nothing" with scenari
     write_file("accent", plain + "\nanswer a caf\u{e9}\n")
     write_file("large", "picture 6000 6000 red\n")
     write_file("tall", "picture 1 65535 red\n")
+    write_file("just-too-tall", "picture 1 65495 red\n")
     expect run_command("show twice out") == failure(1, "line 3: there's already an `answer` line")
     expect run_command("show accent out") == failure(1, "line 3: {bad_answer}")
     expect run_command("show large out")
       == failure(2, "a frame would be 6000 by 6750, over the limit of 36000000 pixels")
     expect run_command("show tall out")
       == failure(2, "a frame would be 320 by 65576, over the limit of 65535 pixels a side")
+    expect run_command("show just-too-tall out")
+      == failure(2, "a frame would be 320 by 65536, over the limit of 65535 pixels a side")
     expect run_command("show door out --seconds 1 --fps 1")
       == failure(2, "these ranks need --seconds times --fps to be at least 2")
     for hold in ["61", "-1", "1.5"] {

@@ -1,6 +1,6 @@
 // What a teaser shows in frame 0, and when one is refused.
 import server/scenarios { CommandResult, run_command, write_file }
-import /src/audience { Reader, bounds, count_marks, count_shown, crop, is_red, red }
+import /src/audience { Reader, blue, bounds, count_marks, count_shown, crop, is_red, red }
 import /src/image { Rect, Rgb }
 import /src/main { door, with_tool }
 import /src/samples { face, face_grout, plain, plain_grout }
@@ -48,7 +48,9 @@ test "a teaser may be exactly a tenth of the picture" with scenarios {
 test "a teaser shows nothing of a region that it overlaps" with scenarios {
   with_tool(() => {
     write_file("ajar", door + "teaser rect 16 5 6 5\n")
-    expect run_command("film ajar out --seconds 2 --fps 1").exit_code == 0
+    expect run_command("film ajar out --seconds 2 --fps 1")
+      == summary(last_frame: 2, fps: 1, grout: 110_217, hidden: [("door (rank 1)", 2)])
+    expect count_shown(read_frame("out", 0), blue) == 20
     expect bounds(read_frame("out", 0), pixel => pixel.green == 0)
       == Rect { left: 16, top: 5, width: 4, height: 5 }
     expect count_shown(read_frame("out", 1), red) == 0
