@@ -67,12 +67,15 @@ fn of_region(ranking: Ranking, wall: Wall, at: Size) -> Clue {
   Clue(wall, stage, pixel => region.holds(wall.grid, pixel))
 }
 
+// The pixels that wait for no release.
+pub spec fn margin_on(wall: Wall) -> List<Int> {
+  range_list(0, wall.grid.area()).filter(pixel => wall.releases[pixel] == 0)
+}
+
 // The margin is the least telling clue, but a sliver of one isn't worth the audience's time.
 pub fn of_margin(wall: Wall) -> Clue? {
-  spec margin = range_list(0, wall.grid.area()).filter(pixel => wall.releases[pixel] == 0)
-
-  claim (result is not none) == (10 * margin.size >= wall.grid.area())
-  claim if result is some(clue) { clue.stage == 0 and clue.members() == margin }
+  claim (result is not none) == (10 * margin_on(wall).size >= wall.grid.area())
+  claim if result is some(clue) { clue.stage == 0 and clue.members() == margin_on(wall) }
 
   if 10 * wall.releases.count(release => release == 0) < wall.grid.area() { return none }
   Clue(wall, 0, _ => true)

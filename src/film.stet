@@ -126,12 +126,8 @@ pub fn Film.new(
   coat = render.troweled_coat(grid, sponge)
   var wall = Wall(grid, coat, ranking.release_stages(grid), sponge.capacity())
   if teaser is some(spot) { wall.rinse_spot(pixel => spot.tints(grid, pixel)) }
-  var turns = clues.of_regions(ranking, wall)
-  margin = clues.of_margin(wall)
-  if margin is some(clue) { turns.push(clue) }
-  prove ranking.margin(grid)
-    == range_list(0, grid.area()).filter(pixel => wall.releases[pixel] == 0)
-  plan = planner.plan(wall, sponge, turns, ranking.last_stage(), seed, margin_waits: margin is none)
+  prove ranking.margin(grid) == clues.margin_on(wall)
+  plan = planner.plan(wall, sponge, clues.of_regions(ranking, wall), ranking.last_stage(), seed)
   schedule = Schedule(plan.stages.map(moves => moves.size), last_frame)
   pose = motion.resting_pose(sponge, grid)
   Film {

@@ -58,30 +58,37 @@ pub spec fn is_record_of(
 }
 
 // Each clue that this stage or an earlier one releases is at least half bare.
-spec fn have_had_turns(clues: [Clue], stage: Int, wall: Wall) -> Bool {
-  every clue in clues { clue.stage > stage or clue.is_half_bare_on(wall) }
+spec fn have_had_turns(turns: [Clue], stage: Int, wall: Wall) -> Bool {
+  every clue in turns { clue.stage > stage or clue.is_half_bare_on(wall) }
 }
 
-// If the margin waits, stage 0 is left empty, and the next one wipes the margin as any other grout.
+// Stage 0 is the margin's turn. A margin that's too small to be a clue has none, so that stage is
+// left empty, and the next one wipes the margin as any other grout.
 pub fn plan(
   take wall: Wall,
   sponge: Sponge,
-  clues: [Clue],
+  take region_clues: List<Clue>,
   last_stage: Stage,
   seed: Int,
-  margin_waits: Bool = false,
 ) -> Plan {
+  spec margin = clues.margin_on(old wall)
+
   proved require wall.stage == 0 and every release in wall.releases { release <= last_stage }
-  proved require if margin_waits {
-    last_stage > 0 and every clue in clues { clue.stage > 0 }
-  }
+  proved require every clue in region_clues { clue.stage > 0 }
 
   claim terminates
   claim result.stages.size == last_stage + 1 and result.starts[0] == old wall
   claim identical(result.sponge, sponge)
-  claim every stage, end in result.ends { have_had_turns(clues, stage, end) }
-  claim if margin_waits { result.stages[0].is_empty() }
+  claim every stage, end in result.ends { have_had_turns(old region_clues, stage, end) }
+  claim if 10 * margin.size >= (old wall).grid.area() {
+    every end in result.ends { clues.is_half_bare(margin, end.grout) }
+  } else {
+    result.stages[0].is_empty()
+  }
 
+  margin_clue = clues.of_margin(wall)
+  var turns = region_clues
+  if margin_clue is some(clue) { turns.push(clue) }
   pose = motion.resting_pose(sponge, wall.grid)
   spec fresh = wall
   var rehearsal = Rehearsal {
@@ -111,8 +118,8 @@ pub fn plan(
     rehearsal.wall.begin_stage(stage)
     rehearsal.start = proof_only(rehearsal.wall)
     starts = proof_only(starts + [rehearsal.wall])
-    if stage > 0 or not margin_waits {
-      rehearsal.finish_stage(Terrain(rehearsal.wall, sponge, last_stage), clues)
+    if stage > 0 or margin_clue is not none {
+      rehearsal.finish_stage(Terrain(rehearsal.wall, sponge, last_stage), turns)
     }
 
     ends = proof_only(ends + [rehearsal.wall])
@@ -153,9 +160,9 @@ spec fn is_same_stage(now: Wall, was: Wall) -> Bool {
 }
 
 // Any stroke can smear what was bare, so this looks at everything again after each clue.
-fn Rehearsal.finish_stage(edit self, terrain: Terrain, clues: [Clue]) {
+fn Rehearsal.finish_stage(edit self, terrain: Terrain, turns: [Clue]) {
   claim terminates
-  claim @wall.carried == 0 and have_had_turns(clues, @wall.stage, @wall)
+  claim @wall.carried == 0 and have_had_turns(turns, @wall.stage, @wall)
   claim @wall.rinsed >= old @wall.rinsed
   claim @moves.size == old @moves.size or @wall.rinsed > old @wall.rinsed
   claim if terrain.has_no_fringe(@wall.grid) {
@@ -168,7 +175,7 @@ fn Rehearsal.finish_stage(edit self, terrain: Terrain, clues: [Clue]) {
     decreases (@wall.spread - @wall.rinsed, @wall.capacity - @wall.carried)
 
     @clear(terrain)
-    owed = clues.first_where(clue => clue.is_owed(@wall)) else break
+    owed = turns.first_where(clue => clue.is_owed(@wall)) else break
     @uncover(owed)
   }
 

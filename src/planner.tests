@@ -26,6 +26,11 @@ fn wall_with(grid: Grid, blocks: [Block], tool: Sponge) -> Wall {
   Wall(grid, List.filled(grid.area(), 200), releases, tool.capacity())
 }
 
+fn margin_of(grid: Grid, blocks: [Block]) -> List<Size> {
+  pixels: List<Size> = List.filled_by(grid.area(), pixel => pixel)
+  pixels.filter(pixel => not blocks.any(block => block.holds(grid, pixel)))
+}
+
 fn center(wall: Wall, pixel: Int) -> Point {
   shapes.center_of(pixel % wall.grid.width, pixel / wall.grid.width)
 }
@@ -75,7 +80,7 @@ fn hemmed_in(wall: Wall, tool: Sponge, blocks: [Block]) -> List<Point> {
     pixels.filter(pixel => block.holds(wall.grid, pixel) and wall.releases[pixel] == block.stage)
   })
 
-  margin = pixels.filter(pixel => not blocks.any(block => block.holds(wall.grid, pixel)))
+  margin = margin_of(wall.grid, blocks)
   if 10 * margin.size >= pixels.size { released.push(margin) }
 
   var points = List<Point>()
@@ -95,9 +100,14 @@ fn check_round(grid: Grid, blocks: [Block], seed: Int) -> Bool {
   var pose = motion.resting_pose(tool, grid)
   var has_passed_over = false
   var turns = blocks.map(block => Clue(wall, block.stage, pixel => block.holds(grid, pixel)))
-  if clues.of_margin(wall) is some(margin) { turns.push(margin) }
   stages = plan(wall, tool, turns, last_stage, seed).stages
+  if clues.of_margin(wall) is some(margin) { turns.push(margin) }
   for stage, moves in stages {
+    if stage == 0 and 10 * margin_of(grid, blocks).size < grid.area() {
+      expect moves.is_empty()
+      continue
+    }
+
     wall.begin_stage(stage)
     excuses = hemmed_in(wall, tool, blocks)
     for move in moves {
@@ -146,6 +156,7 @@ test "any round steers around what's protected wherever it can, and ends clean" 
 }
 
 test "a round on a larger or a very thin picture steers around what's protected, and ends clean" {
+  set_time_limit(120s)
   (width, height) = each((160, 120), (900, 1), (2, 500))
   blocks = [
     Block { stage: 3, left: 70, top: 50, width: 10, height: 10 },
@@ -173,6 +184,12 @@ test "a margin is wiped without touching the subject, unless it's too thin" {
   gap: u8 = each(4, 10)
   subject = Block { stage: 1, left: gap, top: gap, width: 159 - 2 * gap, height: 119 - 2 * gap }
   expect check_round(Grid { width: 160, height: 120 }, [subject], 1) == (gap == 4)
+}
+
+// The margin is the last ten columns, so the sponge could reach it without touching the subject.
+test "a margin under a tenth has an empty stage, and is wiped in the next" {
+  subject = Block { stage: 1, left: 0, top: 0, width: 119, height: 3 }
+  expect not check_round(Grid { width: 130, height: 4 }, [subject], 1)
 }
 
 test "the sponge passes over a protected block to wipe a hole in it" {

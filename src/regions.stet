@@ -1,6 +1,8 @@
 // The regions that would give the answer away, and the stage of the round that releases each.
 //
-// Stage 0 uncovers what isn't protected. Each later stage releases one rank, and rank 1 goes last.
+// Stage 0 releases nothing. It's the turn of the margin, which is the pixels in no region, and is
+// empty if those are under a tenth of the picture. Each later stage releases one rank, and rank 1
+// goes last.
 import ./footprints { Footprint }
 import ./image { Grid }
 
