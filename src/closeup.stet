@@ -3,7 +3,7 @@ import vectors { vec2 }
 import ./arcs { Arc }
 import ./clues { Clue }
 import ./distances
-import ./image { Grid }
+import ./image { Grid, Rect }
 import ./shapes { Point }
 import ./sponge { Sponge, Touch }
 import ./survey
@@ -16,10 +16,7 @@ const reach = 1.0 - Touch.firm.rim
 // About this many dirty pixels stand for them all when a stroke is judged.
 const samples = 64
 
-// The pixels around a clue, which may extend beyond the frame. They're numbered in rows.
-type Window { left: Int, top: Int, width: Int, height: Int }
-
-fn Window.around(grid: Grid, pixels: [Size], margin: Int) -> Window {
+fn box_around(grid: Grid, pixels: [Size], margin: Int) -> Rect {
   var left = grid.width, top = grid.height, right = 0, bottom = 0
   for pixel in pixels {
     left = min(left, pixel % grid.width)
@@ -28,7 +25,7 @@ fn Window.around(grid: Grid, pixels: [Size], margin: Int) -> Window {
     bottom = max(bottom, pixel / grid.width)
   }
 
-  Window {
+  Rect {
     left: left - margin,
     top: top - margin,
     width: right - left + 1 + 2 * margin,
@@ -36,34 +33,31 @@ fn Window.around(grid: Grid, pixels: [Size], margin: Int) -> Window {
   }
 }
 
-fn Window.index_of(self, point: Point) -> Size? {
-  column = try (point.x - F64(@left)).floor().to_int(0, @width - 1)
-  row = try (point.y - F64(@top)).floor().to_int(0, @height - 1)
-  row * @width + column
-}
-
-fn Window.position(self, index: Size) -> (Int, Int) {
-  (@left + index % @width, @top + index / @width)
+// Returns the number of the window's pixel that's under the point.
+fn index_in(window: Rect, point: Point) -> Size? {
+  column = try (point.x - F64(window.left)).floor().to_int(0, window.width - 1)
+  row = try (point.y - F64(window.top)).floor().to_int(0, window.height - 1)
+  row * window.width + column
 }
 
 // Returns squared distances to the nearest place where the sponge's center can be without touching
 // what's protected. That may be beyond the frame's edge.
-fn Window.distances_to_room(self, wall: Wall, sponge: Sponge) -> List<Int> {
+fn distances_to_room(window: Rect, wall: Wall, sponge: Sponge) -> List<Int> {
   grid = wall.grid
 
   // The window's border counts as an obstacle, because nothing beyond it is looked at.
-  to_obstacle = distances.squared_to_nearest(@width, @height, index => {
-    (x, y) = @position(index)
-    x == @left
-      or y == @top
-      or x == @left + @width - 1
-      or y == @top + @height - 1
+  to_obstacle = distances.squared_to_nearest(window.width, window.height, index => {
+    (x, y) = window.position(index)
+    x == window.left
+      or y == window.top
+      or x == window.left + window.width - 1
+      or y == window.top + window.height - 1
       or (0 <= x < grid.width and 0 <= y < grid.height and wall.is_protected(y * grid.width + x))
   })
 
   clearance = survey.clearance(sponge)
-  distances.squared_to_nearest(@width, @height, index => {
-    (x, y) = @position(index)
+  distances.squared_to_nearest(window.width, window.height, index => {
+    (x, y) = window.position(index)
     to_obstacle[index] >= clearance and survey.is_on_frame(grid, sponge, shapes.center_of(x, y))
   })
 }
@@ -71,7 +65,7 @@ fn Window.distances_to_room(self, wall: Wall, sponge: Sponge) -> List<Int> {
 pub type Closeup {
   grid: Grid,
   sponge: Sponge,
-  window: Window,
+  window: Rect,          // the pixels around the clue, which may extend beyond the frame
   to_room: List<Int>,    // squared distances to where the sponge's center may go
   in_reach: List<Size>,  // the clue's pixels that it can wipe from there
 }
@@ -82,8 +76,8 @@ pub fn Closeup.new(clue: Clue, wall: Wall, sponge: Sponge) -> Closeup {
   grid = wall.grid
   pixels = clue.pixels()
   margin = (3.0 * sponge.radius).to_int() else panic("a sponge is no larger than its picture")
-  window = Window.around(grid, pixels, margin)
-  to_room = window.distances_to_room(wall, sponge)
+  window = box_around(grid, pixels, margin)
+  to_room = distances_to_room(window, wall, sponge)
   var closeup = Closeup { grid, sponge, window, to_room, in_reach: [] }
   if 2 * pixels.count(pixel => wall.grout[pixel] == 0 or closeup.reaches(pixel)) < pixels.size {
     for pixel in pixels { closeup.to_room[closeup.index_of(pixel)] = 0 }
@@ -98,7 +92,7 @@ fn Closeup.center_of(self, pixel: Size) -> Point {
 }
 
 fn Closeup.index_of(self, pixel: Size) -> Size {
-  @window.index_of(@center_of(pixel)) else panic("the window holds all of the clue")
+  index_in(@window, @center_of(pixel)) else panic("the window holds all of the clue")
 }
 
 fn Closeup.reaches(self, pixel: Size) -> Bool {
@@ -107,7 +101,7 @@ fn Closeup.reaches(self, pixel: Size) -> Bool {
 
 // Returns whether the sponge may be pressed with its center here.
 pub fn Closeup.fits(self, center: Point) -> Bool {
-  @window.index_of(center) is some(index) and @to_room[index] == 0
+  index_in(@window, center) is some(index) and @to_room[index] == 0
 }
 
 // A dirty pixel of the clue, and the nearest place to it where the sponge fits.

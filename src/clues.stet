@@ -1,16 +1,13 @@
 // What a region's release gives the guessers: its own pixels, which no more telling region holds.
 // The margin, which is in no region, can be a clue too.
-import ./image { Grid }
 import ./regions { Ranking, Region, Stage }
+import ./runs { Run }
 import ./wall { Wall }
-
-// Pixels that are numbered in a row, up to but not including `end`.
-type Run { first: Size, end: Size }
 
 pub type Clue { pub readonly stage: Stage, runs: List<Run> }
   claim every run in @runs { run.first <= run.end }
 
-spec fn pixels_in(runs: [Run]) -> List<Int> { runs.flat_map(run => range_list(run.first, run.end)) }
+spec fn pixels_in(all: [Run]) -> List<Int> { all.flat_map(run => range_list(run.first, run.end)) }
 
 pub spec fn Clue.members(self) -> List<Int> { pixels_in(@runs) }
 
@@ -22,24 +19,24 @@ pub spec fn is_half_bare(pixels: [Int], grout: [u8]) -> Bool {
 pub spec fn Clue.is_half_bare_on(self, wall: Wall) -> Bool { is_half_bare(@members(), wall.grout) }
 
 // The clue has the region's stage, and just its own pixels.
-pub spec fn Clue.is_of(self, region: Region, ranking: Ranking, grid: Grid) -> Bool {
-  @stage == ranking.stage_of(region.rank) and @members() == ranking.own_pixels(region, grid)
+pub spec fn Clue.is_of(self, region: Region, ranking: Ranking) -> Bool {
+  @stage == ranking.stage_of(region.rank) and @members() == ranking.own_pixels(region)
 }
 
 // Each region has its clue.
-pub spec fn are_of_regions(clues: [Clue], ranking: Ranking, grid: Grid) -> Bool {
+pub spec fn are_of_regions(clues: [Clue], ranking: Ranking) -> Bool {
   clues.size == ranking.regions.size
-    and every at, region in ranking.regions { clues[at].is_of(region, ranking, grid) }
+    and every at, region in ranking.regions { clues[at].is_of(region, ranking) }
 }
 
 pub fn of_regions(ranking: Ranking, wall: Wall) -> List<Clue> {
-  proved require ranking.are_releases(wall.grid, wall.releases)
-  claim are_of_regions(result, ranking, wall.grid)
+  proved require ranking.are_releases(wall.releases)
+  claim are_of_regions(result, ranking)
 
   var clues = List<Clue>()
   for at in 0..ranking.regions.size {
     invariant clues.size == at
-    invariant every done in 0..at { clues[done].is_of(ranking.regions[done], ranking, wall.grid) }
+    invariant every done in 0..at { clues[done].is_of(ranking.regions[done], ranking) }
 
     clues.push(of_region(ranking, wall, at))
   }
@@ -49,22 +46,19 @@ pub fn of_regions(ranking: Ranking, wall: Wall) -> List<Clue> {
 
 fn of_region(ranking: Ranking, wall: Wall, at: Size) -> Clue {
   require at < ranking.regions.size
-  proved require ranking.are_releases(wall.grid, wall.releases)
-  claim result.is_of(ranking.regions[at], ranking, wall.grid)
+  proved require ranking.are_releases(wall.releases)
+  claim result.is_of(ranking.regions[at], ranking)
 
   region = ranking.regions[at]
   stage = ranking.stage_of(region.rank)
-  prove every pixel in 0..wall.grid.area() {
-    ranking.is_own(region, wall.grid, pixel)
-      == (wall.releases[pixel] == stage and region.holds(wall.grid, pixel))
+  prove every pixel in 0..ranking.grid.area() {
+    ranking.is_own(region, pixel) == (wall.releases[pixel] == stage and region.holds(pixel))
   } by {
     // A more telling region's pixels have a later stage, so the stage tells them apart.
-    regions.own_pixels_are_released_with_their_region(
-      ranking, wall.grid, wall.releases, region, pixel,
-    )
+    regions.own_pixels_are_released_with_their_region(ranking, wall.releases, region, pixel)
   }
 
-  Clue(wall, stage, pixel => region.holds(wall.grid, pixel))
+  Clue(wall, stage, pixel => region.holds(pixel))
 }
 
 // The pixels that wait for no release.
@@ -87,24 +81,19 @@ pub fn Clue.new(wall: Wall, stage: Stage, holds: fn(Size) -> Bool) -> Clue {
   claim result.members() == range_list(0, wall.releases.size)
     .filter(pixel => wall.releases[pixel] == stage and holds(pixel))
 
-  var runs = List<Run>()
+  var found = List<Run>()
   for pixel, release in wall.releases {
-    invariant every run in runs { run.first <= run.end }
-    invariant pixels_in(runs)
+    invariant every run in found { run.first <= run.end }
+    invariant pixels_in(found)
       == range_list(0, pixel).filter(each => wall.releases[each] == stage and holds(each))
 
     if release != stage or not holds(pixel) { continue }
-    spec before = pixels_in(runs)
-    if edit runs.last() is some(run) and run.end == pixel {
-      run.end += 1
-    } else {
-      runs.push(Run { first: pixel, end: pixel + 1 })
-    }
-
-    prove pixels_in(runs) == before + [pixel]
+    spec before = pixels_in(found)
+    runs.add(edit found, Run { first: pixel, end: pixel + 1 })
+    prove pixels_in(found) == before + [pixel]
   }
 
-  Clue { stage, runs }
+  Clue { stage, runs: found }
 }
 
 pub fn Clue.pixels(self) -> List<Size> {

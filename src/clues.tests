@@ -6,7 +6,7 @@ import ./samples { ranking_of }
 fn walled(spans: [(Rank, F64, F64)]) -> (Wall, List<Clue>) {
   grid = Grid { width: 6, height: 2 }
   ranking = ranking_of(grid, spans)
-  wall = Wall(grid, List.filled(grid.area(), 200), ranking.release_stages(grid), 10_000)
+  wall = Wall(grid, List.filled(grid.area(), 200), ranking.release_stages(), 10_000)
   (wall, of_regions(ranking, wall))
 }
 

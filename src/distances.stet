@@ -27,9 +27,9 @@ pub fn squared_to_nearest(width: Int, height: Int, is_marked: fn(Size) -> Bool) 
 }
 
 // From pixel `first` of a row on, the nearest mark is in `column`, and `rise` rows away.
-type Run { first: Int, column: Int, rise: Int }
+type Stretch { first: Int, column: Int, rise: Int }
 
-fn Run.squared_distance(self, x: Int) -> Int { (x - @column) * (x - @column) + @rise * @rise }
+fn Stretch.squared_distance(self, x: Int) -> Int { (x - @column) * (x - @column) + @rise * @rise }
 
 // Replaces a row's distances within columns by squared distances in any direction.
 fn combine_columns(edit row: [Int]) {
@@ -37,25 +37,25 @@ fn combine_columns(edit row: [Int]) {
     every distance in row { distance >= 0 }
   }
 
-  var runs = List<Run>()
+  var stretches = List<Stretch>()
   for column, rise in row {
-    var next = Run { first: 0, column, rise }
-    while runs.last() is some(last)
+    var next = Stretch { first: 0, column, rise }
+    while stretches.last() is some(last)
         and last.squared_distance(last.first) > next.squared_distance(last.first) {
-      _ = runs.pop()
+      _ = stretches.pop()
     }
 
-    if runs.last() is some(last) {
+    if stretches.last() is some(last) {
       lead = next.squared_distance(0) - last.squared_distance(0)
       next.first = 1 + lead.floor_div(2 * (column - last.column))
     }
 
-    if next.first < row.size { runs.push(next) }
+    if next.first < row.size { stretches.push(next) }
   }
 
   var end = row.size
-  for _, run in reverse runs {
-    for x in run.first..end { row[x] = run.squared_distance(x) }
-    end = run.first
+  for _, stretch in reverse stretches {
+    for x in stretch.first..end { row[x] = stretch.squared_distance(x) }
+    end = stretch.first
   }
 }

@@ -4,7 +4,7 @@
 // affects a stroke, the grout, a release time or the points.
 import ./clues
 import ./footprints { Footprint }
-import ./image { Grid, Image }
+import ./image { Image }
 import ./motion { Pose }
 import ./planner { Plan }
 import ./regions { Ranking, Region }
@@ -32,7 +32,7 @@ pub type Film {
   claim @was_clean.size == @frame + 1 and @was_clean[@frame] == @wall.is_clean()
   claim every frame, is_clean in @was_clean { is_clean == (frame >= @clean_frame) }
   claim @wall.is_clean() or @clean_frame == @schedule.last_frame
-  claim @ranking.are_releases(@wall.grid, @wall.releases)
+  claim @wall.grid == @ranking.grid and @ranking.are_releases(@wall.releases)
   // The wall is just as it was at this point of the rehearsal.
   claim @plan.stages.size == @schedule.starts.size
   claim @played <= @plan.stages[@wall.stage].size
@@ -61,16 +61,16 @@ pub type Film {
   claim every stage, end in @plan.ends {
     every region in @ranking.regions {
       if @ranking.stage_of(region.rank) <= stage {
-        clues.is_half_bare(@ranking.own_pixels(region, @wall.grid), end.grout)
+        clues.is_half_bare(@ranking.own_pixels(region), end.grout)
       }
     }
   }
   // The same goes for the margin, if it's at least a tenth of the picture.
-  claim if 10 * @ranking.margin(@wall.grid).size >= @wall.grid.area() {
-    every end in @plan.ends { clues.is_half_bare(@ranking.margin(@wall.grid), end.grout) }
+  claim if 10 * @ranking.margin().size >= @wall.grid.area() {
+    every end in @plan.ends { clues.is_half_bare(@ranking.margin(), end.grout) }
   }
   // A smaller one waits, so its stage has no moves and only one frame.
-  claim if 10 * @ranking.margin(@wall.grid).size < @wall.grid.area() {
+  claim if 10 * @ranking.margin().size < @wall.grid.area() {
     @plan.stages[0].is_empty() and @schedule.first_wiping >= 1 and @schedule.starts[1] == 2
   }
 
@@ -79,9 +79,7 @@ pub spec fn Film.opening_grout(self) -> Int { @plan.starts[0].on_picture() }
 
 // What a teaser shows is the pixels of its spot that are in no region.
 pub spec fn Film.teases(self, teaser: Footprint?, pixel: Size) -> Bool {
-  teaser is some(spot)
-    and spot.tints(@wall.grid, pixel)
-    and @ranking.is_in_margin(@wall.grid, pixel)
+  teaser is some(spot) and spot.tints(pixel) and @ranking.is_in_margin(pixel)
 }
 
 // Those are bare, all others have their usual grout, and the rest of it counts as rinsed away.
@@ -99,20 +97,16 @@ pub spec fn Film.opens_on(self, teaser: Footprint?) -> Bool {
 pub data TooShort { least_frames: Int }
 
 // Returns the film at frame 0, where all of the teaser's spot that isn't protected is already bare.
-pub fn Film.new(
-  grid: Grid,
-  ranking: Ranking,
-  teaser: Footprint?,
-  last_frame: Frame,
-  seed: Int,
-) -> Film {
+pub fn Film.new(ranking: Ranking, teaser: Footprint?, last_frame: Frame, seed: Int) -> Film {
+  require (teaser?.grid else ranking.grid) == ranking.grid
+
   // Frame 0 earns the prize, so it must have some grout.
-  proved require if teaser is some(spot) { spot.tinted(grid).size < grid.area() }
+  proved require if teaser is some(spot) { spot.tinted().size < ranking.grid.area() }
 
   claim terminates
   claim fails == (last_frame <= ranking.last_stage())
   claim if succeeds {
-    result.wall.grid == grid and identical(result.ranking, ranking)
+    result.wall.grid == ranking.grid and identical(result.ranking, ranking)
   }
 
   claim if succeeds {
@@ -122,11 +116,12 @@ pub fn Film.new(
   claim if succeeds { result.opens_on(teaser) }
 
   if last_frame <= ranking.last_stage() { fail TooShort { least_frames: ranking.last_stage() + 1 } }
+  grid = ranking.grid
   sponge = Sponge.for_picture(grid)
   coat = render.troweled_coat(grid, sponge)
-  var wall = Wall(grid, coat, ranking.release_stages(grid), sponge.capacity())
-  if teaser is some(spot) { wall.rinse_spot(pixel => spot.tints(grid, pixel)) }
-  prove ranking.margin(grid) == clues.margin_on(wall)
+  var wall = Wall(grid, coat, ranking.release_stages(), sponge.capacity())
+  if teaser is some(spot) { wall.rinse_spot(pixel => spot.tints(pixel)) }
+  prove ranking.margin() == clues.margin_on(wall)
   plan = planner.plan(wall, sponge, clues.of_regions(ranking, wall), ranking.last_stage(), seed)
   schedule = Schedule(plan.stages.map(moves => moves.size), last_frame)
   pose = motion.resting_pose(sponge, grid)
@@ -163,7 +158,7 @@ pub proof fn each_region_has_its_turn(film: Film, telling: Size, other: Size) {
   require telling < all.size, other < all.size, all[telling].rank < all[other].rank
   require film.frame + 1 == film.release_of(all[telling])
 
-  claim clues.is_half_bare(film.ranking.own_pixels(all[other], film.wall.grid), film.wall.grout)
+  claim clues.is_half_bare(film.ranking.own_pixels(all[other]), film.wall.grout)
 
   regions.more_telling_is_a_later_stage(film.ranking, all[telling], all[other])
   spec next = film.ranking.stage_of(all[telling].rank)
@@ -176,7 +171,7 @@ pub proof fn each_region_has_its_turn(film: Film, telling: Size, other: Size) {
 // So does half of the margin, if that's at least a tenth of the picture.
 pub proof fn the_margin_has_its_turn(film: Film, released: Size) {
   spec all = film.ranking.regions
-  spec margin = film.ranking.margin(film.wall.grid)
+  spec margin = film.ranking.margin()
 
   require released < all.size, film.frame + 1 == film.release_of(all[released])
   require 10 * margin.size >= film.wall.grid.area()
@@ -187,7 +182,7 @@ pub proof fn the_margin_has_its_turn(film: Film, released: Size) {
 // With a smaller margin, the first release comes in frame 2, isn't one of those that cost points
 // and are marked, and has had no wiping before it.
 pub proof fn a_small_margin_waits(film: Film) {
-  require 10 * film.ranking.margin(film.wall.grid).size < film.wall.grid.area()
+  require 10 * film.ranking.margin().size < film.wall.grid.area()
 
   claim film.schedule.starts[1] == 2
   claim every release in film.schedule.costly_releases() { release > 2 }
@@ -299,7 +294,7 @@ pub proof fn a_release_is_free_until_something_is_wiped(
   spec for_time = if is_last { prize } else { prize - prize / 2 }
 
   require released < all.size, release == film.release_of(all[released])
-  require film.ranking.own_pixels(all[released], earlier.wall.grid).size > 0  // as in any scene
+  require film.ranking.own_pixels(all[released]).size > 0  // as in any scene
   require film.has_played(earlier), earlier.wall.on_picture() == earlier.opening_grout()
 
   claim every step in film.steps(rate, prize) {
@@ -317,13 +312,13 @@ proof fn wiping_begins_at_the_release(film: Film, released: Size) {
   spec all = film.ranking.regions
 
   require released < all.size, film.frame + 1 == film.release_of(all[released])
-  require film.ranking.own_pixels(all[released], film.wall.grid).size > 0
+  require film.ranking.own_pixels(all[released]).size > 0
   require film.wall.on_picture() == film.opening_grout()
 
   claim film.schedule.first_wiping == film.ranking.stage_of(all[released].rank)
 
   spec stage = film.ranking.stage_of(all[released].rank)
-  spec own = film.ranking.own_pixels(all[released], film.wall.grid)
+  spec own = film.ranking.own_pixels(all[released])
   prove film.schedule.starts[stage - 1] < film.schedule.starts[stage]
   prove film.wall.stage == stage - 1
   prove film.wall == film.plan.ends[stage - 1]
@@ -336,9 +331,7 @@ proof fn wiping_begins_at_the_release(film: Film, released: Size) {
 
 // Whether the pixel is in a region whose release is still to come.
 pub spec fn Film.hides(self, pixel: Size) -> Bool {
-  any region in @ranking.regions {
-    region.holds(@wall.grid, pixel) and @frame < @release_of(region)
-  }
+  any region in @ranking.regions { region.holds(pixel) and @frame < @release_of(region) }
 }
 
 pub fn Film.image(self, picture: Image) -> Image {

@@ -1,4 +1,5 @@
 import vectors { vec2 }
+import ./image { Grid }
 import ./samples { film_of }
 import ./scene { Scene }
 import ./shapes { Shape }
@@ -126,14 +127,14 @@ fn own_pixels(drawn: Scene, region: Region) -> List<Size> {
   more_telling = drawn.ranking.regions.filter(other => other.rank < region.rank)
   pixels: List<Size> = List.filled_by(drawn.grid.area(), pixel => pixel)
   pixels.filter(pixel => {
-    region.holds(drawn.grid, pixel) and not more_telling.any(each => each.holds(drawn.grid, pixel))
+    region.holds(pixel) and not more_telling.any(each => each.holds(pixel))
   })
 }
 
 // The pixels that are in no region.
 fn margin_of(drawn: Scene) -> List<Size> {
   pixels: List<Size> = List.filled_by(drawn.grid.area(), pixel => pixel)
-  pixels.filter(pixel => not drawn.ranking.regions.any(each => each.holds(drawn.grid, pixel)))
+  pixels.filter(pixel => not drawn.ranking.regions.any(each => each.holds(pixel)))
 }
 
 // Plays a round, and looks at all that's less telling in the frame before each release.
@@ -226,15 +227,14 @@ test "however closely its regions fit, a round is not much more work than a plai
 ) {
   set_time_limit(120s)
   grid = Grid { width: 160, height: 160 }
-  var ranking = Ranking()
+  var ranking = Ranking(grid)
   for each in [first] + others.first_items(2) {
     ranking.add(Region { rank: 1, name: "core", footprint: Footprint(each.shape(0.0), grid) })
     rim = Footprint(each.shape(F64(each.rim) / 4.0), grid)
     ranking.add(Region { rank: 2, name: "rim", footprint: rim })
   }
 
-  expect 2 * Film(grid, ranking, none, 3, seed).work()
-    < 3 * Film(grid, Ranking(), none, 3, seed).work()
+  expect 2 * Film(ranking, none, 3, seed).work() < 3 * Film(Ranking(grid), none, 3, seed).work()
 }
 
 type Span = Int where 1 <= it <= 20

@@ -6,10 +6,10 @@ test "a footprint has just the pixels that the whole shape tints" (doodle: Doodl
   var count = 0
   for pixel in 0..grid.area() {
     is_tinted = shape.coverage(pixel % grid.width, pixel / grid.width) > 0
-    expect footprint.tints(grid, pixel) == is_tinted
-    expect footprint.tints_any(grid, each => each == pixel) == is_tinted
+    expect footprint.tints(pixel) == is_tinted
+    expect footprint.tints_any(each => each == pixel) == is_tinted
     if is_tinted { count += 1 }
   }
 
-  expect footprint.count_tinted(grid) == count and footprint.shows_in(grid) == (count > 0)
+  expect footprint.count_tinted() == count and footprint.is_empty() == (count == 0)
 }

@@ -34,8 +34,13 @@ pub data Grid { width: Side, height: Side }
 
 pub fn Grid.area(self) -> Size { @width * @height }
 
-// A box of whole pixels.
+// A box of whole pixels, which may extend beyond a picture. It numbers its own pixels in rows.
 pub data Rect { left: Int, top: Int, width: Int, height: Int }
+
+// Returns the picture's column and row for one of the box's pixels.
+pub fn Rect.position(self, index: Size) -> (Int, Int) {
+  (@left + index % @width, @top + index / @width)
+}
 
 // Splits the box across its longer side. Returns none if it's small enough to go pixel by pixel.
 pub fn Rect.halves(self) -> [Rect; 2]? {

@@ -83,11 +83,11 @@ fn save_film(scene_file: Path, folder_path: Path, round: Round, hold: Hold?) {
   }
 
   // The round is planned from the scene's size, regions and teaser, and from none of its colors.
-  claim before Film.new(grid, ranking, teaser, last_frame, seed) {
+  claim before Film.new(ranking, teaser, last_frame, seed) {
     last_frame == round.seconds * round.fps
       and seed == round.seed
       and last read_scene returned drawn
-      and grid == drawn.grid
+      and ranking.grid == drawn.grid
       and identical(ranking, drawn.ranking)
       and identical(teaser, drawn.teaser)
   }
@@ -146,7 +146,6 @@ fn save_film(scene_file: Path, folder_path: Path, round: Round, hold: Hold?) {
   drawn = read_scene(scene_file)
   showing: Show? = if hold is some(seconds) { plan_show(drawn, round, seconds) } else { none }
   var playing = Film(
-    drawn.grid,
     drawn.ranking,
     drawn.teaser,
     round.seconds * round.fps,

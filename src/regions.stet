@@ -12,23 +12,25 @@ pub type Stage = Size
 pub data Region { rank: Rank, name: Text, footprint: Footprint }
 
 // A region holds every pixel that its shape would tint, so that it hides a smoothed edge too.
-pub fn Region.holds(self, grid: Grid, pixel: Size) -> Bool {
+pub fn Region.holds(self, pixel: Size) -> Bool {
   claim never panics
   claim terminates
 
-  @footprint.tints(grid, pixel)
+  @footprint.tints(pixel)
 }
 
 pub type Ranking {
+  pub readonly grid: Grid,  // the picture that the regions were traced on
   pub readonly regions: List<Region>,
   pub readonly ranks: List<Rank>,  // the ranks in use
 }
-  claim every region in @regions { @ranks.has(region.rank) }
+  claim every region in @regions { @ranks.has(region.rank) and region.footprint.grid == @grid }
 
-pub fn Ranking.new() -> Ranking { Ranking { regions: [], ranks: [] } }
+pub fn Ranking.new(grid: Grid) -> Ranking { Ranking { grid, regions: [], ranks: [] } }
 
 pub fn Ranking.add(edit self, take region: Region) {
-  claim @regions.size == old @regions.size + 1
+  require region.footprint.grid == @grid
+  claim @regions.size == old @regions.size + 1 and @grid == old @grid
 
   @ranks.push_unique(region.rank)
   @regions.push(region)
@@ -49,78 +51,79 @@ pub proof fn more_telling_is_a_later_stage(ranking: Ranking, telling: Region, ot
 }
 
 // A region's own pixels are those that aren't in any more telling region.
-pub spec fn Ranking.is_own(self, region: Region, grid: Grid, pixel: Int) -> Bool {
-  0 <= pixel < grid.area()
-    and region.holds(grid, pixel)
-    and every other in @regions { other.rank >= region.rank or not other.holds(grid, pixel) }
+pub spec fn Ranking.is_own(self, region: Region, pixel: Int) -> Bool {
+  0 <= pixel < @grid.area()
+    and region.holds(pixel)
+    and every other in @regions { other.rank >= region.rank or not other.holds(pixel) }
 }
 
-pub spec fn Ranking.own_pixels(self, region: Region, grid: Grid) -> List<Int> {
-  range_list(0, grid.area()).filter(pixel => @is_own(region, grid, pixel))
+pub spec fn Ranking.own_pixels(self, region: Region) -> List<Int> {
+  range_list(0, @grid.area()).filter(pixel => @is_own(region, pixel))
 }
 
 // The margin is the pixels that are in no region.
-pub spec fn Ranking.is_in_margin(self, grid: Grid, pixel: Int) -> Bool {
-  0 <= pixel < grid.area() and every region in @regions { not region.holds(grid, pixel) }
+pub spec fn Ranking.is_in_margin(self, pixel: Int) -> Bool {
+  0 <= pixel < @grid.area() and every region in @regions { not region.holds(pixel) }
 }
 
-pub spec fn Ranking.margin(self, grid: Grid) -> List<Int> {
-  range_list(0, grid.area()).filter(pixel => @is_in_margin(grid, pixel))
+pub spec fn Ranking.margin(self) -> List<Int> {
+  range_list(0, @grid.area()).filter(pixel => @is_in_margin(pixel))
 }
 
-pub fn Ranking.has_own_pixels(self, region: Region, grid: Grid) -> Bool {
+pub fn Ranking.has_own_pixels(self, region: Region) -> Bool {
+  require region.footprint.grid == @grid
   claim if result {
-    any pixel in 0..grid.area() { @is_own(region, grid, pixel) }
+    any pixel in 0..@grid.area() { @is_own(region, pixel) }
   }
 
-  region.footprint.tints_any(grid, pixel => {
-    not @regions.any(other => other.rank < region.rank and other.holds(grid, pixel))
+  region.footprint.tints_any(pixel => {
+    not @regions.any(other => other.rank < region.rank and other.holds(pixel))
   })
 }
 
 // Returns whether the spot has any pixel that's in no region.
-pub fn Ranking.reaches_margin(self, spot: Footprint, grid: Grid) -> Bool {
+pub fn Ranking.reaches_margin(self, spot: Footprint) -> Bool {
+  require spot.grid == @grid
   claim if result {
-    any pixel in 0..grid.area() { spot.tints(grid, pixel) and @is_in_margin(grid, pixel) }
+    any pixel in 0..@grid.area() { spot.tints(pixel) and @is_in_margin(pixel) }
   }
 
-  spot.tints_any(grid, pixel => not @regions.any(region => region.holds(grid, pixel)))
+  spot.tints_any(pixel => not @regions.any(region => region.holds(pixel)))
 }
 
 // Each pixel waits for the most telling region that holds it, and no longer.
-pub spec fn Ranking.are_releases(self, grid: Grid, releases: [Stage]) -> Bool {
-  releases.size == grid.area() and every pixel in 0..releases.size {
+pub spec fn Ranking.are_releases(self, releases: [Stage]) -> Bool {
+  releases.size == @grid.area() and every pixel in 0..releases.size {
     (every region in @regions {
-      if region.holds(grid, pixel) { releases[pixel] >= @stage_of(region.rank) }
+      if region.holds(pixel) { releases[pixel] >= @stage_of(region.rank) }
     })
       and (releases[pixel] == 0 or any region in @regions {
-        region.holds(grid, pixel) and releases[pixel] == @stage_of(region.rank)
+        region.holds(pixel) and releases[pixel] == @stage_of(region.rank)
       })
   }
 }
 
 pub proof fn own_pixels_are_released_with_their_region(
   ranking: Ranking,
-  grid: Grid,
   releases: [Stage],
   region: Region,
   pixel: Size,
 ) {
-  require ranking.are_releases(grid, releases), pixel < grid.area()
+  require ranking.are_releases(releases), pixel < ranking.grid.area()
   require any each in ranking.regions { identical(each, region) }
-  claim ranking.is_own(region, grid, pixel)
-    == (region.holds(grid, pixel) and releases[pixel] == ranking.stage_of(region.rank))
+  claim ranking.is_own(region, pixel)
+    == (region.holds(pixel) and releases[pixel] == ranking.stage_of(region.rank))
 }
 
 // Returns the stage that releases each pixel.
-pub fn Ranking.release_stages(self, grid: Grid) -> List<Stage> {
-  claim @are_releases(grid, result)
+pub fn Ranking.release_stages(self) -> List<Stage> {
+  claim @are_releases(result)
 
-  var stages: List<Stage> = List.filled(grid.area(), 0)
+  var stages: List<Stage> = List.filled(@grid.area(), 0)
   for region in @regions {
     stage = @stage_of(region.rank)
     for pixel in 0..stages.size {
-      if stages[pixel] < stage and region.holds(grid, pixel) { stages[pixel] = stage }
+      if stages[pixel] < stage and region.holds(pixel) { stages[pixel] = stage }
     }
   }
 

@@ -3,7 +3,7 @@ import ./samples { ranking_of }
 // The stage that releases each pixel of one row of six.
 fn stages_of(spans: [(Rank, F64, F64)]) -> List<Stage> {
   grid = Grid { width: 6, height: 1 }
-  ranking_of(grid, spans).release_stages(grid)
+  ranking_of(grid, spans).release_stages()
 }
 
 expect stages_of([]) == [0, 0, 0, 0, 0, 0]

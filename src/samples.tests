@@ -43,7 +43,7 @@ pub fn spotted_subject(height: Int, spots: Int, columns: Int) -> Text {
 
 // Each span is a region's rank, first column and width. It goes from the top to the bottom.
 pub fn ranking_of(grid: Grid, spans: [(Rank, F64, F64)]) -> Ranking {
-  var ranking = Ranking()
+  var ranking = Ranking(grid)
   for (rank, left, width) in spans {
     shape = Shape.rectangle(vec2(left, 0), vec2(width, F64(grid.height)))
     ranking.add(Region { rank, name: "", footprint: Footprint(shape, grid) })
@@ -53,5 +53,5 @@ pub fn ranking_of(grid: Grid, spans: [(Rank, F64, F64)]) -> Ranking {
 }
 
 pub fn film_of(drawn: Scene, last_frame: Frame, seed: Int) -> Film {
-  Film(drawn.grid, drawn.ranking, drawn.teaser, last_frame, seed)
+  Film(drawn.ranking, drawn.teaser, last_frame, seed)
 }

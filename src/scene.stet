@@ -27,13 +27,13 @@ pub data Scene {
   ranking: Ranking,
   answer: Answer?,
   teaser: Footprint?,
-}
+} where ranking.grid == grid and (teaser?.grid else grid) == grid
 
 pub fn Scene.picture(self) -> Image { painting.paint(@grid, @background, @layers) }
 
 pub spec fn Scene.has_a_small_teaser_or_none(self) -> Bool {
   spot = @teaser else return true
-  10 * spot.tinted(@grid).size <= @grid.area()
+  10 * spot.tinted().size <= @grid.area()
 }
 
 // Lines are counted from 1.
@@ -47,15 +47,13 @@ pub fn parse(text: Str) -> Scene {
 
   // A region with no own pixels could never have its turn.
   claim if succeeds {
-    every each in result.ranking.regions { result.ranking.own_pixels(each, result.grid).size > 0 }
+    every each in result.ranking.regions { result.ranking.own_pixels(each).size > 0 }
   }
 
   // A teaser is at most a tenth of the picture, and has something to show.
   claim if succeeds { result.has_a_small_teaser_or_none() }
   claim if succeeds and result.teaser is some(spot) {
-    any pixel in 0..result.grid.area() {
-      spot.tints(result.grid, pixel) and result.ranking.is_in_margin(result.grid, pixel)
-    }
+    any pixel in 0..result.grid.area() { spot.tints(pixel) and result.ranking.is_in_margin(pixel) }
   }
 
   var scene: Scene? = none
@@ -76,12 +74,12 @@ pub fn parse(text: Str) -> Scene {
   }
 
   whole = scene else fail Mistake { line: 1, message: must_begin }
-  if whole.teaser is some(spot) and not whole.ranking.reaches_margin(spot, whole.grid) {
+  if whole.teaser is some(spot) and not whole.ranking.reaches_margin(spot) {
     fail Mistake { line: teaser_line, message: "protected regions cover all of the teaser" }
   }
 
   for at, each in whole.ranking.regions {
-    if not whole.ranking.has_own_pixels(each, whole.grid) {
+    if not whole.ranking.has_own_pixels(each) {
       message = "more telling regions cover all of `{each.name}`"
       fail Mistake { line: region_lines[at], message }
     }
@@ -103,7 +101,7 @@ fn begin(words: [Str]) -> Scene {
     grid,
     background: color(background),
     layers: [],
-    ranking: Ranking(),
+    ranking: Ranking(grid),
     answer: none,
     teaser: none,
   }
@@ -132,7 +130,7 @@ fn answer(words: [Str]) -> Answer {
 fn teaser(words: [Str], grid: Grid) -> Footprint {
   [_, kind, ..] = words else fail Problem { message: "expected `teaser SHAPE`" }
   spot = Footprint(shape(shape_kind(kind), words[2..]), grid)
-  size = spot.count_tinted(grid)
+  size = spot.count_tinted()
   if size == 0 {
     fail Problem { message: "the teaser covers no pixel of the picture" }
   }
@@ -151,7 +149,7 @@ fn region(words: [Str], grid: Grid) -> Region {
     else fail Problem { message: "expected `protect RANK NAME SHAPE`" }
 
   footprint = Footprint(shape(shape_kind(kind), words[4..]), grid)
-  if not footprint.shows_in(grid) {
+  if footprint.is_empty() {
     fail Problem { message: "`{name}` covers no pixel of the picture" }
   }
 

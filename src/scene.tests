@@ -80,7 +80,7 @@ test "a protected region has a rank, a name and a shape, and isn't painted" {
   scene = parse(header + "protect 2 door rect 1 0 1 1")
   expect scene.layers.is_empty()
   expect scene.ranking.regions.map(each => (each.rank, each.name)) == [(2, "door")]
-  expect scene.ranking.release_stages(scene.grid)[..3] == [0, 1, 0]
+  expect scene.ranking.release_stages()[..3] == [0, 1, 0]
 }
 
 test "a region that would protect nothing is a mistake" {
@@ -224,7 +224,7 @@ test "a region protects just the pixels that its shape would tint" (
   }
 
   scene = parse(text + "protect 1 it {drawn}")
-  expect scene.ranking.release_stages(scene.grid).map(stage => stage == 1) == tinted
+  expect scene.ranking.release_stages().map(stage => stage == 1) == tinted
 }
 
 test "a teaser's spot is just the pixels that its shape would tint, and is refused by their number" (
@@ -241,5 +241,5 @@ test "a teaser's spot is just the pixels that its shape would tint, and is refus
 
   scene = parse(text + "teaser {drawn}")
   spot = scene.teaser else panic("it has one")
-  expect List.filled_by(16 * 12, pixel => spot.tints(scene.grid, pixel)) == tinted
+  expect List.filled_by(16 * 12, pixel => spot.tints(pixel)) == tinted
 }
