@@ -1,8 +1,8 @@
 // Helpers that read an image as an audience would, from its pixels alone.
+import ./board
 import ./image { Grid, Image, Rect, Rgb }
 import ./lettering
 import ./scene
-import ./shapes
 
 pub const red = Rgb { red: 255, green: 0, blue: 0 }
 pub const blue = Rgb { red: 0, green: 0, blue: 255 }
@@ -69,7 +69,7 @@ pub fn count_marks(shown: Image) -> Int {
 pub fn written(text: Str, width: Int, height: Int) -> Image {
   (black, white) = (Rgb { red: 0, green: 0, blue: 0 }, Rgb { red: 255, green: 255, blue: 255 })
   layers = lettering.write(text, Rect { left: 10, top: 10, width, height }, white)
-  shapes.paint(Grid { width: width + 20, height: height + 20 }, black, layers)
+  board.blend_layers(Grid { width: width + 20, height: height + 20 }, black, layers)
 }
 
 // A blurred character: its ink in 5 by 7 cells, how wide it is, and how far down its line it is.

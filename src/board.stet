@@ -37,7 +37,27 @@ pub fn Board.image(self, grid: Grid) -> Image {
     }
   }
 
-  shapes.paint(grid, background, layers)
+  blend_layers(grid, background, layers)
+}
+
+// Blends each layer over the last, the first one lowest. Unlike a scene's painter, this closes no
+// seams, so a letter keeps its joins. It measures from each pixel to each edge, which suits only a
+// few small shapes.
+pub fn blend_layers(grid: Grid, ground: Rgb, layers: [Layer]) -> Image {
+  claim result.grid == grid
+
+  var pixels = List.filled(grid.area(), ground)
+  for layer in layers {
+    box = layer.shape.box_in(grid)
+    for y in box.top..box.top + box.height {
+      for x in box.left..box.left + box.width {
+        edit pixel = pixels[y * grid.width + x]
+        pixel = pixel.under(layer.color, layer.shape.coverage(x, y))
+      }
+    }
+  }
+
+  Image { grid, pixels }
 }
 
 // The marks stand out above and below the bar, and are drawn last so that it never hides one.

@@ -1,4 +1,5 @@
 import ./audience { Reader, bounds, crop, patches }
+import ./doodles { Doodle, plainly_blended }
 import ./schedule { Prize }
 
 const smallest = Grid { width: 320, height: 40 }
@@ -68,4 +69,18 @@ test "the widest and the deepest answers keep clear of the edges" {
   inside = crop(shown, Rect { left: 3, top: 3, width: 314, height: 34 })
   expect inside.pixels.count(pixel => pixel != background)
     == shown.pixels.count(pixel => pixel != background)
+}
+
+test "a later layer covers an earlier one" {
+  shape = Shape.rectangle(vec2(0, 0), vec2(1, 1))
+  layers = [Layer { shape, color: red }, Layer { shape, color: light }]
+  expect blend_layers(Grid { width: 1, height: 1 }, red, layers).pixels == [light]
+}
+
+test "the board's layers are plainly blended, even where their edges meet" (
+  ground: Rgb,
+  drawn: List<(Doodle, Rgb)>,
+) {
+  layers = drawn.first_items(3).map(((doodle, color)) => Layer { shape: doodle.shape(), color })
+  expect blend_layers(doodles.grid, ground, layers) == plainly_blended(doodles.grid, ground, layers)
 }

@@ -1,8 +1,8 @@
-// Shapes of every kind, for tests to draw.
+// Shapes of every kind for tests to draw, and a slow model of how they blend.
 import random { Rng }
 import vectors { vec2 }
-import ./image { Grid }
-import ./shapes { Point, Shape }
+import ./image { Grid, Image, Rgb }
+import ./shapes { Layer, Point, Shape }
 
 pub const grid = Grid { width: 29, height: 19 }
 
@@ -46,3 +46,17 @@ fn offset(edit rng: Rng) -> Point { vec2(2.0 * rng.float() - 1.0, 2.0 * rng.floa
 
 // From a hairline to most of the picture.
 fn size(edit rng: Rng) -> F64 { 0.01 + 16.0 * rng.float().powi(3) }
+
+// Blends every whole layer over every pixel, the first one lowest, and closes no seams.
+pub fn plainly_blended(picture: Grid, background: Rgb, layers: [Layer]) -> Image {
+  pixels = List.filled_by(picture.area(), at => {
+    var color = background
+    for layer in layers {
+      color = color.under(layer.color, layer.shape.coverage(at % picture.width, at / picture.width))
+    }
+
+    color
+  })
+
+  Image { grid: picture, pixels }
+}

@@ -1,7 +1,7 @@
 import math { tau }
 import random { Rng }
 import vectors { vec2 }
-import ./doodles { Doodle, grid }
+import ./doodles { Doodle, grid, plainly_blended }
 import ./shapes { Shape }
 
 test "painting by boxes gives what measuring from each pixel to each edge does" (
@@ -9,7 +9,7 @@ test "painting by boxes gives what measuring from each pixel to each edge does" 
   drawn: List<(Doodle, Rgb)>,
 ) {
   layers = drawn.first_items(3).map(((doodle, color)) => Layer { shape: doodle.shape(), color })
-  blended = shapes.paint(grid, background, layers)
+  blended = plainly_blended(grid, background, layers)
   for at, pixel in paint(grid, background, layers).pixels {
     (x, y) = (at % grid.width, at / grid.width)
     expect pixel == color_at(x, y, background, layers)
@@ -119,7 +119,7 @@ test "a covered pixel hides the background, and one with a gap of a quarter keep
   cells = List.filled_by(64, cell => cell)
   if not cells.any(cell => is_gap(slabs, cell, 1)) { expect picture.pixels[0].green == 0 }
   if cells.any(cell => is_gap(slabs, cell, 2)) {
-    expect picture == shapes.paint(one, green, layers)
+    expect picture == plainly_blended(one, green, layers)
   }
 }
 

@@ -3,7 +3,7 @@
 // Coordinates are in pixels, with y pointing down. Pixel (0, 0) is the square from (0, 0) to (1,
 // 1).
 import vectors { vec2 }
-import ./image { Grid, Image, Opacity, Rect, Rgb }
+import ./image { Grid, Opacity, Rect, Rgb }
 
 pub type Point = vectors.Vec2<F64>
 pub type Points = List<Point> where it.size >= 2
@@ -234,23 +234,3 @@ fn turns_around(corners: [Point], point: Point) -> Int {
 }
 
 pub data Layer { shape: Shape, color: Rgb }
-
-// Paints the layers over the background, the first one lowest. This is for the board's few small
-// shapes: it measures from each pixel to each edge, and leaves the seams that painting.stet closes.
-pub fn paint(grid: Grid, background: Rgb, layers: [Layer]) -> Image {
-  claim result.grid == grid
-
-  var pixels = List.filled(grid.area(), background)
-  for layer in layers {
-    (left, top) = nearest_pixel(grid, layer.shape.low)
-    (right, bottom) = nearest_pixel(grid, layer.shape.high)
-    for y in top..=bottom {
-      for x in left..=right {
-        edit pixel = pixels[y * grid.width + x]
-        pixel = pixel.under(layer.color, layer.shape.coverage(x, y))
-      }
-    }
-  }
-
-  Image { grid, pixels }
-}

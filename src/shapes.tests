@@ -1,3 +1,5 @@
+import ./board
+
 const black = Rgb { red: 0, green: 0, blue: 0 }
 const white = Rgb { red: 255, green: 255, blue: 255 }
 
@@ -5,7 +7,7 @@ fn at(x: F64, y: F64) -> Point { vec2(x, y) }
 
 // Draws a shape on 7 by 5 pixels, with # for a full pixel and + for a partly tinted one.
 fn sketch(shape: Shape) -> Text {
-  picture = paint(Grid { width: 7, height: 5 }, white, [Layer { shape, color: black }])
+  picture = board.blend_layers(Grid { width: 7, height: 5 }, white, [Layer { shape, color: black }])
   marks = picture.pixels.map(p => if p == black { "#" } else if p == white { "." } else { "+" })
   marks.chunks(7).map(row => row.join("")).join(" ")
 }
@@ -61,12 +63,6 @@ test "a line that comes back beside itself leaves no crack, unless there's a gap
 test "shapes are cut off at the frame" {
   expect sketch(Shape.rectangle(at(5, -9), at(90, 10))) == ".....## ....... ....... ....... ......."
   expect not sketch(Shape.rectangle(at(-20, -20), at(5, 5))).contains("#")
-}
-
-test "a later layer covers an earlier one" {
-  shape = Shape.rectangle(at(0, 0), at(1, 1))
-  layers = [Layer { shape, color: black }, Layer { shape, color: white }]
-  expect paint(Grid { width: 1, height: 1 }, black, layers).pixels == [white]
 }
 
 type Eighths = Int where 1 <= it <= 128
