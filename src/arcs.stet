@@ -1,7 +1,7 @@
 // The curves that a wrist can make: part of a circle around a pivot, neither tight nor straight.
 import math { pi }
 import vectors { vec2 }
-import ./shapes { Point }
+import ./geometry { Point }
 
 // The distance from the pivot to the sponge, in sponge radii.
 pub const min_reach = 2.5

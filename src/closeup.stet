@@ -3,8 +3,8 @@ import vectors { vec2 }
 import ./arcs { Arc }
 import ./clues { Clue }
 import ./distances
+import ./geometry { Point }
 import ./image { Grid, Rect }
-import ./shapes { Point }
 import ./sponge { Sponge, Touch }
 import ./survey
 import ./wall { Wall }
@@ -58,7 +58,7 @@ fn distances_to_room(window: Rect, wall: Wall, sponge: Sponge) -> List<Int> {
   clearance = survey.clearance(sponge)
   distances.squared_to_nearest(window.width, window.height, index => {
     (x, y) = window.position(index)
-    to_obstacle[index] >= clearance and survey.is_on_frame(grid, sponge, shapes.center_of(x, y))
+    to_obstacle[index] >= clearance and survey.is_on_frame(grid, sponge, geometry.center_of(x, y))
   })
 }
 
@@ -88,7 +88,7 @@ pub fn Closeup.new(clue: Clue, wall: Wall, sponge: Sponge) -> Closeup {
 }
 
 fn Closeup.center_of(self, pixel: Size) -> Point {
-  shapes.center_of(pixel % @grid.width, pixel / @grid.width)
+  geometry.center_of(pixel % @grid.width, pixel / @grid.width)
 }
 
 fn Closeup.index_of(self, pixel: Size) -> Size {

@@ -1,8 +1,9 @@
 // Shapes of every kind for tests to draw, and a slow model of how they blend.
 import random { Rng }
 import vectors { vec2 }
+import ./geometry { Point }
 import ./image { Grid, Image, Rgb }
-import ./shapes { Layer, Point, Shape }
+import ./shapes { Layer, Shape }
 
 pub const grid = Grid { width: 29, height: 19 }
 

@@ -1,7 +1,8 @@
 // Capitals, digits and a few signs, drawn with a round pen so that they're smooth at any size.
 import vectors { vec2 }
+import ./geometry { Point }
 import ./image { Rect, Rgb }
-import ./shapes { Layer, Point, Shape }
+import ./shapes { Layer, Shape }
 
 // These are in the units of the paths below, where the pen's center goes from 0 down to 12.
 const pen = 2.2

@@ -2,8 +2,8 @@
 import math { pi }
 import vectors { vec2 }
 import ./arcs { Arc }
+import ./geometry { Point }
 import ./image { Grid }
-import ./shapes { Point }
 import ./sponge { Contact, Sponge, Touch }
 import ./wall { Wall }
 

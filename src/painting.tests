@@ -2,6 +2,7 @@ import math { tau }
 import random { Rng }
 import vectors { vec2 }
 import ./doodles { Doodle, grid, plainly_blended }
+import ./geometry
 import ./shapes { Shape }
 
 test "painting by boxes gives what measuring from each pixel to each edge does" (
@@ -15,7 +16,8 @@ test "painting by boxes gives what measuring from each pixel to each edge does" 
     expect pixel == color_at(x, y, background, layers)
 
     // A seam takes two shapes.
-    is_shared = layers.count(layer => layer.shape.distance(shapes.center_of(x, y)).abs() < 0.71) > 1
+    is_shared =
+      layers.count(layer => layer.shape.distance(geometry.center_of(x, y)).abs() < 0.71) > 1
     expect is_shared or pixel == blended.pixels[at]
   }
 }

@@ -2,11 +2,11 @@
 import math { pi }
 import random { Rng }
 import ./arcs { Arc }
-import ./clues { Clue }
 import ./closeup { Closeup, Spot }
+import ./clues { Clue }
+import ./geometry { Point }
 import ./motion { Move, Pose }
 import ./regions { Stage }
-import ./shapes { Point }
 import ./sponge { Sponge, Touch, smear_free_fill }
 import ./survey { Survey, Terrain }
 import ./wall { Wall }

@@ -1,6 +1,6 @@
 import vectors { vec2 }
+import ./geometry { Point }
 import ./image { Grid }
-import ./shapes { Point }
 
 type SmallSide = Int where 1 <= it <= 48
 type LateStage = Int where 1 <= it <= 3
@@ -32,16 +32,16 @@ fn margin_of(grid: Grid, blocks: [Block]) -> List<Size> {
 }
 
 fn center(wall: Wall, pixel: Int) -> Point {
-  shapes.center_of(pixel % wall.grid.width, pixel / wall.grid.width)
+  geometry.center_of(pixel % wall.grid.width, pixel / wall.grid.width)
 }
 
 // Looks at each pixel nearby, and so shares nothing with the planner's distances.
 fn is_near_protected(wall: Wall, point: Point, distance: F64) -> Bool {
-  (left, top) = shapes.nearest_pixel(wall.grid, point - vec2(distance, distance))
-  (right, bottom) = shapes.nearest_pixel(wall.grid, point + vec2(distance, distance))
+  (left, top) = geometry.nearest_pixel(wall.grid, point - vec2(distance, distance))
+  (right, bottom) = geometry.nearest_pixel(wall.grid, point + vec2(distance, distance))
   for y in top..=bottom {
     for x in left..=right {
-      is_near = (shapes.center_of(x, y) - point).length() < distance
+      is_near = (geometry.center_of(x, y) - point).length() < distance
       if is_near and wall.is_protected(y * wall.grid.width + x) { return true }
     }
   }
@@ -226,7 +226,7 @@ test "a seed decides the plan" {
 // The claims speak of an arc's numbers. This measures the path that the sponge really takes.
 fn check_stroke_and_rinse(grid: Grid, x: u16, y: u16, seed: Int) {
   tool = Sponge.for_picture(grid)
-  target = shapes.center_of(Int(x) % grid.width, Int(y) % grid.height)
+  target = geometry.center_of(Int(x) % grid.width, Int(y) % grid.height)
   var rng = random.new(seed)
   whole = random_arc(edit rng, target, tool, _ => true)
   for arc in [whole, whole.reversed(), whole.leaving(target)] {

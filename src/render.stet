@@ -3,9 +3,9 @@ import parallel
 import shading
 import vectors { vec2 }
 import ./arcs
+import ./geometry { Point }
 import ./image { Grid, Image, Opacity, Rgb, full_opacity }
 import ./motion { Pose }
-import ./shapes { Point }
 import ./sponge { Sponge }
 import ./wall { Coat, Wall, opaque }
 
@@ -75,7 +75,7 @@ fn grout_color(wall: Wall, sponge: Sponge, pixel: Size) -> Rgb {
 
 fn with_sponge(below: Rgb, wall: Wall, sponge: Sponge, pose: Pose?, pixel: Size) -> Rgb {
   held = pose else return below
-  point = shapes.center_of(pixel % wall.grid.width, pixel / wall.grid.width)
+  point = geometry.center_of(pixel % wall.grid.width, pixel / wall.grid.width)
   offset = (point - held.at) / sponge.radius
   if offset.max_abs_component() >= motion.out_of_sight { return below }
 
@@ -99,7 +99,7 @@ pub proof fn a_resting_sponge_hides_nothing(painted: Rgb, wall: Wall, sponge: Sp
 
   claim shown_color(painted, wall, sponge, pose, pixel) == painted
 
-  spec point = shapes.center_of(pixel % wall.grid.width, pixel / wall.grid.width)
+  spec point = geometry.center_of(pixel % wall.grid.width, pixel / wall.grid.width)
   prove pixel / wall.grid.width <= wall.grid.height - 1
   prove point.y - pose.at.y <= -2.0 * sponge.radius - 0.25
   prove (point.y - pose.at.y) / sponge.radius <= -2.0
@@ -126,7 +126,7 @@ pub fn troweled_coat(grid: Grid, sponge: Sponge) -> List<Coat> {
   claim result.size == grid.area()
 
   List.filled_by(grid.area(), pixel => {
-    spot = shapes.center_of(pixel % grid.width, pixel / grid.width) / sponge.radius
+    spot = geometry.center_of(pixel % grid.width, pixel / grid.width) / sponge.radius
     sweep = (spot - vec2(3.0, 17.0)).length() / 1.7 + 1.6 * noise(spot * 0.3)
     ridge = (sweep - sweep.floor()) * noise(spot * 0.55 + 30.0)
     u8((150.0 + 55.0 * ridge + 45.0 * noise(spot * 0.8 + 60.0)).to_int_clamped(opaque, 255))

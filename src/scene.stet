@@ -2,10 +2,11 @@
 import colors
 import vectors { vec2 }
 import ./footprints { Footprint }
+import ./geometry { Point }
 import ./image { Grid, Image, Rgb, Side }
 import ./painting
 import ./regions { Rank, Ranking, Region }
-import ./shapes { Layer, Point, Shape }
+import ./shapes { Layer, Shape }
 
 // These keep the geometry far from where floating point overflows or loses a pixel.
 const max_coordinate = 1_000_000.0

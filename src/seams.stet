@@ -2,8 +2,9 @@
 // the last would let some of what's under them all show through, as a seam.
 import math { tau }
 import vectors { vec2 }
+import ./geometry { Point }
 import ./image { Rgb }
-import ./shapes { Layer, Point }
+import ./shapes { Layer }
 
 // The samples stop this far from the center, so that a shape that only borders the pixel has none.
 const reach = 0.499
@@ -32,7 +33,7 @@ fn ring_of_samples(count: Size) -> List<Point> {
 // Returns none unless the layers cover the pixel, and more than one has a part in it. The lowest
 // that shows is then taken to run on under the others, which are blended over it as usual.
 pub fn closed_color(x: Int, y: Int, layers: [Layer]) -> Rgb? {
-  center = shapes.center_of(x, y)
+  center = geometry.center_of(x, y)
   var on_top = List<Size>()
   for offset in samples {
     on_top.push_unique(try layers.find_last_where(layer => layer.shape.holds(center + offset)))
@@ -60,6 +61,6 @@ fn is_in_view(layer: Layer, center: Point, above: [Layer]) -> Bool {
   offset =
     samples.min_by(each => layer.shape.distance(center + each)) else panic("there are samples")
   point = center + offset
-  gap = max(layer.shape.distance(point), 0.0) + shapes.hair
+  gap = max(layer.shape.distance(point), 0.0) + geometry.hair
   above.all(other => other.shape.distance(point) > gap)
 }

@@ -1,12 +1,7 @@
 // The shapes that pictures and protected regions are made of.
-//
-// Coordinates are in pixels, with y pointing down. Pixel (0, 0) is the square from (0, 0) to (1,
-// 1).
 import vectors { vec2 }
+import ./geometry { Point, Points, hair }
 import ./image { Grid, Opacity, Rect, Rgb }
-
-pub type Point = vectors.Vec2<F64>
-pub type Points = List<Point> where it.size >= 2
 
 pub type Outline =
   | ellipse(center: Point, radii: Point)
@@ -46,16 +41,9 @@ fn bounds(points: Points, margin: F64) -> (Point, Point) {
   (low - vec2(margin, margin), high + vec2(margin, margin))
 }
 
-pub fn center_of(x: Int, y: Int) -> Point { vec2(F64(x) + 0.5, F64(y) + 0.5) }
-
-// Returns the column and row of the pixel under the point, or the nearest if it's out of frame.
-pub fn nearest_pixel(grid: Grid, point: Point) -> (Int, Int) {
-  (point.x.to_int_clamped(0, grid.width - 1), point.y.to_int_clamped(0, grid.height - 1))
-}
-
 // How strongly the shape tints the pixel. Pixels on its edge are partly tinted, to smooth it.
 pub fn Shape.coverage(self, x: Int, y: Int) -> Opacity {
-  point = center_of(x, y)
+  point = geometry.center_of(x, y)
   if point.x < @low.x or point.x > @high.x or point.y < @low.y or point.y > @high.y { return 0 }
   distance = @distance(point)
 
@@ -66,8 +54,8 @@ pub fn Shape.coverage(self, x: Int, y: Int) -> Opacity {
 
 // The pixels that the shape might tint. If it's out of frame, they're the nearest ones.
 pub fn Shape.box_in(self, grid: Grid) -> Rect {
-  (left, top) = nearest_pixel(grid, @low)
-  (right, bottom) = nearest_pixel(grid, @high)
+  (left, top) = geometry.nearest_pixel(grid, @low)
+  (right, bottom) = geometry.nearest_pixel(grid, @high)
   Rect { left, top, width: right + 1 - left, height: bottom + 1 - top }
 }
 
@@ -117,7 +105,7 @@ fn cut_corners(points: Points, middle: Point, half: Point) -> (Points, Int) {
     if not misses_box(kept[kept.size - 1] - middle, next - middle, half) { far_from = kept.size }
     while kept.size - 2 >= far_from
         and misses_box(kept[kept.size - 2] - middle, next - middle, half) {
-      laps += turns_around([kept[kept.size - 2], kept[kept.size - 1], next], middle)
+      laps += geometry.turns_around([kept[kept.size - 2], kept[kept.size - 1], next], middle)
       _ = kept.pop()
     }
 
@@ -138,9 +126,6 @@ fn misses_box(from: Point, to: Point, half: Point) -> Bool {
     or from.dot(across).abs() > half.dot(across.abs())
 }
 
-// Rounding can put a point that's on an edge this far outside it.
-pub const hair = 0.000_001
-
 // Where a pixel is sampled, across and down from its center.
 const sample_offsets = [-0.5, -0.25, 0.0, 0.25, 0.5]
 
@@ -156,20 +141,7 @@ pub fn Shape.holds(self, point: Point) -> Bool {
   if min(room.x, room.y) < 0.4999 { return false }
 
   :polygon(corners) = @outline else return @distance(point) <= hair
-  @encloses(corners, point) or is_on_an_edge(corners, point)
-}
-
-fn is_on_an_edge(corners: Points, point: Point) -> Bool {
-  var from = corners[corners.size - 1]
-  for to in corners {
-    // This is much quicker than the distance, and rules out nearly every edge.
-    is_in_line =
-      (to - from).cross(point - from).abs() <= 2.0 * hair * (to - from).max_abs_component()
-    if is_in_line and segment_distance(point, from, to) <= hair { return true }
-    from = to
-  }
-
-  false
+  @encloses(corners, point) or geometry.is_on_an_edge(corners, point)
 }
 
 // Returns the distance from the point to the nearest edge, which is negative inside the outline.
@@ -177,11 +149,10 @@ pub fn Shape.distance(self, point: Point) -> F64 {
   match @outline {
     :ellipse(center, radii) => ellipse_distance(point - center, radii)
     :polygon(corners) => {
-      closing = segment_distance(point, corners[corners.size - 1], corners[0])
-      distance = min(closing, path_distance(point, corners))
+      distance = geometry.edge_distance(point, corners)
       if @encloses(corners, point) { -distance } else { distance }
     }
-    :line(points, width) => path_distance(point, points) - width / 2.0
+    :line(points, width) => geometry.path_distance(point, points) - width / 2.0
   }
 }
 
@@ -200,37 +171,9 @@ fn ellipse_distance(offset: Point, radii: Point) -> F64 {
   scaled.length() * (scaled.length() - 1.0) / slope
 }
 
-fn path_distance(point: Point, points: Points) -> F64 {
-  var nearest = F64.infinity()
-  for at in 1..points.size {
-    nearest = min(nearest, segment_distance(point, points[at - 1], points[at]))
-  }
-
-  nearest
-}
-
-fn segment_distance(point: Point, from: Point, to: Point) -> F64 {
-  span = to - from
-  if span.length_squared() == 0.0 { return (point - from).length() }
-  along = ((point - from).dot(span) / span.length_squared()).clamp(0.0, 1.0)
-  (point - from.mix(to, along)).length()
-}
-
 // A point is inside if the edges wind around it, so a star drawn in one line has no hole.
 fn Shape.encloses(self, corners: Points, point: Point) -> Bool {
-  @laps + turns_around(corners, point) != 0
-}
-
-fn turns_around(corners: [Point], point: Point) -> Int {
-  var turns = 0, from = corners[corners.size - 1]
-  for to in corners {
-    side = (to - from).cross(point - from)
-    if from.y <= point.y < to.y and side > 0.0 { turns += 1 }
-    if to.y <= point.y < from.y and side < 0.0 { turns -= 1 }
-    from = to
-  }
-
-  turns
+  @laps + geometry.turns_around(corners, point) != 0
 }
 
 pub data Layer { shape: Shape, color: Rgb }

@@ -75,7 +75,7 @@ test "the box around a shape cuts off no pixel whose center is inside it" (numbe
   shape = Shape(outline)
   for y in -16..32 {
     for x in -16..32 {
-      if shape.distance(center_of(x, y)) <= 0.0 { expect shape.coverage(x, y) >= 128 }
+      if shape.distance(geometry.center_of(x, y)) <= 0.0 { expect shape.coverage(x, y) >= 128 }
     }
   }
 }

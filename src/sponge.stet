@@ -2,8 +2,8 @@
 import shading
 import vectors { vec2 }
 import ./arcs { Arc, Radius }
+import ./geometry { Point }
 import ./image { Grid }
-import ./shapes { Point }
 import ./wall { Wall }
 
 // The sponge holds this much of its capacity without leaving a trace.
@@ -50,11 +50,11 @@ pub fn Sponge.press(self, edit wall: Wall, contact: Contact) {
   start = contact.arc.at(0.0)
   smear = smear_at(wall.sponge_fill())
   corner = vec2(@radius, @radius)
-  (left, top) = shapes.nearest_pixel(wall.grid, contact.to - corner)
-  (right, bottom) = shapes.nearest_pixel(wall.grid, contact.to + corner)
+  (left, top) = geometry.nearest_pixel(wall.grid, contact.to - corner)
+  (right, bottom) = geometry.nearest_pixel(wall.grid, contact.to + corner)
   for y in top..=bottom {
     for x in left..=right {
-      point = shapes.center_of(x, y)
+      point = geometry.center_of(x, y)
       before = if contact.from is some(from) { @pressure(point - from, contact.touch) } else { 0.0 }
       if before == 1.0 { continue }
       now = @pressure(point - contact.to, contact.touch)

@@ -9,8 +9,8 @@ fn fresh_wall() -> Wall {
 fn drag(edit wall: Wall, left: Int, right: Int, touch: Touch = :light) {
   arc = Arc { pivot: vec2(60, 500), reach: 490.0, start: 0.0, sweep: 0.0 }
   for x in left..=right {
-    from: Point? = if x > left { shapes.center_of(x - 1, 10) } else { none }
-    sponge.press(edit wall, Contact { arc, touch, from, to: shapes.center_of(x, 10) })
+    from: Point? = if x > left { geometry.center_of(x - 1, 10) } else { none }
+    sponge.press(edit wall, Contact { arc, touch, from, to: geometry.center_of(x, 10) })
   }
 }
 

@@ -2,9 +2,9 @@
 // picture.
 import ./arcs { Arc }
 import ./distances
+import ./geometry { Point }
 import ./image { Grid }
 import ./regions { Stage }
-import ./shapes { Point }
 import ./sponge { Sponge }
 import ./wall { Wall, opaque }
 
@@ -69,14 +69,14 @@ fn squared(distance: F64) -> Int {
 
 // Returns whether the sponge may be pressed with its center here.
 pub fn Terrain.fits(self, center: Point) -> Bool {
-  (x, y) = shapes.nearest_pixel(@grid, center)
+  (x, y) = geometry.nearest_pixel(@grid, center)
   is_on_frame(@grid, @sponge, center) and @to_telling[y * @grid.width + x] >= @clearance
 }
 
 // Returns whether a sponge with its center here is in the frame, or only hangs over its edge.
 pub fn is_on_frame(grid: Grid, sponge: Sponge, center: Point) -> Bool {
-  (x, y) = shapes.nearest_pixel(grid, center)
-  (center - shapes.center_of(x, y)).max_abs_component() <= overhang * sponge.radius
+  (x, y) = geometry.nearest_pixel(grid, center)
+  (center - geometry.center_of(x, y)).max_abs_component() <= overhang * sponge.radius
 }
 
 // Grout that's further from the telling regions reveals less, so it's worth clearing sooner.
@@ -162,7 +162,7 @@ fn Terrain.survey_cell(self, wall: Wall, left: Int, top: Int, side: Int) -> (Cel
       pixel = y * @grid.width + x
       if wall.grout[pixel] == 0 or wall.is_protected(pixel) { continue }
       hiding += min(wall.grout[pixel], opaque)
-      if target is none and @to_telling[pixel] >= @fringe_end { target = shapes.center_of(x, y) }
+      if target is none and @to_telling[pixel] >= @fringe_end { target = geometry.center_of(x, y) }
     }
   }
 
