@@ -2,6 +2,7 @@
 import vectors { vec2 }
 import ./image { Grid, Image, Rect, Rgb }
 import ./lettering
+import ./sampling { Figure }
 import ./schedule { Frame }
 import ./shapes { Layer, Shape }
 

@@ -3,6 +3,7 @@ import random { Rng }
 import vectors { vec2 }
 import ./geometry { Point }
 import ./image { Grid, Image, Rgb }
+import ./sampling { Figure }
 import ./shapes { Layer, Shape }
 
 pub const grid = Grid { width: 29, height: 19 }

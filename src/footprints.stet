@@ -1,7 +1,9 @@
 // The pixels of a picture that a shape would tint. They're found once, so that asking about one
 // costs the same however many corners the shape has.
+import ./crops { Croppable }
 import ./image { Grid, Rect }
 import ./runs { Run }
+import ./sampling { Figure }
 import ./shapes { Shape }
 
 // `grid` is the picture that it was traced on. Each row's runs go from left to right.
@@ -14,7 +16,7 @@ pub fn Footprint.new(shape: Shape, grid: Grid) -> Footprint {
   footprint
 }
 
-fn Footprint.trace(edit self, shape: Shape, box: Rect) {
+fn Footprint.trace(edit self, shape: any Croppable, box: Rect) {
   (right, bottom) = (box.left + box.width, box.top + box.height)
   match shape.part_in(box) {
     :clear => {}

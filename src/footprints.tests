@@ -1,4 +1,5 @@
 import ./doodles { Doodle, grid }
+import ./sampling { Figure }
 
 test "a footprint has just the pixels that the whole shape tints" (doodle: Doodle) {
   shape = doodle.shape()

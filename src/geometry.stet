@@ -35,7 +35,7 @@ pub fn path_distance(point: Point, points: Points) -> F64 {
 }
 
 // Returns the distance to a polygon's nearest edge, from either side.
-pub fn edge_distance(point: Point, corners: Points) -> F64 {
+pub inline fn edge_distance(point: Point, corners: Points) -> F64 {
   closing = segment_distance(point, corners[corners.size - 1], corners[0])
   min(closing, path_distance(point, corners))
 }

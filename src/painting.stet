@@ -1,6 +1,8 @@
 // Paints a scene's picture. It's split into ever smaller boxes, each with just the edges that come
 // near it, so the work goes by the outlines' length, and not by their corners times their area.
+import ./crops { Crop, Croppable }
 import ./image { Grid, Image, Rect, Rgb }
+import ./sampling { Figure }
 import ./seams
 import ./shapes { Layer }
 
@@ -26,8 +28,8 @@ pub fn paint(grid: Grid, background: Rgb, layers: [Layer]) -> Image {
   Image { grid, pixels }
 }
 
-fn paint_box(box: Rect, background: Rgb, layers: [Layer], put: fn(Int, Int, Rgb)) {
-  var ground = background, near = List<Layer>()
+fn paint_box<T: Croppable>(box: Rect, background: Rgb, layers: [Layer<T>], put: fn(Int, Int, Rgb)) {
+  var ground = background, near = List<Layer<Crop>>()
   for layer in layers {
     match layer.shape.part_in(box) {
       :clear => {}
@@ -35,7 +37,7 @@ fn paint_box(box: Rect, background: Rgb, layers: [Layer], put: fn(Int, Int, Rgb)
         ground = layer.color
         near.clear()
       }
-      :edge(shape) => near.push(Layer { shape, color: layer.color })
+      :edge(crop) => near.push(Layer { shape: crop, color: layer.color })
     }
   }
 
@@ -49,7 +51,7 @@ fn paint_box(box: Rect, background: Rgb, layers: [Layer], put: fn(Int, Int, Rgb)
   }
 }
 
-fn color_at(x: Int, y: Int, background: Rgb, layers: [Layer]) -> Rgb {
+inline fn color_at<T: Figure>(x: Int, y: Int, background: Rgb, layers: [Layer<T>]) -> Rgb {
   // The layers from `first_partial` on are above any that fills the pixel.
   var color = background, first_partial = 0, is_on_an_edge = false
   for at, layer in layers {

@@ -4,6 +4,7 @@ import math { tau }
 import vectors { vec2 }
 import ./geometry { Point }
 import ./image { Rgb }
+import ./sampling { Figure }
 import ./shapes { Layer }
 
 // The samples stop this far from the center, so that a shape that only borders the pixel has none.
@@ -32,7 +33,7 @@ fn ring_of_samples(count: Size) -> List<Point> {
 
 // Returns none unless the layers cover the pixel, and more than one has a part in it. The lowest
 // that shows is then taken to run on under the others, which are blended over it as usual.
-pub fn closed_color(x: Int, y: Int, layers: [Layer]) -> Rgb? {
+pub fn closed_color<T: Figure>(x: Int, y: Int, layers: [Layer<T>]) -> Rgb? {
   center = geometry.center_of(x, y)
   var on_top = List<Size>()
   for offset in samples {
@@ -57,7 +58,7 @@ pub fn closed_color(x: Int, y: Int, layers: [Layer]) -> Rgb? {
 
 // A layer that's on top at no sample may be painted over, or may only be thin enough to pass
 // between them. In that case it's nearer to one of them than any layer above it is.
-fn is_in_view(layer: Layer, center: Point, above: [Layer]) -> Bool {
+fn is_in_view<T: Figure>(layer: Layer<T>, center: Point, above: [Layer<T>]) -> Bool {
   offset =
     samples.min_by(each => layer.shape.distance(center + each)) else panic("there are samples")
   point = center + offset

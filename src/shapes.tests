@@ -1,4 +1,5 @@
 import ./board
+import ./image
 
 const black = Rgb { red: 0, green: 0, blue: 0 }
 const white = Rgb { red: 255, green: 255, blue: 255 }
