@@ -28,6 +28,7 @@ pub fn paint(grid: Grid, background: Rgb, layers: [Layer]) -> Image {
   Image { grid, pixels }
 }
 
+// `layers` are whole at first, and cropped to each box from there on.
 fn paint_box<T: Croppable>(box: Rect, background: Rgb, layers: [Layer<T>], put: fn(Int, Int, Rgb)) {
   var ground = background, near = List<Layer<Crop>>()
   for layer in layers {
@@ -41,31 +42,34 @@ fn paint_box<T: Croppable>(box: Rect, background: Rgb, layers: [Layer<T>], put: 
     }
   }
 
-  if not near.is_empty() and box.halves() is some(halves) {
+  if near.is_empty() {
+    fill(box, put, (_, _) => ground)
+  } else if box.halves() is some(halves) {
     for half in halves { paint_box(half, ground, near, put) }
-    return
-  }
-
-  for y in box.top..box.top + box.height {
-    for x in box.left..box.left + box.width { put(x, y, color_at(x, y, ground, near)) }
+  } else {
+    fill(box, put, (x, y) => color_at(x, y, ground, near))
   }
 }
 
+fn fill(box: Rect, put: fn(Int, Int, Rgb), color_of: fn(Int, Int) -> Rgb) {
+  for y in box.top..box.top + box.height {
+    for x in box.left..box.left + box.width { put(x, y, color_of(x, y)) }
+  }
+}
+
+// Blends the layers at one pixel, and closes any seam between them.
 inline fn color_at<T: Figure>(x: Int, y: Int, background: Rgb, layers: [Layer<T>]) -> Rgb {
   // The layers from `first_partial` on are above any that fills the pixel.
-  var color = background, first_partial = 0, is_on_an_edge = false
+  var blended = background, first_partial = 0, is_top_tint_partial = false
   for at, layer in layers {
     opacity = layer.shape.coverage(x, y)
     if opacity == 0 { continue }
-    color = color.under(layer.color, opacity)
-    is_on_an_edge = opacity < image.full_opacity
-    if not is_on_an_edge { first_partial = at + 1 }
+    blended = blended.under(layer.color, opacity)
+    is_top_tint_partial = opacity < image.full_opacity
+    if not is_top_tint_partial { first_partial = at + 1 }
   }
 
   partial = layers[first_partial..]
-  if is_on_an_edge and partial.size > 1 {
-    seams.closed_color(x, y, partial) else color
-  } else {
-    color
-  }
+  may_have_seam = is_top_tint_partial and partial.size > 1
+  if may_have_seam { seams.closed_color(x, y, partial) else blended } else { blended }
 }

@@ -31,29 +31,48 @@ fn ring_of_samples(count: Size) -> List<Point> {
   })
 }
 
-// Returns none unless the layers cover the pixel, and more than one has a part in it. The lowest
-// that shows is then taken to run on under the others, which are blended over it as usual.
+// How some layers cover a pixel.
+type Cover =
+  | gap                       // What's under them really does show.
+  | one_shape                 // This is only that shape's smoothed edge.
+  | seam(on_top: List<Size>)  // These are the layers that are on top at some sample.
+
+// Returns none if the pixel has no seam, and so is blended as usual.
 pub fn closed_color<T: Figure>(x: Int, y: Int, layers: [Layer<T>]) -> Rgb? {
+  match cover_of(x, y, layers) {
+    :gap | :one_shape => none
+    :seam(on_top) => blend_without_ground(x, y, layers, on_top)
+  }
+}
+
+fn cover_of<T: Figure>(x: Int, y: Int, layers: [Layer<T>]) -> Cover {
   center = geometry.center_of(x, y)
   var on_top = List<Size>()
   for offset in samples {
-    on_top.push_unique(try layers.find_last_where(layer => layer.shape.holds(center + offset)))
+    top = layers.find_last_where(layer => layer.shape.holds(center + offset)) else return :gap
+    on_top.push_unique(top)
   }
 
-  if on_top.size == 1 and layers.count(layer => layer.shape.coverage(x, y) > 0) == 1 { return none }
+  is_alone = on_top.size == 1 and layers.count(layer => layer.shape.coverage(x, y) > 0) == 1
+  if is_alone { :one_shape } else { :seam(on_top) }
+}
 
+// The lowest layer that shows is taken to run on under the others, which are blended over it as
+// usual. One that only covers a corner has helped to close the seam, but adds no color.
+fn blend_without_ground<T: Figure>(x: Int, y: Int, layers: [Layer<T>], on_top: [Size]) -> Rgb {
+  center = geometry.center_of(x, y)
+  lowest = on_top.min() else panic("there are samples")
   var color: Rgb? = none
-  for at in (try on_top.min())..layers.size {
+  for at in lowest..layers.size {
     layer = layers[at]
     opacity = layer.shape.coverage(x, y)
-    if opacity == 0 or not (on_top.has(at) or is_in_view(layer, center, layers[at + 1..])) {
-      continue
+    shows = opacity > 0 and (on_top.has(at) or is_in_view(layer, center, layers[at + 1..]))
+    if shows {
+      color = if color is some(below) { below.under(layer.color, opacity) } else { layer.color }
     }
-
-    color = if color is some(below) { below.under(layer.color, opacity) } else { layer.color }
   }
 
-  color
+  color else panic("the layer that's on top at the pixel's center tints it")
 }
 
 // A layer that's on top at no sample may be painted over, or may only be thin enough to pass
