@@ -3,6 +3,7 @@ import cli
 import io
 import system
 import ./film { Film }
+import ./formats { Format }
 import ./image { Image }
 import ./layout { Layout }
 import ./scene { Scene }
@@ -38,12 +39,49 @@ Ending is cli.Cli { hold as "--hold SECONDS" }
 // The ways that a run can fail. Each one holds the message for the user.
 type Failure = bad_scene(Text) | refused(Text) | write_failed(Text)
 
-// Nothing else writes a file.
-claim never uses files except [files.read, save_film, preview]
+// Nothing else writes a file, or prints the release times.
+claim never uses files except [files.read, make_round, preview]
+claim never uses io.write_stdout except [make_round]
 
 fn read_scene(file: Path) -> Scene {
   text = io.read_text(file) catch e { fail Failure.refused("{e}") }
   scene.parse(text) catch e { fail Failure.bad_scene("line {e.line}: {e.message}") }
+}
+
+fn make_film(scene_file: Path, folder_path: Path, round: Round) {
+  claim before make_round(drawn, path, asked, format) {
+    is_read_from(scene_file, drawn) and path == folder_path and asked == round and format is :film
+  }
+
+  claim make_round.calls.size <= 1
+  claim if succeeds { make_round returned _ }
+
+  make_round(read_scene(scene_file), folder_path, round, :film)
+}
+
+fn make_show(scene_file: Path, folder_path: Path, round: Round, hold: Hold) {
+  // It has a board, with the round's points and the scene's answer.
+  claim before make_round(drawn, path, asked, format) {
+    is_read_from(scene_file, drawn)
+      and path == folder_path
+      and asked == round
+      and format is :show(show)
+      and show.layout.picture == drawn.grid
+      and show.rate == round.fps
+      and show.prize == round.points
+      and show.answer == drawn.answer
+      and show.hold == hold
+  }
+
+  claim make_round.calls.size <= 1
+  claim if succeeds { make_round returned _ }
+
+  drawn = read_scene(scene_file)
+  make_round(drawn, folder_path, round, :show(plan_show(drawn, round, hold)))
+}
+
+spec fn is_read_from(scene_file: Path, drawn: Scene) -> Bool {
+  last read_scene(file) returned found and file == scene_file and identical(drawn, found)
 }
 
 fn plan_show(drawn: Scene, round: Round, hold: Hold) -> Show {
@@ -51,17 +89,10 @@ fn plan_show(drawn: Scene, round: Round, hold: Hold) -> Show {
   Show { layout: fitted, rate: round.fps, prize: round.points, answer: drawn.answer, hold }
 }
 
-spec fn is_as_asked(showing: Show?, drawn: Scene, round: Round, hold: Hold?) -> Bool {
-  planned = showing else return hold is none
-  planned.layout.picture == drawn.grid
-    and planned.rate == round.fps
-    and planned.prize == round.points
-    and planned.answer == drawn.answer
-    and planned.hold == hold
-}
+// The round is planned before the folder is touched, so one that's refused leaves nothing behind.
+fn make_round(drawn: Scene, folder_path: Path, round: Round, format: Format) {
+  proved require drawn.has_a_small_teaser_or_none()
 
-// A show has a hold, even of 0, and a film with no board has none.
-fn save_film(scene_file: Path, folder_path: Path, round: Round, hold: Hold?) {
   claim never uses files except [
     files.read,
     io.Folder.open_or_create,
@@ -69,7 +100,7 @@ fn save_film(scene_file: Path, folder_path: Path, round: Round, hold: Hold?) {
     io.Folder.save_new,
   ]
 
-  claim never uses io.Folder.save_new except [save_frame, save_hold, save_points]
+  claim never uses io.Folder.save_new except [save_round]
 
   // One folder is opened, and every file goes into it, once it's locked and was found empty.
   claim io.Folder.open_or_create.calls.size <= 1
@@ -84,45 +115,88 @@ fn save_film(scene_file: Path, folder_path: Path, round: Round, hold: Hold?) {
 
   // The round is planned from the scene's size, regions and teaser, and from none of its colors.
   claim before Film.new(ranking, teaser, last_frame, seed) {
-    last_frame == round.seconds * round.fps
-      and seed == round.seed
-      and last read_scene returned drawn
-      and ranking.grid == drawn.grid
+    ranking.grid == drawn.grid
       and identical(ranking, drawn.ranking)
       and identical(teaser, drawn.teaser)
+      and last_frame == round.seconds * round.fps
+      and seed == round.seed
   }
 
-  // Every frame is saved once and in order, from the scene that was read.
-  claim before save_frame(_, shown, picture, _) {
-    shown.frame == save_frame.calls.size
-      and shown.schedule.last_frame == round.seconds * round.fps
-      and last read_scene(file) returned drawn
-      and file == scene_file
+  // One round is saved, which is this scene's from its start. It opens on the scene's teaser.
+  claim save_round.calls.size <= 1
+  claim before save_round(_, film, picture, asked, saved_as) {
+    film.opens_on(drawn.teaser)
+      and film.schedule.last_frame == round.seconds * round.fps
+      and identical(film.ranking, drawn.ranking)
       and picture == drawn.picture()
-      and identical(shown.ranking, drawn.ranking)
+      and asked == round
+      and saved_as == format
   }
 
-  // The first of them shows that scene's teaser.
-  claim before save_frame(_, shown, _, _) {
-    shown.frame > 0 or (last read_scene returned drawn and shown.opens_on(drawn.teaser))
+  // The release times come last, and are for the film that was saved.
+  claim before io.write_stdout(text) {
+    last save_round returned whole and text == sheets.host_summary(whole, round.fps, format).bytes
   }
 
-  // It has a board just if one was asked for, with the round's points and the scene's answer.
-  claim before save_frame(_, _, _, showing) {
-    last read_scene returned drawn and is_as_asked(showing, drawn, round, hold)
+  claim if succeeds { io.write_stdout returned _ }
+
+  film = plan_film(drawn, round)
+  (folder, _lock) = take_empty_folder(folder_path)
+  whole = save_round(folder, film, drawn.picture(), round, format)
+  io.write_stdout(sheets.host_summary(whole, round.fps, format))
+}
+
+fn plan_film(drawn: Scene, round: Round) -> Film {
+  proved require drawn.has_a_small_teaser_or_none()
+
+  Film(drawn.ranking, drawn.teaser, round.seconds * round.fps, round.seed) catch e {
+    fail Failure.refused("these ranks need --seconds times --fps to be at least {e.least_frames}")
+  }
+}
+
+// The folder is held open, since its path may come to lead to another round. It's this run's for as
+// long as the lock is kept.
+fn take_empty_folder(path: Path) -> (io.Folder, io.Lock) {
+  folder = io.Folder.open_or_create(path)
+
+  // Frames that another run left or is writing would be mixed in with these.
+  lock = folder.lock()
+  if not folder.list_names().is_empty() { fail Failure.refused("the folder isn't empty") }
+  (folder, lock)
+}
+
+// Plays the film from its start and saves it. Returns it at its end.
+fn save_round(
+  folder: io.Folder,
+  take film: Film,
+  picture: Image,
+  round: Round,
+  format: Format,
+) -> Film {
+  proved require film.frame == 0
+
+  claim never uses io.Folder.save_new except [save_frame, save_hold, save_points]
+
+  // Every frame of this film is saved once and in order.
+  claim before save_frame(_, shown, painted, saved_as) {
+    shown.frame == save_frame.calls.size
+      and shown.has_played(old film)
+      and (shown.frame > 0 or identical(shown, old film))
+      and painted == picture
+      and saved_as == format
   }
 
-  // The hold repeats the last of them.
-  claim before save_hold(_, whole, picture, held) {
+  // A show's hold repeats the last of them.
+  claim before save_hold(_, whole, painted, show) {
     whole.is_over()
       and save_hold never called
-      and last save_frame(_, shown, painted, showing) returned _
+      and last save_frame(_, shown, _, _) returned _
       and identical(whole, shown)
-      and picture == painted
-      and showing == held
+      and painted == picture
+      and format == :show(show)
   }
 
-  claim before save_points { hold is none or save_hold returned _ }
+  claim before save_points { format is :film or save_hold returned _ }
 
   // The points come after them all, and are for those same frames.
   claim before save_points(_, whole, rate, prize) {
@@ -134,57 +208,33 @@ fn save_film(scene_file: Path, folder_path: Path, round: Round, hold: Hold?) {
       and every save_frame(_, shown, _, _) returned _ { whole.has_played(shown) }
   }
 
-  // So are the release times.
-  claim before io.write_stdout(text) {
-    last save_points(_, whole, _, _) returned _
-      and last save_frame(_, _, _, showing) returned _
-      and text == sheets.host_summary(whole, round.fps, showing).bytes
+  claim if succeeds {
+    last save_points(_, whole, _, _) returned _ and identical(result, whole)
   }
 
-  claim if succeeds { io.write_stdout returned _ }
-
-  drawn = read_scene(scene_file)
-  showing: Show? = if hold is some(seconds) { plan_show(drawn, round, seconds) } else { none }
-  var playing = Film(
-    drawn.ranking,
-    drawn.teaser,
-    round.seconds * round.fps,
-    round.seed,
-  ) catch film.TooShort(e) {
-    fail Failure.refused("these ranks need --seconds times --fps to be at least {e.least_frames}")
-  }
-
-  // The folder is held open, since its path may come to lead to another round.
-  folder = io.Folder.open_or_create(folder_path)
-
-  // Frames that another run left or is writing would be mixed in with these.
-  _lock = folder.lock()
-  if not folder.list_names().is_empty() { fail Failure.refused("the folder isn't empty") }
-
-  picture = drawn.picture()
   loop {
-    invariant playing.frame == save_frame.calls.size
+    invariant film.frame == save_frame.calls.size
 
     // The film remembers which of the saved frames had grout, and its points go by that.
-    invariant every save_frame(_, shown, _, _) returned _ { playing.has_played(shown) }
+    invariant every save_frame(_, shown, _, _) returned _ { film.has_played(shown) }
 
-    save_frame(folder, playing, picture, showing)
-    if playing.is_over() { break }
-    playing.advance()
+    save_frame(folder, film, picture, format)
+    if film.is_over() { break }
+    film.advance()
   }
 
-  if showing is some(held) { save_hold(folder, playing, picture, held) }
+  if format is :show(show) { save_hold(folder, film, picture, show) }
 
   // This comes last, so a folder that has it has every frame.
-  save_points(folder, playing, round.fps, round.points)
-  io.write_stdout(sheets.host_summary(playing, round.fps, showing))
+  save_points(folder, film, round.fps, round.points)
+  film
 }
 
-fn save_frame(folder: io.Folder, shown: Film, picture: Image, showing: Show?) {
+fn save_frame(folder: io.Folder, shown: Film, picture: Image, format: Format) {
   claim before io.Folder.save_new(_, name, bytes, _, _) {
-    if showing is some(framed) {
-      name == sheets.frame_name(shown.frame, framed.last_frame(shown))
-        and bytes == framed.image(shown, picture).to_ppm()
+    if format is :show(show) {
+      name == sheets.frame_name(shown.frame, show.last_frame(shown))
+        and bytes == show.image(shown, picture).to_ppm()
     } else {
       name == sheets.frame_name(shown.frame, shown.schedule.last_frame)
         and bytes == shown.image(picture).to_ppm()
@@ -193,31 +243,27 @@ fn save_frame(folder: io.Folder, shown: Film, picture: Image, showing: Show?) {
 
   claim if succeeds { io.Folder.save_new returned _ }
 
-  (last_frame, seen) = match showing {
-    some(framed) => (framed.last_frame(shown), framed.image(shown, picture))
-    none => (shown.schedule.last_frame, shown.image(picture))
-  }
-
-  folder.save_new(sheets.frame_name(shown.frame, last_frame), seen.to_ppm())
+  name = sheets.frame_name(shown.frame, format.last_frame(shown))
+  folder.save_new(name, format.image(shown, picture).to_ppm())
 }
 
 // Saves the film's last frame again, under each of the numbers that come after it.
-fn save_hold(folder: io.Folder, whole: Film, picture: Image, showing: Show) {
+fn save_hold(folder: io.Folder, whole: Film, picture: Image, show: Show) {
   require whole.is_over()
 
   claim before io.Folder.save_new(_, name, bytes, _, _) {
     name == sheets.frame_name(
       whole.frame + 1 + io.Folder.save_new.calls.size,
-      showing.last_frame(whole),
-    ) and bytes == showing.image(whole, picture).to_ppm()
+      show.last_frame(whole),
+    ) and bytes == show.image(whole, picture).to_ppm()
   }
 
   claim if succeeds {
-    io.Folder.save_new.calls.size == showing.hold * showing.rate and io.Folder.save_new never failed
+    io.Folder.save_new.calls.size == show.hold * show.rate and io.Folder.save_new never failed
   }
 
-  ppm = showing.image(whole, picture).to_ppm()
-  last_frame = showing.last_frame(whole)
+  ppm = show.image(whole, picture).to_ppm()
+  last_frame = show.last_frame(whole)
   for frame in whole.frame..last_frame {
     folder.save_new(sheets.frame_name(frame + 1, last_frame), ppm)
   }
@@ -258,9 +304,9 @@ fn path_of(file: cli.File) -> Path {
 fn run(command: Command) {
   match command {
     :show(scene_file, folder, round, ending) => {
-      save_film(path_of(scene_file), path_of(folder), round, ending.hold)
+      make_show(path_of(scene_file), path_of(folder), round, ending.hold)
     }
-    :film(scene_file, folder, round) => save_film(path_of(scene_file), path_of(folder), round, none)
+    :film(scene_file, folder, round) => make_film(path_of(scene_file), path_of(folder), round)
     :preview(scene_file, image_file) => preview(path_of(scene_file), path_of(image_file))
   } catch io.Error(e) {
     fail Failure.write_failed("{e}")

@@ -1,9 +1,9 @@
 // The text that goes with a film: the points for the guessers, and a summary for the host.
 import printf
 import ./film { Film }
+import ./formats { Format }
 import ./regions { Region }
 import ./schedule { Frame, FrameRate, Step }
-import ./show { Show }
 import ./wall { Wall }
 
 // Every name has as many digits as the last, so the frames sort in order.
@@ -58,8 +58,8 @@ fn release_lines(film: Film, rate: FrameRate) -> List<Text> {
 }
 
 // The line that tells the host when the board gives the answer, if it ever does.
-fn answer_lines(film: Film, rate: FrameRate, showing: Show?) -> List<Text> {
-  claim result.size == if showing?.answer is none { 0 } else { 1 }
+fn answer_lines(film: Film, rate: FrameRate, format: Format) -> List<Text> {
+  claim result.size == if format is :show(show) and show.answer is not none { 1 } else { 0 }
   claim every line in result {
     line
       == "the answer is hidden until ".bytes
@@ -67,18 +67,17 @@ fn answer_lines(film: Film, rate: FrameRate, showing: Show?) -> List<Text> {
         + " s, frame {film.clean_frame}\n".bytes
   }
 
-  if showing?.answer is none { return [] }
+  if not format.ends_on_an_answer() { return [] }
   frame = film.clean_frame
   ["the answer is hidden until {seconds(frame, rate)} s, frame {frame}\n"]
 }
 
-// `showing` is none for a film with no board.
-pub fn host_summary(film: Film, rate: FrameRate, showing: Show?) -> Text {
+pub fn host_summary(film: Film, rate: FrameRate, format: Format) -> Text {
   claim every line in release_lines(film, rate) { result.contains(line) }
-  claim every line in answer_lines(film, rate, showing) { result.contains(line) }
+  claim every line in answer_lines(film, rate, format) { result.contains(line) }
 
-  lines = release_lines(film, rate) + answer_lines(film, rate, showing)
-  var summary = frames_line(film, rate, showing)
+  lines = release_lines(film, rate) + answer_lines(film, rate, format)
+  var summary = frames_line(film, rate, format)
   for at, line in lines {
     invariant every earlier in lines[..at] { summary.contains(earlier) }
 
@@ -89,9 +88,13 @@ pub fn host_summary(film: Film, rate: FrameRate, showing: Show?) -> Text {
   summary + grout_line(film.wall)
 }
 
-fn frames_line(film: Film, rate: FrameRate, showing: Show?) -> Text {
-  last = showing?.last_frame(film) else film.schedule.last_frame
-  size = (showing?.layout.frame).map(grid => " {grid.width} by {grid.height},") else ""
+fn frames_line(film: Film, rate: FrameRate, format: Format) -> Text {
+  last = format.last_frame(film)
+  size = match format {
+    :film => ""
+    :show(show) => " {show.layout.frame.width} by {show.layout.frame.height},"
+  }
+
   "{frame_name(0, last)} to {frame_name(last, last)},{size} at {rate} a second\n"
 }
 
