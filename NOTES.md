@@ -55,7 +55,8 @@ README.md says what the program does, and defines the words that are used here.
 - The sponge is only pressed on a protected region to uncover a less telling one that it can't wipe
   half of from outside, and then with its center on that one. From outside, it keeps about a pixel
   clear, hangs over the frame by up to 0.6 radii, and wipes as far as 0.97 radii from its center.
-- Strokes leave a soft edge, but those that only serve rules 2 and 3 are firm, and leave a sharp one.
+- Strokes leave a soft edge, but those that only serve rules 2 and 3 are firm, and leave a sharp
+  one.
 - The sponge's radius is 1/14 of the square root of the picture's area, and at least 3 pixels.
 - A wrist's stroke is an arc around a pivot 2.5 to 12 sponge radii away. It turns by at most 120
   degrees, and is at most 11 radii long. It may be just a dab where the sponge is hemmed in.
