@@ -38,14 +38,15 @@ type Cover =
   | seam(on_top: List<Size>)  // These are the layers that are on top at some sample.
 
 // Returns none if the pixel has no seam, and so is blended as usual.
-pub fn closed_color<T: Figure>(x: Int, y: Int, layers: [Layer<T>]) -> Rgb? {
+pub inline fn closed_color<T: Figure>(x: Int, y: Int, layers: [Layer<T>]) -> Rgb? {
   match cover_of(x, y, layers) {
     :gap | :one_shape => none
     :seam(on_top) => blend_without_ground(x, y, layers, on_top)
   }
 }
 
-fn cover_of<T: Figure>(x: Int, y: Int, layers: [Layer<T>]) -> Cover {
+// This and its callers are `inline` for speed, since they run for each pixel on an edge.
+inline fn cover_of<T: Figure>(x: Int, y: Int, layers: [Layer<T>]) -> Cover {
   center = geometry.center_of(x, y)
   var on_top = List<Size>()
   for offset in samples {
